@@ -1,0 +1,68 @@
+// What a teacher brings to a pup, and what the pup gets out of it.
+import random { Rng }
+
+// How well a meerkat handles prey, in percent. A pup keeps its skill when it grows up.
+pub type Skill = Int where 0 <= it <= 100
+
+// A pup that has `needs` skill never fumbles this prey, and learns nothing past `teaches_up_to`.
+pub table Prey | label: Str           | needs: Skill | teaches_up_to: Skill {
+  dead         | "dead scorpion"      | 0            | 35
+  stingless    | "stingless scorpion" | 45           | 70
+  live         | "live scorpion"      | 80           | 100
+}
+
+// Voices are measured by the age that they sound, in weeks.
+pub const stingless_from = 6
+pub const live_from = 9
+
+pub fn prey_for(sounds_weeks: Int) -> Prey {
+  claim (result == :dead) == (sounds_weeks < 6)
+  claim (result == :live) == (sounds_weeks >= 9)
+
+  if sounds_weeks >= live_from { return :live }
+  if sounds_weeks >= stingless_from { :stingless } else { :dead }
+}
+
+// All that a teacher knows of a pup. The pup's true age and skill aren't in it.
+pub data Call { pup_id: Int, sounds_weeks: Int }
+
+pub const errand_minutes = 24
+
+// A teacher's trip to fetch prey for a pup and see it eaten.
+pub type Errand { pub readonly call: Call, pub readonly prey: Prey, pub minutes_left: Int }
+  claim @prey == prey_for(@call.sounds_weeks)
+
+pub fn Call.answer(self) -> Errand {
+  claim result.call == self
+
+  Errand { call: self, prey: prey_for(@sounds_weeks), minutes_left: errand_minutes }
+}
+
+pub type Outcome = learned | too_easy | escaped | stung
+
+pub fn Outcome.is_meal(self) -> Bool { self is :learned | :too_easy }
+
+pub fn attempt(prey: Prey, skill: Skill, edit rng: Rng) -> Outcome {
+  claim if result == :stung { prey == :live }
+  claim if prey == :dead { result.is_meal() }
+
+  shortfall = prey.needs - skill
+  if shortfall > 0 and rng.below(60) < shortfall {
+    return if prey == :live { :stung } else { :escaped }
+  }
+
+  if skill < prey.teaches_up_to { :learned } else { :too_easy }
+}
+
+// A pup learns a little even from prey that gets away, but nothing from a sting.
+pub fn skill_after(outcome: Outcome, prey: Prey, skill: Skill) -> Skill {
+  claim result >= skill
+
+  gain = match outcome {
+    :learned => 2
+    :escaped => 1
+    :too_easy | :stung => 0
+  }
+
+  max(skill, min(skill + gain, prey.teaches_up_to))
+}

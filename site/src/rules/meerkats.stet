@@ -1,0 +1,42 @@
+// The members of the family, as they are from one week to the next.
+import json { Json }
+import ./lessons { Call, Skill }
+import ./temper { Temper }
+
+// A pup stays in the nursery until the first of these ages, and is a helper from the second.
+pub const weeks_in_nursery = 3
+pub const weeks_to_grow_up = 12
+
+pub type Sex = female | male
+
+// How many weeks older than its age a pup sounds. A squeaky one's is below zero.
+pub type Voice = Int where -2 <= it <= 2
+
+// A million weeks is more than anyone will play, and keeps a damaged save from overflowing.
+pub type Weeks = Int where 0 <= it <= 1_000_000
+
+pub data Parent { name: Text, temper: Temper }
+pub data Parents { mother: Parent, father: Parent }
+
+pub data Meerkat {
+  key id: Int,
+  name: Text,
+  sex: Sex,
+  age_weeks: Weeks,
+  temper: Temper,
+  skill: Skill,
+  voice: Voice = 0,
+  parents: Parents? = none,
+  // It was overworked last week, and digs slowly for it.
+  is_worn_out: Bool = false,
+}
+
+pub Meerkat is Json
+
+pub fn Meerkat.is_grown(self) -> Bool { @age_weeks >= weeks_to_grow_up }
+pub fn Meerkat.is_in_nursery(self) -> Bool { @age_weeks < weeks_in_nursery }
+
+pub fn Meerkat.sounds_weeks(self) -> Int { max(1, @age_weeks + @voice) }
+pub fn Meerkat.call(self) -> Call { Call { pup_id: @id, sounds_weeks: @sounds_weeks() } }
+
+pub fn Meerkat.as_parent(self) -> Parent { Parent { name: @name, temper: @temper } }

@@ -1,0 +1,76 @@
+// The record of who did what in each minute of a day, and what can be read from it.
+import json { Json }
+import ./jobs { Job }
+
+pub const minutes_in_day = 720
+
+// An adult who helps for longer than this in a day is overworked.
+pub const overwork_minutes = 420
+
+// One minute of the day, with each adult's job in the order of the day's adults.
+pub data Minute { jobs: List<Job> }
+
+// The minutes from `start` up to, but not including, `end`.
+pub data Span { key start: u16, end: u16 }
+pub Span is Json
+
+pub fn Span.length(self) -> Int { Int(@end) - @start }
+
+// The stretches in which nobody was on watch.
+pub fn gaps(log: [Minute]) -> List<Span> {
+  require log.size <= minutes_in_day
+
+  // A minute is in a gap if nobody was on watch, and only then.
+  claim every minute in 0..log.size {
+    result.any(gap => gap.start <= minute < gap.end) == not log[minute].jobs.has(:watch)
+  }
+
+  claim every gap in result { gap.start < gap.end <= log.size }
+
+  // The gaps are in order and never touch, so one stretch is never counted as two.
+  claim every i in 1..result.size { result[i - 1].end < result[i].start }
+
+  spans_of(log.map(minute => not minute.jobs.has(:watch)))
+}
+
+// The stretches that one adult spent on one job.
+pub fn shifts(log: [Minute], adult: Int, job: Job) -> List<Span> {
+  require log.size <= minutes_in_day
+  claim every minute in 0..log.size {
+    result.any(shift => shift.start <= minute < shift.end) == (log[minute].jobs.get(adult) == job)
+  }
+
+  spans_of(log.map(minute => minute.jobs.get(adult) == job))
+}
+
+fn spans_of(marks: [Bool]) -> List<Span> {
+  require marks.size <= minutes_in_day
+  claim every minute in 0..marks.size {
+    result.any(span => span.start <= minute < span.end) == marks[minute]
+  }
+
+  claim every span in result { span.start < span.end <= marks.size }
+  claim every i in 1..result.size { result[i - 1].end < result[i].start }
+
+  var spans = List<Span>()
+  for minute, is_marked in marks {
+    if not is_marked { continue }
+    if spans.size > 0 and spans[spans.size - 1].end == minute {
+      spans[spans.size - 1].end += 1
+    } else {
+      spans.push(Span { start: u16(minute), end: u16(minute + 1) })
+    }
+  }
+
+  spans
+}
+
+pub fn total_minutes(spans: [Span]) -> Int { spans.sum(span => span.length()) }
+
+pub fn minutes_helping(log: [Minute], adult: Int) -> Int {
+  log.count(minute => minute.jobs.get(adult) is some(job) and job.is_helping())
+}
+
+pub fn is_overworked(log: [Minute], adult: Int) -> Bool {
+  minutes_helping(log, adult) > overwork_minutes
+}

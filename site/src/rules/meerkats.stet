@@ -15,6 +15,9 @@ pub type Voice = Int where -2 <= it <= 2
 // A million weeks is more than anyone will play, and keeps a damaged save from overflowing.
 pub type Weeks = Int where 0 <= it <= 1_000_000
 
+// An adult who was overworked or hurt digs slowly for a week.
+pub type Condition = fit | worn_out | limping
+
 pub data Parent { name: Text, temper: Temper }
 pub data Parents { mother: Parent, father: Parent }
 
@@ -27,8 +30,7 @@ pub data Meerkat {
   skill: Skill,
   voice: Voice = 0,
   parents: Parents? = none,
-  // It was overworked last week, and digs slowly for it.
-  is_worn_out: Bool = false,
+  condition: Condition = :fit,
 }
 
 pub Meerkat is Json

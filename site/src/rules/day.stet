@@ -1,0 +1,179 @@
+// One day in the family's life, a minute at a time. The same morning always leads to the same day,
+// which is what lets the page rewind to any minute.
+import random { Rng }
+import ./crew { Adult, Needs }
+import ./danger { Defenses, Lookout, Predator }
+import ./events { Lesson, Raid }
+import ./foraging
+import ./jobs { Belly, Job }
+import ./land { Ground, Patch, Site }
+import ./lessons { Errand }
+import ./meerkats { Meerkat }
+import ./timeline { Minute, minutes_in_day }
+
+const begs_below = 500
+const pup_meal = 250
+
+pub data Pup { meerkat: Meerkat, belly: Belly }
+
+pub fn Pup.is_begging(self) -> Bool { not @meerkat.is_in_nursery() and @belly < begs_below }
+
+pub data Morning { ground: Ground, site: Site, members: List<Meerkat>, raids: Int, seed: Int }
+
+pub type Day {
+  pub readonly ground: Ground,
+  pub readonly site: Site,
+  pub readonly adults: List<Adult>,
+  pub readonly pups: List<Pup>,
+  pub readonly log: List<Minute> = [],
+  pub readonly lessons: List<Lesson> = [],
+  pub readonly raids: List<Raid> = [],
+  raid_minutes: List<Int>,
+  rng: Rng,
+}
+  claim @log.size <= minutes_in_day
+
+pub fn Day.new(morning: Morning) -> Day {
+  var rng = random.new(morning.seed), adults = List<Adult>(), pups = List<Pup>()
+  for meerkat in morning.members {
+    belly = foraging.belly_at_dawn(morning.site.burrow, edit rng)
+    if meerkat.is_grown() {
+      adults.push(Adult { meerkat, belly })
+    } else {
+      pups.push(Pup { meerkat, belly })
+    }
+  }
+
+  raid_minutes = spread_over_day(morning.raids, edit rng)
+  Day { ground: morning.ground, site: morning.site, adults, pups, raid_minutes, rng }
+}
+
+// Each raid falls in its own part of the day, so that one scare is over before the next.
+fn spread_over_day(count: Int, edit rng: Rng) -> List<Int> {
+  var minutes = List<Int>()
+  for i in 0..count {
+    part = minutes_in_day / count
+    minutes.push(i * part + rng.below(max(1, part - 2 * events.scare_minutes)) + 10)
+  }
+
+  minutes
+}
+
+pub fn Day.is_over(self) -> Bool { @log.size == minutes_in_day }
+
+// The minute that the adults' jobs belong to, which is the last one in the log.
+pub fn Day.minute(self) -> Int { max(0, @log.size - 1) }
+
+pub fn Day.patch(self) -> Patch { @ground.route()[@minute() / 60] }
+
+pub fn Day.lookout(self) -> Lookout {
+  claim (result == :nobody) == not @adults.any(adult => adult.job == :watch)
+
+  if not crew.is_anyone(@adults, :watch) { return :nobody }
+  if @site.stump_over(@patch()) is none { :on_foot } else { :on_stump }
+}
+
+// The raid that everyone is still running from, if any.
+pub fn Day.scare(self) -> Raid? {
+  raid = try @raids.last()
+  if @minute() < raid.minute + events.scare_minutes { raid } else { none }
+}
+
+pub fn Day.needs(self) -> Needs {
+  begging = @pups.filter(pup => pup.is_begging()).sorted_by(pup => pup.belly)
+  Needs {
+    has_infants: @pups.any(pup => pup.meerkat.is_in_nursery()),
+    calls: begging.map(pup => pup.meerkat.call()),
+  }
+}
+
+pub fn Day.run_until(edit self, minutes: Int) {
+  for _ in @log.size..min(minutes, minutes_in_day) { @advance() }
+}
+
+pub fn Day.advance(edit self) {
+  require not @is_over()
+
+  // The log gains one minute, which holds just what each adult is now doing. The past stays put.
+  claim @log.size == old @log.size + 1 and @log[..old @log.size] == old @log
+  claim @log[old @log.size].jobs == @adults.map(adult => adult.job)
+
+  // No adult is hungry and doing anything but digging.
+  claim every adult in @adults { adult.belly >= 400 or adult.job == :dig }
+
+  @digest()
+  needs = @needs()
+  crew.settle(edit @adults, needs)
+  @log.push(Minute { jobs: @adults.map(adult => adult.job) })
+  @run_errands()
+  if @raid_minutes.has(@minute()) { @meet_predator() }
+}
+
+fn Day.digest(edit self) {
+  lookout = @lookout()
+  is_calm = @scare() is none
+  for edit adult in @adults {
+    is_lucky = @rng.below(1000) < foraging.luck(adult.meerkat, @site.food, lookout)
+    adult.belly = foraging.belly_after_minute(adult, is_calm and is_lucky, lookout)
+  }
+
+  for edit pup in @pups { pup.belly = max(0, pup.belly - 2) }
+}
+
+fn Day.run_errands(edit self) {
+  for i in 0..@adults.size {
+    if edit @adults[i].errand is some(errand) { errand.minutes_left -= 1 }
+    if @adults[i].errand is some(errand) and errand.minutes_left == 0 {
+      @give_lesson(copy @adults[i].meerkat.name, copy errand)
+      @adults[i].errand = none
+    }
+  }
+}
+
+fn Day.give_lesson(edit self, take teacher: Text, errand: Errand) {
+  index = @pups.find_where(pup => pup.meerkat.id == errand.call.pup_id) else return
+  minute = @minute()
+  edit pup = @pups[index]
+  outcome = lessons.attempt(errand.prey, pup.meerkat.skill, edit @rng)
+  @lessons.push(Lesson { minute, teacher, pup: pup.meerkat, prey: errand.prey, outcome })
+  pup.meerkat.skill = lessons.skill_after(outcome, errand.prey, pup.meerkat.skill)
+
+  // A pup that fumbles its prey still gets some scraps.
+  pup.belly = min(1000, pup.belly + if outcome.is_meal() { pup_meal } else { pup_meal / 2 })
+}
+
+fn Day.meet_predator(edit self) {
+  has_infants = @needs().has_infants
+  predator = danger.pick_predator(@ground, has_infants, edit @rng)
+  has_sitter = crew.is_anyone(@adults, :babysit)
+  defenses = Defenses { lookout: @lookout(), has_sitter, burrow: @site.burrow }
+  ending = danger.face(predator, defenses, edit @rng)
+  defender = @name_of(if predator == :cobra { :babysit } else { :watch })
+  victim = if ending == :strike { @pick_victim(predator) } else { none }
+  if victim is some(meerkat) { @harm(meerkat.id) }
+  @raids.push(Raid { minute: @minute(), predator, ending, defender, victim })
+}
+
+// The name of the adult who is doing a job.
+pub fn Day.name_of(self, job: Job) -> Text? {
+  @adults.first_where(adult => adult.job == job).map(adult => adult.meerkat.name)
+}
+
+fn Day.pick_victim(edit self, predator: Predator) -> Meerkat? {
+  in_burrow = predator == :cobra
+  var exposed = @pups.map(pup => pup.meerkat).filter(pup => pup.is_in_nursery() == in_burrow)
+  if not in_burrow {
+    exposed.append(@adults.filter(adult => adult.job != :babysit).map(adult => adult.meerkat))
+  }
+
+  @rng.choice(exposed)
+}
+
+// An adult gets away with a limp, but a pup is lost.
+fn Day.harm(edit self, id: Int) {
+  @pups.retain(pup => pup.meerkat.id != id)
+  for edit adult in @adults {
+    if adult.meerkat.id == id { adult.meerkat.condition = :limping }
+    if adult.is_teaching(id) { adult.errand = none }
+  }
+}

@@ -1,0 +1,93 @@
+import ./land { Burrow, Food }
+import ./meerkats { Voice, Weeks }
+import ./temper { Temper }
+
+fn meerkat(id: Int, age_weeks: Weeks, temper: Temper, voice: Voice = 0) -> Meerkat {
+  Meerkat { id, name: "No. {id}", sex: :female, age_weeks, temper, skill: 50, voice }
+}
+
+// Its pups are an infant, and three seven-week-olds who sound five, seven and nine.
+fn morning_of(tempers: [Temper], ground: Ground, site: Site, seed: Int) -> Morning {
+  plain = Temper { watching: 3, sitting: 3, teaching: 3 }
+  var members = List.filled_by(tempers.size, i => meerkat(i, 60, tempers[i]))
+  members.extend([
+    meerkat(100, 1, plain),
+    meerkat(101, 7, plain, voice: -2),
+    meerkat(102, 7, plain),
+    meerkat(103, 7, plain, voice: 2),
+  ])
+  Morning { ground, site, members, raids: 6, seed }
+}
+
+fn whole_day(morning: Morning) -> Day {
+  var day = Day(morning)
+  day.run_until(minutes_in_day)
+  day
+}
+
+const keen = [Temper { watching: 5, sitting: 4, teaching: 4 }; 6]
+
+test "no post or pup ever has two helpers, and only teachers have errands" (
+  tempers: [Temper; 6],
+  ground: Ground,
+  food: Food,
+  burrow: Burrow,
+  seed: u16,
+) {
+  var day = Day(morning_of(tempers, ground, Site { food, burrow }, seed))
+  while not day.is_over() {
+    day.advance()
+    expect day.adults.count(adult => adult.job == :watch) <= 1
+    expect day.adults.count(adult => adult.job == :babysit) <= 1
+    expect day.adults.all(adult => adult.errand is none or adult.job == :teach)
+    expect [101, 102, 103].all(id => day.adults.count(adult => adult.is_teaching(id)) <= 1)
+  }
+}
+
+test "littermates of one age are brought the prey that their voices ask for" (seed: u16) {
+  day = whole_day(Morning { ..morning_of(keen, :dunes, Site { food: 100 }, seed), raids: 0 })
+  brought = Set.of(day.lessons.map(lesson => "{lesson.pup.id} {lesson.prey.name}"))
+  expect brought == Set.of(["101 dead", "102 stingless", "103 live"].map(text => Text(text)))
+}
+
+test "each raid agrees with the log, and only a strike costs a pup" (
+  tempers: [Temper; 6],
+  food: Food,
+  seed: u16,
+) {
+  day = whole_day(morning_of(tempers, :grove, Site { food, stumps: [1, 4, 6] }, seed))
+  expect day.raids.size == 6
+  for raid in day.raids {
+    post = if raid.predator == :cobra { Job.babysit } else { Job.watch }
+    expect (raid.ending is :alarm | :driven_off) == day.log[raid.minute].jobs.has(post)
+    expect (raid.victim is none) == (raid.ending != :strike)
+    if raid.victim is some(victim) { expect victim.is_in_nursery() == (raid.predator == :cobra) }
+  }
+
+  lost = day.raids.count(raid => raid.victim is some(victim) and not victim.is_grown())
+  expect day.pups.size == 4 - lost
+}
+
+test "a day that's run in two parts is the same day" (seed: u16, pause: u8) {
+  morning = morning_of(keen, :riverbed, Site { food: 80 }, seed)
+  var day = Day(morning)
+  day.run_until(pause)
+  day.run_until(5000)
+  expect day.log == whole_day(morning).log and day.raids == whole_day(morning).raids
+}
+
+fn unwatched(site: Site) -> Int {
+  var minutes = 0
+  for seed in 0..10 {
+    minutes += timeline.total_minutes(
+      timeline.gaps(whole_day(morning_of(keen, :dunes, site, seed)).log)
+    )
+  }
+
+  minutes
+}
+
+test "rich ground and a warm burrow each mean a better watch" {
+  expect unwatched(Site { food: 90 }) < unwatched(Site { food: 20 })
+  expect unwatched(Site { food: 50, burrow: Burrow { chamber: 2 } }) < unwatched(Site { food: 50 })
+}

@@ -1,0 +1,19 @@
+// The things that happen in a day that are worth writing down.
+import ./danger { Ending, Predator }
+import ./lessons { Outcome, Prey }
+import ./meerkats { Meerkat }
+
+// `pup` is as it was when the lesson began.
+pub data Lesson { minute: Int, teacher: Text, pup: Meerkat, prey: Prey, outcome: Outcome }
+
+// `defender` is the lookout, or the babysitter if the predator is a cobra.
+pub data Raid {
+  key minute: Int,
+  predator: Predator,
+  ending: Ending,
+  defender: Text?,
+  victim: Meerkat?,
+}
+
+// For this long after a predator comes, nobody gets any digging done.
+pub const scare_minutes = 14

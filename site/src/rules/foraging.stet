@@ -1,0 +1,42 @@
+// What fills an adult's belly, and what empties it.
+import random { Rng }
+import ./crew { Adult }
+import ./danger { Lookout }
+import ./jobs { Belly, Job }
+import ./land { Burrow, Food }
+import ./meerkats { Meerkat }
+
+const grub = 30
+
+// A warm night leaves more of yesterday's supper.
+pub fn belly_at_dawn(burrow: Burrow, edit rng: Rng) -> Belly {
+  330 + 120 * burrow.chamber + rng.below(200)
+}
+
+// The chance, in thousandths, that a minute of digging turns up a grub.
+pub fn luck(meerkat: Meerkat, food: Food, lookout: Lookout) -> Int {
+  from_ground = 170 + 2 * food
+  from_skill = 60 + meerkat.skill / 2
+  from_condition = if meerkat.condition == :fit { 100 } else { 80 }
+
+  // With nobody on watch, each digger has to keep stopping to look up.
+  from_watch = if lookout == :nobody { 85 } else { 100 }
+  from_ground * from_skill * from_condition * from_watch / 1_000_000
+}
+
+fn effort(job: Job, lookout: Lookout) -> Int {
+  match job {
+    :watch => if lookout == :on_stump { 3 } else { 4 }
+    :teach => 4
+    :dig | :babysit => 3
+    :rest => 2
+  }
+}
+
+pub fn belly_after_minute(adult: Adult, has_found_grub: Bool, lookout: Lookout) -> Belly {
+  // Helping is never free: only digging fills a belly.
+  claim if adult.job != :dig { result < adult.belly or result == 0 }
+
+  meal = if adult.job == :dig and has_found_grub { grub } else { 0 }
+  (adult.belly + meal - effort(adult.job, lookout)).clamp(0, 1000)
+}

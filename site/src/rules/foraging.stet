@@ -10,12 +10,13 @@ const grub = 30
 
 // A warm night leaves more of yesterday's supper.
 pub fn belly_at_dawn(burrow: Burrow, edit rng: Rng) -> Belly {
-  330 + 120 * burrow.chamber + rng.below(200)
+  340 + 60 * burrow.chamber + rng.below(220)
 }
 
 // The chance, in thousandths, that a minute of digging turns up a grub.
-pub fn luck(meerkat: Meerkat, food: Food, lookout: Lookout) -> Int {
-  from_ground = 170 + 2 * food
+pub fn luck(meerkat: Meerkat, food: Food, adults: Size, lookout: Lookout) -> Int {
+  // A big family has to share the same ground.
+  from_ground = 145 + 3 * food / 2 - 6 * adults
   from_skill = 60 + meerkat.skill / 2
   from_condition = if meerkat.condition == :fit { 100 } else { 80 }
 
@@ -26,7 +27,7 @@ pub fn luck(meerkat: Meerkat, food: Food, lookout: Lookout) -> Int {
 
 fn effort(job: Job, lookout: Lookout) -> Int {
   match job {
-    :watch => if lookout == :on_stump { 3 } else { 4 }
+    :watch => if lookout == :on_stump { 4 } else { 5 }
     :teach => 4
     :dig | :babysit => 3
     :rest => 2

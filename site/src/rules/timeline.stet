@@ -5,7 +5,7 @@ import ./jobs { Job }
 pub const minutes_in_day = 720
 
 // An adult who helps for longer than this in a day is overworked.
-pub const overwork_minutes = 420
+pub const overwork_minutes = 330
 
 // One minute of the day, with each adult's job in the order of the day's adults.
 pub data Minute { jobs: List<Job> }

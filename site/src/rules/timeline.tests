@@ -32,9 +32,9 @@ test "an adult's shifts are its own" {
   expect ends(shifts(log, 1, :babysit)) == "3-4"
 }
 
-test "every kind of helping counts toward overwork, and seven hours is just allowed" {
-  shift = "wd bd td ".repeat(140)
-  expect minutes_helping(log_of(shift + "rd dw"), 0) == 420
+test "every kind of helping counts toward overwork, and five and a half hours is just allowed" {
+  shift = "wd bd td ".repeat(110)
+  expect minutes_helping(log_of(shift + "rd dw"), 0) == 330
   expect not is_overworked(log_of(shift + "rd dw"), 0)
   expect is_overworked(log_of(shift + "wd"), 0)
   expect not is_overworked(log_of(shift + "wd"), 1)

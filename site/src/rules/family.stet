@@ -1,0 +1,129 @@
+// The family from week to week. The player watches one day in each week.
+import json { Json }
+import random { Rng }
+import ./day { Day, Morning }
+import ./kin
+import ./land { Ground, Site }
+import ./meerkats { Meerkat, Weeks }
+import ./plan { Plan, Work }
+import ./records { Record }
+
+pub const weeks_in_season = 12
+const weeks_between_litters = 6
+const extra_raids = 3
+
+// What has changed in the family since the last day that was watched.
+pub type News =
+  | born(mother: Text, pups: List<Text>)
+  | came_out(pups: List<Text>)
+  | grew_up(helpers: List<Text>)
+  | left(adults: List<Text>)
+
+pub data Family {
+  seed: u32,
+  week: Weeks,
+  members: List<Meerkat>,
+  next_id: Weeks,
+  // There's a site for each ground, in the order of `Ground.all`.
+  sites: [Site; 4],
+  last_ground: Ground = :dunes,
+  work: Work = 3,
+  rained_on: Ground? = none,
+  prowled: Ground? = none,
+  news: List<News> = [],
+  // The earlier weeks of this season.
+  records: List<Record> = [],
+}
+
+pub Family is Json
+
+pub fn Family.new(seed: u32) -> Family {
+  var rng = random.new(seed)
+  members = kin.founders(edit rng)
+  sites = [Site { food: 75 }, Site { food: 80 }, Site { food: 70 }, Site { food: 55 }]
+  Family { seed, week: 1, members, next_id: members.size, sites }
+}
+
+pub fn Family.site(self, ground: Ground) -> Site { @sites[Int(ground)] }
+
+pub fn Family.season(self) -> Int { (@week - 1) / weeks_in_season + 1 }
+pub fn Family.week_of_season(self) -> Int { (@week - 1) % weeks_in_season + 1 }
+pub fn Family.is_last_week(self) -> Bool { @week_of_season() == weeks_in_season }
+
+pub fn Family.raids_on(self, ground: Ground) -> Int {
+  ground.raids + if @prowled == ground { extra_raids } else { 0 }
+}
+
+pub fn Family.plan_for(self, ground: Ground) -> Plan { Plan(ground, @site(ground), @work) }
+
+pub fn Family.wake(self, plan: Plan) -> Day {
+  Day(Morning {
+    ground: plan.ground,
+    site: plan.site,
+    members: @members,
+    raids: @raids_on(plan.ground),
+    seed: Int(@seed) * 1_000_003 + @week,
+  })
+}
+
+// Moves on a week from the day that has just been watched.
+pub fn Family.pass_week(edit self, plan: Plan, day: Day) {
+  var rng = random.stream(@seed, @week)
+  record = records.of_day(@week_of_season(), day)
+  @work = plan.work_left + record.work_earned()
+  if @is_last_week() { @records.clear() } else { @records.push(record) }
+  @week += 1
+  @members = after_day(day)
+  @news = @milestones()
+  if @week % weeks_between_litters == 0 { @give_birth(edit rng) }
+  leavers = kin.send_off_eldest(edit @members)
+  if not leavers.is_empty() { @news.push(:left(leavers)) }
+  @weather_land(plan, day.adults.size, edit rng)
+}
+
+// Everyone who came through the day, a week older.
+fn after_day(day: Day) -> List<Meerkat> {
+  var members = List<Meerkat>()
+  for i, adult in day.adults {
+    condition = records.condition_after(day, i)
+    members.push(Meerkat { ..adult.meerkat, condition, skill: min(100, adult.meerkat.skill + 1) })
+  }
+
+  for pup in day.pups { members.push(pup.meerkat) }
+  for edit member in members { member.age_weeks += 1 }
+  members
+}
+
+fn Family.milestones(self) -> List<News> {
+  came_out = @names_aged(meerkats.weeks_in_nursery)
+  grew_up = @names_aged(meerkats.weeks_to_grow_up)
+  var news = List<News>()
+  if not came_out.is_empty() { news.push(:came_out(came_out)) }
+  if not grew_up.is_empty() { news.push(:grew_up(grew_up)) }
+  news
+}
+
+fn Family.names_aged(self, weeks: Int) -> List<Text> {
+  @members.filter(member => member.age_weeks == weeks).map(member => member.name)
+}
+
+fn Family.give_birth(edit self, edit rng: Rng) {
+  mother = kin.next_mother(@members) else return
+  pups = kin.add_litter(edit @members, mother.as_parent(), @next_id, edit rng)
+  @next_id += pups.size
+  @news.push(:born(mother.name, pups))
+}
+
+// The ground that was dug is the poorer for it, while the others slowly recover.
+fn Family.weather_land(edit self, plan: Plan, diggers: Int, edit rng: Rng) {
+  @last_ground = plan.ground
+  @sites[Int(plan.ground)] = plan.site
+  @rained_on = if rng.chance(0.5) { rng.choice(Ground.all) } else { none }
+  @prowled = if rng.chance(0.6) { rng.choice(Ground.all) } else { none }
+  for ground in Ground.all {
+    growth = if ground == plan.ground { -3 * diggers } else { 6 }
+    rain = if @rained_on == ground { 20 } else { 0 }
+    edit site = @sites[Int(ground)]
+    site.food = (site.food + growth + rain).clamp(0, ground.richness)
+  }
+}

@@ -1,0 +1,105 @@
+import ./land { Improvement }
+import ./timeline
+
+fn play(edit family: Family, plan: Plan) -> Day {
+  var day = family.wake(plan)
+  day.run_until(timeline.minutes_in_day)
+  family.pass_week(plan, day)
+  day
+}
+
+// A player who goes where the food is, and builds stumps first.
+fn careful_plan(family: Family) -> Plan {
+  best = Ground.all.max_by(
+    ground => family.site(ground).food
+      + 5 * family.site(ground).work_done()
+      - 4 * family.raids_on(ground)
+  )
+  var plan = family.plan_for(best else :dunes)
+  for patch in [4, 1, 6] {
+    if not plan.site.stumps.has(patch) { plan.toggle_stump(patch) }
+  }
+
+  for improvement in Improvement.all.reversed().repeat(2) { plan.improve(improvement) }
+  plan
+}
+
+// The share of a season's minutes that were watched, and the number of pups that were lost.
+fn season(seed: u32, is_careful: Bool) -> (Int, Int) {
+  var family = Family(seed), days = List<Record>()
+  for week in 1..=weeks_in_season {
+    plan = if is_careful { careful_plan(family) } else { family.plan_for(:dunes) }
+    days.push(records.of_day(week, play(edit family, plan)))
+  }
+
+  (records.watched_percent(days), days.sum(record => record.lost.size))
+}
+
+test "a careful player keeps a good watch, and an idle one loses pups" {
+  careful = List.filled_by(10, seed => season(u32(seed), true))
+  idle = List.filled_by(10, seed => season(u32(seed), false))
+  expect careful.all(((percent, _)) => percent >= 80) and idle.all(((percent, _)) => percent < 45)
+  expect 4 * careful.sum(((_, lost)) => lost) < idle.sum(((_, lost)) => lost)
+}
+
+test "what was built stays, the dug ground is poorer and the others recover" {
+  var family = Family(1), plan = Family(1).plan_for(:riverbed)
+  plan.toggle_stump(5)
+  day = play(edit family, plan)
+  rain = Ground.all.map(ground => if family.rained_on == ground { 20 } else { 0 })
+  expect family.site(:riverbed) == Site { food: 62 + rain[1], stumps: [5] }
+  expect family.site(:grove).food == min(85, 76 + rain[2])
+  expect family.work == if records.of_day(1, day).watched_percent() >= 85 { 5 } else { 4 }
+  expect family.week == 2 and family.last_ground == :riverbed and family.records.size == 1
+}
+
+test "pups come out at three weeks, and are helpers at twelve with the skill that they learned" {
+  var family = Family(1)
+  for _ in 1..=2 { _ = play(edit family, careful_plan(family)) }
+  expect family.news == [News.came_out(["Dot", "Miko"])]
+  for _ in 3..=4 { _ = play(edit family, careful_plan(family)) }
+  last_day = play(edit family, careful_plan(family))
+  expect family.news[0] == :grew_up(["Pip", "Fig", "Bongo"]) and family.news[1] is :born(_, _)
+  helpers = family.wake(family.plan_for(:dunes)).adults[6..].map(adult => adult.meerkat)
+  for i, helper in helpers {
+    expect helper == Meerkat { ..last_day.pups[i].meerkat, age_weeks: 12 }
+  }
+
+  expect helpers.size == 3
+}
+
+test "an overworked adult is worn out next week, unless the sleeping chamber is the best" {
+  var worn_out = 0
+  for seed in 0..20 {
+    var family = Family(u32(seed)), plan = Family(u32(seed)).plan_for(:riverbed)
+    if seed % 2 == 1 {
+      for _ in 0..2 { plan.improve(:chamber) }
+    }
+
+    record = records.of_day(1, play(edit family, plan))
+    for member in family.members.filter(member => not record.hurt.has(member.name)) {
+      expect (member.condition == :worn_out)
+        == (record.overworked.has(member.name) and seed % 2 == 0)
+      if member.condition == :worn_out { worn_out += 1 }
+    }
+  }
+
+  expect worn_out > 0
+}
+
+test "whatever grounds are chosen, the family carries on and can be saved" (
+  seed: u32,
+  grounds: [Ground; 5],
+) {
+  var family = Family(seed)
+  for week in 0..26 {
+    _ = play(edit family, family.plan_for(grounds[week % 5]))
+    members = family.members
+    expect 6 <= members.count(member => member.is_grown()) <= kin.most_adults
+    expect Set.of(members.map(member => member.name)).size == members.size
+    expect Set.of(members.map(member => member.id)).size == members.size
+    expect family.records.size == family.week_of_season() - 1
+  }
+
+  expect json.try_decode<Family>(json.encode(family)) == family
+}

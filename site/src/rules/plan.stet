@@ -1,0 +1,50 @@
+// What the player decides at dawn: where the family goes, and what's built there. Nothing is final
+// until the day starts.
+import json { Json }
+import ./land { Ground, Improvement, Patch, Site }
+
+// Each stump and each level of a burrow takes one piece of work.
+pub type Work = Int where 0 <= it <= 1_000_000
+
+pub type Plan {
+  pub readonly ground: Ground,
+  pub readonly site: Site,
+  pub readonly work_left: Work,
+  as_found: Site,
+  budget: Work,
+}
+  // Nothing is built for free, and no work goes missing.
+  claim @work_left + @site.work_done() == @budget + @as_found.work_done()
+
+pub Plan is Json
+
+pub fn Plan.new(ground: Ground, site: Site, budget: Work) -> Plan {
+  Plan { ground, site, work_left: budget, as_found: site, budget }
+}
+
+pub fn Plan.is_changed(self) -> Bool { @site != @as_found }
+
+pub fn Plan.can_improve(self, improvement: Improvement) -> Bool {
+  @work_left > 0 and @site.burrow.level(improvement) < land.top_level
+}
+
+pub fn Plan.improve(edit self, improvement: Improvement) {
+  if not @can_improve(improvement) { return }
+  @site.burrow.set_level(improvement, @site.burrow.level(improvement) + 1)
+  @work_left -= 1
+}
+
+pub fn Plan.can_toggle_stump(self, patch: Patch) -> Bool {
+  @work_left > 0 or @site.stumps.has(patch)
+}
+
+// Taking a stump away gives its work back, so a stump can always be moved.
+pub fn Plan.toggle_stump(edit self, patch: Patch) {
+  if @site.stumps.find(patch) is some(index) {
+    _ = @site.stumps.remove(index)
+    @work_left += 1
+  } else if @work_left > 0 {
+    @site.stumps.push(patch)
+    @work_left -= 1
+  }
+}

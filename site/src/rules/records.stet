@@ -1,0 +1,68 @@
+// What a day adds up to.
+import json { Json }
+import ./day { Day }
+import ./land { Ground }
+import ./meerkats { Condition }
+import ./timeline { Span, minutes_in_day }
+
+const weekly_work = 2
+
+// A watch that's kept for this much of the day earns an extra piece of work.
+pub const good_watch_percent = 85
+
+pub data Record {
+  key week: Int,
+  ground: Ground,
+  gaps: List<Span>,
+  overworked: List<Text>,
+  hurt: List<Text>,
+  lost: List<Text>,
+  lessons: Size,
+}
+
+pub Record is Json
+
+pub fn of_day(week: Int, day: Day) -> Record {
+  victims = day.raids.filter_map(raid => raid.victim)
+  var overworked = List<Text>(), hurt = List<Text>()
+  for i, adult in day.adults {
+    if timeline.is_overworked(day.log, i) { overworked.push(adult.meerkat.name) }
+    if was_hurt(day, i) { hurt.push(adult.meerkat.name) }
+  }
+
+  Record {
+    week,
+    ground: day.ground,
+    gaps: timeline.gaps(day.log),
+    overworked,
+    hurt,
+    lost: victims.filter(victim => not victim.is_grown()).map(victim => victim.name),
+    lessons: day.lessons.size,
+  }
+}
+
+fn was_hurt(day: Day, adult: Int) -> Bool {
+  day.raids.any(raid => raid.victim?.id == day.adults[adult].meerkat.id)
+}
+
+// The best sleeping chamber lets an overworked adult sleep it off.
+pub fn condition_after(day: Day, adult: Int) -> Condition {
+  if was_hurt(day, adult) { return :limping }
+  sleeps_well = day.site.burrow.chamber == land.top_level
+  if timeline.is_overworked(day.log, adult) and not sleeps_well { :worn_out } else { :fit }
+}
+
+// This rounds down, so that 100% means that there was no gap at all.
+pub fn watched_percent(days: [Record]) -> Int {
+  if days.is_empty() { return 0 }
+  minutes = days.size * minutes_in_day
+  (minutes - days.sum(record => timeline.total_minutes(record.gaps))) * 100 / minutes
+}
+
+pub fn Record.watched_percent(self) -> Int { watched_percent([self]) }
+
+pub fn Record.is_good_watch(self) -> Bool { @watched_percent() >= good_watch_percent }
+
+pub fn Record.work_earned(self) -> Int {
+  weekly_work + if @is_good_watch() { 1 } else { 0 }
+}

@@ -6,3 +6,22 @@
 .ground-riverbed { --far: #b5ad94; --hill: #c3a06c; --sand: #ecd09c; --soil: #8a6440; --grass: #748a3a; }
 .ground-grove { --far: #a9ae8e; --hill: #bf9a56; --sand: #ecc98d; --soil: #7f5330; --grass: #77832f; }
 .ground-pan { --far: #c3bcc4; --hill: #dccdb4; --sand: #f2e7d2; --soil: #917a62; --grass: #ab9a5c; }
+
+:root {
+  --font-heading: "Iowan Old Style", "Palatino Linotype", Palatino, Georgia, serif;
+  --radius: 10px;
+}
+
+html, body { background: light-dark(#f8efe0, #1b1512); }
+
+.page { display: grid; gap: 1rem; max-width: 92rem; margin: 0 auto; padding: 1rem 1.25rem 3rem; }
+.masthead h1 { font-size: 1.9rem; }
+.masthead p { color: var(--muted-foreground); }
+
+.sheet {
+  min-width: 0;
+  overflow: clip;
+  border: 1px solid var(--border);
+  border-radius: 14px;
+  background: var(--card);
+}

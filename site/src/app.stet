@@ -1,11 +1,25 @@
-import ./rules/family { Family }
+// Somebody Has to Watch: bring up a meerkat family in which nobody assigns the jobs.
+import ./controls { Controls }
+import ./game
 import ./scene/scene { Scene }
 
 view Page() {
-  live family = Family(1)
-
-  <main>
-    <h1>"Somebody Has to Watch"</h1>
-    <Scene day={@family.wake(@family.plan_for(:dunes))}/>
+  <main class="page">
+    <header class="masthead">
+      <hgroup>
+        <h1>"Somebody Has to Watch"</h1>
+        <p>
+          "Nobody assigns jobs in a meerkat family. The well-fed volunteer, and the hungry dig."
+        </p>
+      </hgroup>
+    </header>
+    <section class="sheet stage" aria-label="The day">
+      <Scene
+        day={game.day}
+        is_night={game.phase == :dusk}
+        pace={70.0 * game.speed.minutes_a_second}
+      />
+      <Controls/>
+    </section>
   </main>
 }

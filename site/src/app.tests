@@ -1,5 +1,35 @@
-import test_tabs { open_tab, role }
+import test_tabs { css, open_tab, role, wait }
 
-test "the page opens on the dunes" with test_tabs {
-  expect open_tab("/").is_visible(role(:img, "The family at the Red Dunes"))
+with test_tabs
+
+test "the page opens at dawn, with the family lined up on the dunes" {
+  tab = open_tab("/")
+  expect tab.is_visible(role(:img, "The family at the Red Dunes"))
+  expect tab.texts(css(".actor .name")).join(" ")
+    == "Marula Boru Tandi Kito Sabi Juba Pip Fig Bongo"
+  wait(2s)
+  expect tab.texts(css(".clock")) == ["06:00"] and tab.is_disabled("Skip to dusk")
+}
+
+test "the clock runs at the chosen speed, and stops for a pause" {
+  tab = open_tab("/")
+  tab.click("Start the day")
+  wait(2100ms)
+  expect tab.texts(css(".clock")) == ["06:12"]
+  tab.click("Pause")
+  wait(2s)
+  expect tab.texts(css(".clock")) == ["06:12"]
+  tab.click("4×")
+  tab.click("Play")
+  wait(1040ms)
+  expect tab.texts(css(".clock")) == ["06:36"]
+}
+
+test "at dusk the clock stops, and everyone goes to bed" {
+  tab = open_tab("/")
+  tab.click("Start the day")
+  tab.click("Skip to dusk")
+  wait(5s)
+  expect tab.texts(css(".clock")) == ["18:00"]
+  expect tab.count(css(".figure.sleep")) == tab.count(css(".figure"))
 }

@@ -1,5 +1,5 @@
 // The meerkats. Each is drawn facing right, with its feet at the origin.
-pub type Pose = stand | dig | walk | run | lounge | cower | sleep
+import ./layout { Pose }
 
 pub view Figure(pose: Pose, is_pup: Bool) {
   // A pup is drawn smaller, but its head shrinks less than the rest of it.

@@ -5,11 +5,13 @@ pub const height = 560.0
 
 pub data Point { x: F64, y: F64 }
 
+pub type Pose = stand | dig | walk | run | lounge | cower | sleep
+
 pub const stump_row = 280.0
 pub const stump_height = 56.0
 pub const soil_line = 430.0
 
-pub const door = Point { x: 150.0, y: soil_line - 4.0 }
+pub const door = Point { x: 150.0, y: soil_line }
 pub const nursery = Point { x: 105.0, y: 528.0 }
 pub const chamber = Point { x: 330.0, y: 536.0 }
 

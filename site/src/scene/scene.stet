@@ -1,27 +1,27 @@
 // The picture of the family on its ground.
 import ../rules/day { Day }
 import ./burrow { Cutaway }
-import ./figures { Figure, Pose }
+import ./cast { Cast }
 import ./landscape { Landscape, Stump }
 import ./layout { height, patch_x, stump_row, width }
 import ./sky { Sky }
+import ./staging
 
-pub view Scene(day: Day) {
+pub view Scene(day: Day, is_night: Bool, pace: F64) {
   <svg
     class="scene ground-{day.ground.name}"
     viewBox="0 0 {width} {height}"
     role="img"
     aria-label="The family at the {day.ground.label}"
   >
-    <Sky minute={day.minute()} is_night={false}/>
-    <Landscape ground={day.ground} food={day.site.food}/>
-    for patch in day.site.stumps {
-      <g class="stump" transform="translate({patch_x(patch)} {stump_row})"><Stump/></g>
-    }
-    <Cutaway burrow={day.site.burrow}/>
-    for i, pose in Pose.all key i {
-      <g transform="translate({patch_x(i)} 370)"><Figure pose={pose} is_pup={false}/></g>
-      <g transform="translate({patch_x(i)} 415)"><Figure pose={pose} is_pup={true}/></g>
-    }
+    <Sky minute={day.minute()} is_night={is_night}/>
+    <g class="land" class.moonlit={is_night}>
+      <Landscape ground={day.ground} food={day.site.food}/>
+      for patch in day.site.stumps {
+        <g class="stump" transform="translate({patch_x(patch)} {stump_row})"><Stump/></g>
+      }
+      <Cutaway burrow={day.site.burrow}/>
+    </g>
+    <Cast marks={staging.marks(day, is_night)} pace={pace}/>
   </svg>
 }

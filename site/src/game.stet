@@ -1,0 +1,62 @@
+// The state of the game, and the things that the player can do to it.
+import ./rules/family { Family }
+import ./rules/timeline { minutes_in_day }
+
+pub type Phase = dawn | daytime | dusk
+
+pub table Speed | label: Str | minutes_a_second: F64 {
+  normal        | "1×"       | 6.0
+  fast          | "4×"       | 24.0
+}
+
+pub var family = Family(u32(Random.below(1_000_000_000)))
+pub var plan = @family.plan_for(@family.last_ground)
+pub var day = @family.wake(@plan)
+
+pub var is_playing = false
+pub var speed = Speed.normal
+
+pub live phase: Phase = if @day.log.is_empty() {
+  :dawn
+} else if @day.is_over() {
+  :dusk
+} else {
+  :daytime
+}
+
+pub fn play() {
+  if @phase == :dawn { advance() }
+  @is_playing = @phase != :dusk
+}
+
+pub fn pause() { @is_playing = false }
+
+pub fn set_speed(chosen: Speed) { @speed = chosen }
+
+pub fn skip_to_dusk() {
+  @day.run_until(minutes_in_day)
+  pause()
+}
+
+task run_clock {
+  run while @is_playing
+
+  var last_frame = await Window.next_frame()
+  var minutes_due = 0.0
+  loop {
+    now = await Window.next_frame()
+
+    // A hidden tab gets no frames, so a long gap counts as a short one.
+    minutes_due += min(now - last_frame, 250.0) / 1000.0 * @speed.minutes_a_second
+    last_frame = now
+    while minutes_due >= 1.0 and @is_playing {
+      minutes_due -= 1.0
+      advance()
+    }
+  }
+}
+
+fn advance() {
+  @day.run_until(@day.log.size + 1)
+  if @day.is_over() { pause() }
+}

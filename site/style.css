@@ -10,7 +10,16 @@
 :root {
   --font-heading: "Iowan Old Style", "Palatino Linotype", Palatino, Georgia, serif;
   --radius: 10px;
+  --gap-color: #d6372b;
 }
+
+.job-dig { --job: light-dark(#e8d6b6, #54432f); }
+.job-rest { --job: light-dark(#f5d35f, #b8962c); }
+.job-watch { --job: light-dark(#2478ad, #4ea3d8); }
+.job-babysit { --job: light-dark(#4f9a57, #66b56f); }
+.job-teach { --job: light-dark(#9160bd, #ac82d4); }
+
+.swatch { flex: none; width: 0.7rem; height: 0.7rem; border-radius: 3px; background: var(--job); }
 
 html, body { background: light-dark(#f8efe0, #1b1512); }
 

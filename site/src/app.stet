@@ -1,5 +1,6 @@
 // Somebody Has to Watch: bring up a meerkat family in which nobody assigns the jobs.
 import ./controls { Controls }
+import ./day_chart { DayChart }
 import ./game
 import ./scene/scene { Scene }
 
@@ -14,12 +15,9 @@ view Page() {
       </hgroup>
     </header>
     <section class="sheet stage" aria-label="The day">
-      <Scene
-        day={game.day}
-        is_night={game.phase == :dusk}
-        pace={70.0 * game.speed.minutes_a_second}
-      />
+      <Scene day={game.shown} is_night={game.is_night} pace={70.0 * game.speed.minutes_a_second}/>
       <Controls/>
+      <DayChart/>
     </section>
   </main>
 }

@@ -8,7 +8,7 @@ pub view Controls() {
   <div class="controls">
     <MainButton/>
     <p class="clock">
-      {words.clock(if game.phase == :dusk { minutes_in_day } else { game.day.minute() })}
+      {words.clock(if game.is_night { minutes_in_day } else { game.shown.minute() })}
     </p>
     <div class="segmented" role="group" aria-label="Speed">
       for speed in Speed.all {
@@ -17,6 +17,9 @@ pub view Controls() {
         </button>
       }
     </div>
+    if game.is_rewound {
+      <button on.click={game.back_to_now()}><Icon name={icons.redo_2}/>"Back to now"</button>
+    }
     <button class="ghost" disabled={game.phase != :daytime} on.click={game.skip_to_dusk()}>
       <Icon name={icons.sunset}/>"Skip to dusk"
     </button>
@@ -30,6 +33,12 @@ view MainButton() {
     on.click={if game.is_playing { game.pause() } else { game.play() }}
   >
     <Icon name={if game.is_playing { icons.pause } else { icons.play }}/>
-    if game.is_playing { "Pause" } else if game.phase == :dawn { "Start the day" } else { "Play" }
+    {main_label()}
   </button>
+}
+
+fn main_label() -> Str {
+  if game.is_playing { return "Pause" }
+  if game.phase == :dawn { return "Start the day" }
+  if game.is_night { "Watch again" } else { "Play" }
 }

@@ -1,4 +1,5 @@
 // The state of the game, and the things that the player can do to it.
+import ./rules/day { Day }
 import ./rules/family { Family }
 import ./rules/timeline { minutes_in_day }
 
@@ -13,6 +14,12 @@ pub var family = Family(u32(Random.below(1_000_000_000)))
 pub var plan = @family.plan_for(@family.last_ground)
 pub var day = @family.wake(@plan)
 
+// An earlier minute of the same day, while the player is looking back at it.
+var replay: Day? = none
+
+pub live shown = @replay else @day
+pub live is_rewound = @replay is not none
+
 pub var is_playing = false
 pub var speed = Speed.normal
 
@@ -24,9 +31,13 @@ pub live phase: Phase = if @day.log.is_empty() {
   :daytime
 }
 
+// Everyone is in bed at dusk, unless the day has been rewound.
+pub live is_night = @phase == :dusk and not @is_rewound
+
 pub fn play() {
   if @phase == :dawn { advance() }
-  @is_playing = @phase != :dusk
+  if @is_night { rewind_to(0) }
+  @is_playing = true
 }
 
 pub fn pause() { @is_playing = false }
@@ -35,6 +46,20 @@ pub fn set_speed(chosen: Speed) { @speed = chosen }
 
 pub fn skip_to_dusk() {
   @day.run_until(minutes_in_day)
+  back_to_now()
+}
+
+// Shows an earlier minute, by living the day again from dawn.
+pub fn rewind_to(minute: Int) {
+  back_to_now()
+  if @phase == :dawn or (@phase == :daytime and minute >= @day.minute()) { return }
+  var again = @family.wake(@plan)
+  again.run_until(max(0, minute) + 1)
+  @replay = again
+}
+
+pub fn back_to_now() {
+  @replay = none
   pause()
 }
 
@@ -57,6 +82,12 @@ task run_clock {
 }
 
 fn advance() {
-  @day.run_until(@day.log.size + 1)
-  if @day.is_over() { pause() }
+  if edit @replay is some(again) {
+    again.run_until(again.log.size + 1)
+    if again.log.size == @day.log.size { @replay = none }
+  } else {
+    @day.run_until(@day.log.size + 1)
+  }
+
+  if @is_night { pause() }
 }

@@ -1,0 +1,35 @@
+.chart { --names: 5.2rem; --totals: 7.4rem; display: grid; gap: 0.6rem; padding: 0 1rem 1rem; font-size: 0.85rem; }
+.lanes { position: relative; display: grid; gap: 2px; }
+.lane { display: grid; grid-template-columns: var(--names) minmax(0, 1fr) var(--totals); align-items: center; }
+.lane > :last-child { padding-left: 0.7rem; white-space: nowrap; font-variant-numeric: tabular-nums; }
+
+.hours { color: var(--muted-foreground); font-size: 0.75rem; }
+.hours div { display: flex; justify-content: space-between; }
+.hours div span { display: flex; justify-content: center; width: 0; }
+.hours div span:first-child { justify-content: start; }
+.hours div span:last-child { justify-content: end; }
+
+.track { display: block; width: 100%; height: 15px; border-radius: 3px; background: var(--secondary); }
+.track rect { fill: var(--job); }
+.track .gap { fill: var(--gap-color); }
+.watch-lane { margin-bottom: 5px; }
+.watch-lane .track { height: 24px; }
+.overworked :is(.who, .helped) { color: var(--destructive); font-weight: 700; }
+
+.scrubber { position: absolute; inset: 1.1rem var(--totals) 0 var(--names); cursor: ew-resize; touch-action: pan-y; user-select: none; }
+.scrubber:has(:focus-visible) { outline: 2px solid var(--ring); outline-offset: 2px; border-radius: 3px; }
+.playhead { position: absolute; top: -2px; bottom: -3px; width: 2px; background: var(--foreground); }
+
+.legend { display: flex; flex-wrap: wrap; gap: 0.2rem 1rem; margin: 0; padding: 0 0 0 var(--names); list-style: none; color: var(--muted-foreground); }
+.legend li { display: flex; align-items: center; gap: 0.35rem; }
+.nobody { --job: var(--gap-color); }
+
+.gap-list { display: flex; flex-wrap: wrap; align-items: center; gap: 0.35rem; min-height: 2rem; }
+.gap-list button { color: var(--destructive); font-variant-numeric: tabular-nums; }
+
+@media (max-width: 40rem) {
+  .chart { --names: 4.4rem; --totals: 3.7rem; padding-inline: 0.7rem; font-size: 0.8rem; }
+  .hours div span:nth-child(even), .helped small { visibility: hidden; }
+  .helped { overflow: hidden; }
+  .legend { padding: 0; }
+}

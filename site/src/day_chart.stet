@@ -1,0 +1,138 @@
+// The timeline of the day: a lane for the watch, and one for each adult. Each lane is a picture in
+// which one unit across is one minute.
+import ./game
+import ./rules/jobs { Job }
+import ./rules/timeline { Minute, Span, minutes_in_day }
+import ./words
+
+const legend: List<Job> = [:watch, :babysit, :teach, :dig, :rest]
+
+pub view DayChart() {
+  live gaps = timeline.gaps(game.day.log)
+
+  <section class="chart" aria-label="Timeline">
+    <div class="lanes">
+      <div class="lane hours" aria-hidden="true">
+        <span></span>
+        <div>
+          for hour in 0..=6 { <span>{words.clock(hour * 120)}</span> }
+        </div>
+        <span>"Helped"</span>
+      </div>
+      <div class="lane watch-lane">
+        <strong>"The watch"</strong>
+        <GapStrip gaps={@gaps} minutes={game.day.log.size}/>
+        <span class="watched">
+          {words.duration(game.day.log.size - timeline.total_minutes(@gaps))}
+        </span>
+      </div>
+      for i, adult in game.day.adults key adult.meerkat.id {
+        <Lane log={game.day.log} adult={i} name={adult.meerkat.name}/>
+      }
+      if game.phase != :dawn { <Scrubber/> }
+    </div>
+    <ul class="legend">
+      <li><span class="swatch nobody"></span>"Nobody on watch"</li>
+      for job in legend {
+        <li class="job-{job.name}"><span class="swatch"></span>{words.doing(job)}</li>
+      }
+    </ul>
+    <GapList gaps={@gaps}/>
+  </section>
+}
+
+// The first `minutes` of a day's watch, with its gaps.
+pub view GapStrip(gaps: List<Span>, minutes: Int) {
+  <svg
+    class="track job-watch"
+    viewBox="0 0 {minutes_in_day} 1"
+    preserveAspectRatio="none"
+    role="img"
+    aria-label="{gaps.size.with_noun("gap", "gaps")} in the watch"
+  >
+    <rect width={minutes} height="1"/>
+    for gap in gaps {
+      <rect class="gap" x={gap.start} width={gap.length()} height="1"/>
+    }
+  </svg>
+}
+
+view Lane(log: List<Minute>, adult: Int, name: Str) {
+  live is_overworked = timeline.is_overworked(log, adult)
+
+  <div class="lane adult-lane" class.overworked={@is_overworked}>
+    <span class="who">{name}</span>
+    <svg
+      class="track"
+      viewBox="0 0 {minutes_in_day} 1"
+      preserveAspectRatio="none"
+      aria-hidden="true"
+    >
+      for job in Job.all {
+        for shift in timeline.shifts(log, adult, job) {
+          <rect class="job-{job.name}" x={shift.start} width={shift.length()} height="1"/>
+        }
+      }
+    </svg>
+    <span class="helped">
+      {words.duration(timeline.minutes_helping(log, adult))}
+      if @is_overworked { <small>" overworked"</small> }
+    </span>
+  </div>
+}
+
+// This lies over the lanes, and rewinds the day to wherever it's pressed or dragged.
+view Scrubber() {
+  var is_dragging = false
+
+  fn follow(event: PointerEvent) {
+    minute = event.x / event.width * F64(minutes_in_day)
+    game.rewind_to(minute.floor().to_int_clamped(0, minutes_in_day - 1))
+  }
+
+  <div
+    class="scrubber"
+    on.pointerdown={
+      @is_dragging = event.button == 0
+      if @is_dragging and not event.touch { follow(event) }
+    }
+    on.pointermove={if @is_dragging { follow(event) }}
+    on.pointerup={
+      if @is_dragging { follow(event) }
+      @is_dragging = false
+    }
+    on.pointercancel={@is_dragging = false}
+  >
+    <input
+      type="range"
+      class="sr-only"
+      aria-label="Rewind the day"
+      aria-valuetext={words.clock(game.shown.minute())}
+      min="0"
+      max={game.day.minute()}
+      value={game.shown.minute()}
+      on.input={game.rewind_to(value)}
+    />
+    <div
+      class="playhead"
+      style.left="{F64(game.shown.log.size) * 100.0 / F64(minutes_in_day)}%"
+    ></div>
+  </div>
+}
+
+view GapList(gaps: List<Span>) {
+  <div class="gap-list">
+    if game.phase == :dawn {
+      <p>"The timeline fills in as the day goes by. Drag along it to rewind."</p>
+    } else if gaps.is_empty() {
+      <p>"Somebody has been on watch for every minute."</p>
+    } else {
+      <p>
+        "Nobody was on watch for {words.duration(timeline.total_minutes(gaps))}. Pick a gap to see why:"
+      </p>
+      for gap in gaps {
+        <button class="small" on.click={game.rewind_to(gap.start)}>{words.span(gap)}</button>
+      }
+    }
+  </div>
+}

@@ -23,7 +23,21 @@
 
 html, body { background: light-dark(#f8efe0, #1b1512); }
 
-.page { display: grid; gap: 1rem; max-width: 92rem; margin: 0 auto; padding: 1rem 1.25rem 3rem; }
+.bar { display: block; flex: 1; height: 6px; overflow: clip; border-radius: 3px; background: var(--accent); }
+.bar > span { display: block; height: 100%; background: var(--job); }
+
+.page {
+  display: grid;
+  grid-template-columns: minmax(0, 1fr) 22.5rem;
+  gap: 0.9rem;
+  max-width: 92rem;
+  margin: 0 auto;
+  padding: 0.9rem 1.25rem 3rem;
+}
+
+.masthead { grid-column: 1 / -1; }
+.picture { position: relative; container-type: inline-size; }
+.side { padding: 0.9rem 1rem; }
 .masthead h1 { font-size: 1.9rem; }
 .masthead p { color: var(--muted-foreground); }
 

@@ -1,8 +1,11 @@
 // Somebody Has to Watch: bring up a meerkat family in which nobody assigns the jobs.
+import widgets/tooltips
 import ./controls { Controls }
 import ./day_chart { DayChart }
 import ./game
+import ./planner { Planner }
 import ./scene/scene { Scene }
+import ./stump_sites { StumpSites }
 
 view Page() {
   <main class="page">
@@ -15,9 +18,20 @@ view Page() {
       </hgroup>
     </header>
     <section class="sheet stage" aria-label="The day">
-      <Scene day={game.shown} is_night={game.is_night} pace={70.0 * game.speed.minutes_a_second}/>
+      <Picture/>
       <Controls/>
       <DayChart/>
     </section>
+    <aside class="sheet side">
+      if game.phase == :dawn { <Planner/> }
+    </aside>
+    <tooltips.Tooltips/>
   </main>
+}
+
+view Picture() {
+  <div class="picture">
+    <Scene day={game.shown} is_night={game.is_night} pace={70.0 * game.speed.minutes_a_second}/>
+    if game.phase == :dawn { <StumpSites/> }
+  </div>
 }

@@ -1,6 +1,8 @@
 // The state of the game, and the things that the player can do to it.
 import ./rules/day { Day }
 import ./rules/family { Family }
+import ./rules/land { Ground, Improvement, Patch }
+import ./rules/plan { Plan }
 import ./rules/timeline { minutes_in_day }
 
 pub type Phase = dawn | daytime | dusk
@@ -33,6 +35,32 @@ pub live phase: Phase = if @day.log.is_empty() {
 
 // Everyone is in bed at dusk, unless the day has been rewound.
 pub live is_night = @phase == :dusk and not @is_rewound
+
+// Moving to another ground gives back whatever work was planned for the last one.
+pub fn choose_ground(ground: Ground) {
+  if ground != @plan.ground { adopt(@family.plan_for(ground)) }
+}
+
+pub fn undo_building() { adopt(@family.plan_for(@plan.ground)) }
+
+pub fn improve(improvement: Improvement) {
+  var changed = @plan
+  changed.improve(improvement)
+  adopt(changed)
+}
+
+pub fn toggle_stump(patch: Patch) {
+  var changed = @plan
+  changed.toggle_stump(patch)
+  adopt(changed)
+}
+
+// A plan can only be changed at dawn, or a rewind would show a day that never happened.
+fn adopt(take changed: Plan) {
+  if @phase != :dawn { return }
+  @plan = changed
+  @day = @family.wake(@plan)
+}
 
 pub fn play() {
   if @phase == :dawn { advance() }

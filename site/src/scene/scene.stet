@@ -1,5 +1,6 @@
 // The picture of the family on its ground.
 import ../rules/day { Day }
+import ../rules/land { Ground }
 import ./burrow { Cutaway }
 import ./cast { Cast }
 import ./landscape { Landscape, Stump }
@@ -23,5 +24,13 @@ pub view Scene(day: Day, is_night: Bool, pace: F64) {
       <Cutaway burrow={day.site.burrow}/>
     </g>
     <Cast marks={staging.marks(day, is_night)} pace={pace}/>
+  </svg>
+}
+
+// A glimpse of a ground's skyline.
+pub view Thumbnail(ground: Ground) {
+  <svg class="scene ground-{ground.name}" viewBox="0 70 800 215" aria-hidden="true">
+    <rect width={width} height={height} fill="#c4dfe6"/>
+    <Landscape ground={ground} food={0}/>
   </svg>
 }

@@ -1,0 +1,21 @@
+.planner { display: grid; gap: 0.55rem; }
+.planner > button { justify-self: start; }
+header { display: flex; align-items: center; justify-content: space-between; margin-top: 0.4rem; }
+h3 { font-size: 1.05rem; }
+
+.grounds { display: grid; grid-template-columns: 1fr 1fr; gap: 0.55rem; }
+.ground { position: relative; display: grid; gap: 0; overflow: clip; padding: 0 0 0.45rem; border: 1px solid var(--border); border-radius: 10px; text-align: left; font-size: 0.8rem; }
+.ground:hover { border-color: var(--primary); }
+.ground[aria-pressed="true"] { border-color: var(--primary); background: var(--selected); box-shadow: 0 0 0 2px var(--primary); }
+.ground strong { padding: 0.35rem 0.55rem 0; font-size: 0.875rem; }
+.facts { display: grid; padding: 0 0.55rem; color: var(--muted-foreground); }
+.flags { position: absolute; inset: 0.25rem 0.25rem auto; display: flex; flex-wrap: wrap; gap: 0.2rem; }
+.food { display: flex; align-items: center; gap: 0.4rem; white-space: nowrap; --job: var(--success-mark); }
+
+ul { display: grid; margin: 0; padding: 0; list-style: none; }
+li { display: flex; align-items: center; justify-content: space-between; gap: 0.6rem; margin: 0; padding: 0.4rem 0; border-top: 1px solid var(--border); }
+li small { display: block; color: var(--muted-foreground); line-height: 1.35; }
+li button { flex: none; min-width: 4.6rem; }
+.overlooked { color: var(--foreground); }
+.level i { display: inline-block; width: 0.6rem; height: 0.6rem; margin-left: 0.3rem; border: 1.5px solid var(--primary); border-radius: 50%; }
+.level .built { background: var(--primary); }

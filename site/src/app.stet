@@ -4,6 +4,7 @@ import ./controls { Controls }
 import ./day_chart { DayChart }
 import ./game
 import ./planner { Planner }
+import ./roster { Roster }
 import ./scene/scene { Scene }
 import ./stump_sites { StumpSites }
 
@@ -23,7 +24,7 @@ view Page() {
       <DayChart/>
     </section>
     <aside class="sheet side">
-      if game.phase == :dawn { <Planner/> }
+      if game.phase == :dawn { <Planner/> } else { <Roster/> }
     </aside>
     <tooltips.Tooltips/>
   </main>

@@ -37,7 +37,8 @@ html, body { background: light-dark(#f8efe0, #1b1512); }
 
 .masthead { grid-column: 1 / -1; }
 .picture { position: relative; container-type: inline-size; }
-.side { padding: 0.9rem 1rem; }
+.side { display: grid; align-content: start; gap: 1rem; padding: 0.9rem 1rem; }
+.page :where(p, h2, h3) { margin: 0; }
 .masthead h1 { font-size: 1.9rem; }
 .masthead p { color: var(--muted-foreground); }
 

@@ -4,6 +4,7 @@ import ./controls { Controls }
 import ./day_chart { DayChart }
 import ./game
 import ./planner { Planner }
+import ./raid_notes { Caption, RaidList }
 import ./roster { Roster }
 import ./scene/scene { Scene }
 import ./stump_sites { StumpSites }
@@ -24,7 +25,12 @@ view Page() {
       <DayChart/>
     </section>
     <aside class="sheet side">
-      if game.phase == :dawn { <Planner/> } else { <Roster/> }
+      if game.phase == :dawn {
+        <Planner/>
+      } else {
+        <Roster/>
+        <RaidList/>
+      }
     </aside>
     <tooltips.Tooltips/>
   </main>
@@ -34,5 +40,6 @@ view Picture() {
   <div class="picture">
     <Scene day={game.shown} is_night={game.is_night} pace={70.0 * game.speed.minutes_a_second}/>
     if game.phase == :dawn { <StumpSites/> }
+    <Caption/>
   </div>
 }

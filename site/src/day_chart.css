@@ -16,6 +16,11 @@
 .watch-lane .track { height: 24px; }
 .overworked :is(.who, .helped) { color: var(--destructive); font-weight: 700; }
 
+i { width: 9px; height: 9px; border: 1.5px solid #fff; outline: 1px solid #2b1d16; rotate: 45deg; background: #2b1d16; }
+i.foiled { background: #ffd24d; }
+.raid-marks { position: absolute; inset: 1.75rem var(--totals) auto var(--names); }
+.raid-marks i { position: absolute; translate: -50%; }
+
 .scrubber { position: absolute; inset: 1.1rem var(--totals) 0 var(--names); cursor: ew-resize; touch-action: pan-y; user-select: none; }
 .scrubber:has(:focus-visible) { outline: 2px solid var(--ring); outline-offset: 2px; border-radius: 3px; }
 .playhead { position: absolute; top: -2px; bottom: -3px; width: 2px; background: var(--foreground); }

@@ -29,6 +29,11 @@ pub view DayChart() {
       for i, adult in game.day.adults key adult.meerkat.id {
         <Lane log={game.day.log} adult={i} name={adult.meerkat.name}/>
       }
+      <div class="raid-marks" aria-hidden="true">
+        for raid in game.day.raids {
+          <i class.foiled={raid.is_foiled()} style.left="{percent_of_day(raid.minute)}%"></i>
+        }
+      </div>
       if game.phase != :dawn { <Scrubber/> }
     </div>
     <ul class="legend">
@@ -36,10 +41,14 @@ pub view DayChart() {
       for job in legend {
         <li class="job-{job.name}"><span class="swatch"></span>{words.doing(job)}</li>
       }
+      <li><i class="foiled"></i>"Predator foiled"</li>
+      <li><i></i>"Predator missed"</li>
     </ul>
     <GapList gaps={@gaps}/>
   </section>
 }
+
+fn percent_of_day(minute: Int) -> F64 { F64(minute) * 100.0 / F64(minutes_in_day) }
 
 // The first `minutes` of a day's watch, with its gaps.
 pub view GapStrip(gaps: List<Span>, minutes: Int) {
@@ -113,10 +122,7 @@ view Scrubber() {
       value={game.shown.minute()}
       on.input={game.rewind_to(value)}
     />
-    <div
-      class="playhead"
-      style.left="{F64(game.shown.log.size) * 100.0 / F64(minutes_in_day)}%"
-    ></div>
+    <div class="playhead" style.left="{percent_of_day(game.shown.log.size)}%"></div>
   </div>
 }
 

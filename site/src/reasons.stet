@@ -15,6 +15,7 @@ pub fn why(day: Day, index: Int) -> Text {
     :babysit => "Keeping cobras out of the nursery"
     :teach => lesson_plan(day, adult)
     _ if adult.belly < jobs.hungry_below => "Too hungry to look up"
+    _ if day.scare() is not none => "Lying low until the danger passes"
     else => holding_back(adult, crew.openings_for(day.adults, index, day.needs()))
   }
 }

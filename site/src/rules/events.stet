@@ -15,5 +15,7 @@ pub data Raid {
   victim: Meerkat?,
 }
 
+pub fn Raid.is_foiled(self) -> Bool { @ending is :alarm | :driven_off }
+
 // For this long after a predator comes, nobody gets any digging done.
 pub const scare_minutes = 14

@@ -5,6 +5,7 @@ import ./burrow { Cutaway }
 import ./cast { Cast }
 import ./landscape { Landscape, Stump }
 import ./layout { height, patch_x, stump_row, width }
+import ./predators { Raider }
 import ./sky { Sky }
 import ./staging
 
@@ -24,6 +25,9 @@ pub view Scene(day: Day, is_night: Bool, pace: F64) {
       <Cutaway burrow={day.site.burrow}/>
     </g>
     <Cast marks={staging.marks(day, is_night)} pace={pace}/>
+    if day.scare() is some(raid) and not is_night {
+      <Raider key={raid.minute} raid={raid} minute={day.minute()} target_x={staging.party_x(day)}/>
+    }
   </svg>
 }
 

@@ -1,0 +1,48 @@
+import test_tabs { css, open_tab }
+import ./rules/family { Family }
+
+test "each way that a raid can go has its own story" {
+  members = Family(1).members
+  seen = Raid { minute: 0, predator: :eagle, ending: :alarm, defender: "Kito", victim: none }
+  expect story(seen) == "Kito spots an eagle and barks the alarm."
+  expect story(Raid { ..seen, predator: :cobra, ending: :driven_off })
+    == "Kito drives a cobra from the nursery."
+  expect story(Raid { ..seen, ending: :near_miss })
+    == "Kito, with no stump, misses an eagle. It's a narrow escape."
+  unseen = Raid { ..seen, predator: :jackal, ending: :strike, defender: none, victim: members[0] }
+  expect story(unseen) == "Nobody is watching for a jackal. Marula is hurt."
+  expect story(Raid { ..unseen, predator: :cobra, victim: members[9] })
+    == "A cobra finds the nursery unminded. Dot is taken."
+}
+
+test "the promised predators all come, and each can be seen again" with test_tabs {
+  tab = open_tab("/")
+  tab.click("Dry Riverbed")
+  tab.click("Start the day")
+  tab.click("Skip to dusk")
+  (times, stories) = (tab.texts(css(".raids button")), tab.texts(css(".raids span")))
+  expect times.size == 5 and tab.count(css(".raider")) == 0
+  for i, time in times {
+    tab.click("Rewind to {time}")
+    expect tab.texts(css(".caption")) == [stories[i]]
+    predator = Predator.all.first_where(predator => stories[i].contains(predator.name))
+    expect tab.count(css(".raider.{predator?.name else "unnamed"}")) == 1
+  }
+}
+
+test "the caption names the lookout, or says that there's none" with test_tabs {
+  tab = open_tab("/")
+  tab.click("Start the day")
+  tab.click("Skip to dusk")
+  var captions = Set<Text>()
+  for minute in 0..720 by 20 {
+    tab.type("Rewind the day", "{minute}")
+    if tab.count(css(".raider")) > 0 { continue }
+    lookout = tab.texts(css(".actor.job-watch .name")).first()
+    expected = if lookout is some(name) { "{name} is on watch" } else { "Nobody is on watch!" }
+    expect tab.texts(css(".caption")) == [expected]
+    captions.add(expected)
+  }
+
+  expect captions.has("Nobody is on watch!") and captions.size > 1
+}

@@ -48,7 +48,7 @@ fn flee(percent: Int, edit rng: Rng) -> Ending {
 pub fn pick_predator(ground: Ground, has_infants: Bool, edit rng: Rng) -> Predator {
   claim if result == :cobra { has_infants }
 
-  cobra_chance = if ground == :grove { 0.4 } else { 0.15 }
+  cobra_chance = if ground == :grove { 0.25 } else { 0.1 }
   if has_infants and rng.chance(cobra_chance) { return :cobra }
   jackal_chance = if ground == :riverbed { 0.75 } else { 0.3 }
   if rng.chance(jackal_chance) { :jackal } else { :eagle }

@@ -10,7 +10,7 @@ const grub = 30
 
 // A warm night leaves more of yesterday's supper.
 pub fn belly_at_dawn(burrow: Burrow, edit rng: Rng) -> Belly {
-  340 + 60 * burrow.chamber + rng.below(220)
+  350 + 70 * burrow.chamber + rng.below(280)
 }
 
 // The chance, in thousandths, that a minute of digging turns up a grub.

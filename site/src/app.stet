@@ -5,7 +5,10 @@ import ./day_chart { DayChart }
 import ./game
 import ./planner { Planner }
 import ./raid_notes { Caption, RaidList }
+import ./reports { DuskReport, MorningNews }
 import ./roster { Roster }
+import ./rules/family { weeks_in_season }
+import ./rules/records
 import ./scene/scene { Scene }
 import ./stump_sites { StumpSites }
 
@@ -18,6 +21,7 @@ view Page() {
           "Nobody assigns jobs in a meerkat family. The well-fed volunteer, and the hungry dig."
         </p>
       </hgroup>
+      <Tally/>
     </header>
     <section class="sheet stage" aria-label="The day">
       <Picture/>
@@ -26,7 +30,11 @@ view Page() {
     </section>
     <aside class="sheet side">
       if game.phase == :dawn {
+        <MorningNews/>
         <Planner/>
+      } else if game.is_night {
+        <DuskReport/>
+        <RaidList/>
       } else {
         <Roster/>
         <RaidList/>
@@ -36,9 +44,31 @@ view Page() {
   </main>
 }
 
+view Tally() {
+  <dl class="tally">
+    <div>
+      <dt>"Season {game.family.season()}"</dt>
+      <dd>"Week {game.family.week_of_season()} of {weeks_in_season}"</dd>
+    </div>
+    <div><dt>"Adults"</dt><dd>{game.day.adults.size}</dd></div>
+    <div><dt>"Pups"</dt><dd>{game.day.pups.size}</dd></div>
+    <div>
+      <dt>"Watch kept"</dt>
+      <dd>
+        if game.season.is_empty() { "–" } else { "{records.watched_percent(game.season)}%" }
+      </dd>
+    </div>
+  </dl>
+}
+
 view Picture() {
   <div class="picture">
-    <Scene day={game.shown} is_night={game.is_night} pace={70.0 * game.speed.minutes_a_second}/>
+    <Scene
+      key={game.family.week}
+      day={game.shown}
+      is_night={game.is_night}
+      pace={70.0 * game.speed.minutes_a_second}
+    />
     if game.phase == :dawn { <StumpSites/> }
     <Caption/>
   </div>

@@ -1,13 +1,7 @@
 import test_tabs { BrowserTab, css, open_tab, wait }
+import ./playing { at_dusk }
 
 with test_tabs
-
-fn at_dusk() -> BrowserTab {
-  tab = open_tab("/")
-  tab.click("Start the day")
-  tab.click("Skip to dusk")
-  tab
-}
 
 // Reads back the minutes that some bars cover, which are those that match `selector`.
 fn covered(tab: BrowserTab, lane: Str, bar: Str) -> Set<Int> {

@@ -3,6 +3,7 @@ import ./rules/day { Day }
 import ./rules/family { Family }
 import ./rules/land { Ground, Improvement, Patch }
 import ./rules/plan { Plan }
+import ./rules/records { Record }
 import ./rules/timeline { minutes_in_day }
 
 pub type Phase = dawn | daytime | dusk
@@ -35,6 +36,13 @@ pub live phase: Phase = if @day.log.is_empty() {
 
 // Everyone is in bed at dusk, unless the day has been rewound.
 pub live is_night = @phase == :dusk and not @is_rewound
+
+// The weeks of this season whose day is over.
+pub live season: List<Record> = if @phase == :dusk {
+  @family.records + [records.of_day(@family.week_of_season(), @day)]
+} else {
+  @family.records
+}
 
 // Moving to another ground gives back whatever work was planned for the last one.
 pub fn choose_ground(ground: Ground) {
@@ -89,6 +97,18 @@ pub fn rewind_to(minute: Int) {
 pub fn back_to_now() {
   @replay = none
   pause()
+}
+
+pub fn next_week() {
+  if @phase != :dusk { return }
+  @family.pass_week(@plan, @day)
+  begin_morning()
+}
+
+fn begin_morning() {
+  back_to_now()
+  @plan = @family.plan_for(@family.last_ground)
+  @day = @family.wake(@plan)
 }
 
 task run_clock {

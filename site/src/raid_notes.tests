@@ -1,4 +1,5 @@
 import test_tabs { css, open_tab }
+import ./playing { at_dusk }
 import ./rules/family { Family }
 
 test "each way that a raid can go has its own story" {
@@ -31,9 +32,7 @@ test "the promised predators all come, and each can be seen again" with test_tab
 }
 
 test "the caption names the lookout, or says that there's none" with test_tabs {
-  tab = open_tab("/")
-  tab.click("Start the day")
-  tab.click("Skip to dusk")
+  tab = at_dusk()
   var captions = Set<Text>()
   for minute in 0..720 by 20 {
     tab.type("Rewind the day", "{minute}")

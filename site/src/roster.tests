@@ -1,11 +1,10 @@
-import test_tabs { css, open_tab }
+import test_tabs { css }
+import ./playing { at_dusk }
 
 with test_tabs
 
 test "all day long, the roster agrees with the picture, and the hungry are digging" {
-  tab = open_tab("/")
-  tab.click("Start the day")
-  tab.click("Skip to dusk")
+  tab = at_dusk()
   var seen = Set<Text>()
   for minute in 0..720 by 9 {
     tab.type("Rewind the day", "{minute}")

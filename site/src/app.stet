@@ -1,4 +1,6 @@
 // Somebody Has to Watch: bring up a meerkat family in which nobody assigns the jobs.
+import icons { Icon }
+import widgets/dialog
 import widgets/tooltips
 import ./controls { Controls }
 import ./day_chart { DayChart }
@@ -40,8 +42,26 @@ view Page() {
         <RaidList/>
       }
     </aside>
+    <footer class="colophon">
+      <p>"Your family is saved in this browser."</p>
+      <button class="ghost small" on.click={await ask_to_start_over()}>
+        <Icon name={icons.rotate_ccw}/>"Start a new family"
+      </button>
+    </footer>
     <tooltips.Tooltips/>
+    <dialog.ConfirmDialog/>
   </main>
+}
+
+fn ask_to_start_over() {
+  game.pause()
+  is_sure = await dialog.confirm(
+    "Leave this family?",
+    detail: "Its pups, burrows and stumps will be gone for good.",
+    accept: "Start over",
+    is_destructive: true,
+  )
+  if is_sure { game.start_over() }
 }
 
 view Tally() {
@@ -64,7 +84,7 @@ view Tally() {
 view Picture() {
   <div class="picture">
     <Scene
-      key={game.family.week}
+      key="{game.family.seed} {game.family.week}"
       day={game.shown}
       is_night={game.is_night}
       pace={70.0 * game.speed.minutes_a_second}

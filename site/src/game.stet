@@ -1,10 +1,12 @@
 // The state of the game, and the things that the player can do to it.
+import storage
 import ./rules/day { Day }
 import ./rules/family { Family }
 import ./rules/land { Ground, Improvement, Patch }
 import ./rules/plan { Plan }
 import ./rules/records { Record }
 import ./rules/timeline { minutes_in_day }
+import ./saving { Save }
 
 pub type Phase = dawn | daytime | dusk
 
@@ -13,9 +15,15 @@ pub table Speed | label: Str | minutes_a_second: F64 {
   fast          | "4×"       | 24.0
 }
 
-pub var family = Family(u32(Random.below(1_000_000_000)))
-pub var plan = @family.plan_for(@family.last_ground)
-pub var day = @family.wake(@plan)
+var first_game = new_game()
+
+// When another tab plays on, this one stops and follows it.
+live saved =
+  storage.slot("somebody-has-to-watch", @first_game, on.outside_change: follow_other_tab())
+
+pub var family = @saved.value.family
+pub var plan = @saved.value.plan
+pub var day = @saved.value.day()
 
 // An earlier minute of the same day, while the player is looking back at it.
 var replay: Day? = none
@@ -68,6 +76,7 @@ fn adopt(take changed: Plan) {
   if @phase != :dawn { return }
   @plan = changed
   @day = @family.wake(@plan)
+  save()
 }
 
 pub fn play() {
@@ -76,7 +85,10 @@ pub fn play() {
   @is_playing = true
 }
 
-pub fn pause() { @is_playing = false }
+pub fn pause() {
+  @is_playing = false
+  save()
+}
 
 pub fn set_speed(chosen: Speed) { @speed = chosen }
 
@@ -102,13 +114,30 @@ pub fn back_to_now() {
 pub fn next_week() {
   if @phase != :dusk { return }
   @family.pass_week(@plan, @day)
-  begin_morning()
+  load(saving.at_dawn(@family))
+  save()
 }
 
-fn begin_morning() {
-  back_to_now()
-  @plan = @family.plan_for(@family.last_ground)
-  @day = @family.wake(@plan)
+pub fn start_over() {
+  load(new_game())
+  save()
+}
+
+fn new_game() -> Save { saving.at_dawn(Family(u32(Random.below(1_000_000_000)))) }
+
+fn follow_other_tab() { load(copy @saved.value) }
+
+fn load(take game: Save) {
+  @day = game.day()
+  @family = game.family
+  @plan = game.plan
+  @replay = none
+  @is_playing = false
+}
+
+fn save() {
+  game = Save { family: @family, plan: @plan, minutes: @day.log.size }
+  if @saved.found != game { @saved.set(game) }
 }
 
 task run_clock {
@@ -135,6 +164,7 @@ fn advance() {
     if again.log.size == @day.log.size { @replay = none }
   } else {
     @day.run_until(@day.log.size + 1)
+    if @day.minute() % 30 == 0 { save() }
   }
 
   if @is_night { pause() }

@@ -1,0 +1,73 @@
+import test_tabs { css, open_tab, wait }
+import ./playing { at_dusk, play_day }
+
+with test_tabs
+
+test "a half-made plan survives a reload" {
+  tab = open_tab("/")
+  tab.click("Salt Pan")
+  tab.click("Stump on patch 2")
+  tab.reload()
+  expect tab.attribute("Salt Pan", "aria-pressed") == "true"
+  expect tab.texts(css(".work")) == ["2 work left"] and tab.count(css(".stump")) == 1
+}
+
+test "a paused day comes back just as it was, and a running one from the last half hour" {
+  tab = open_tab("/")
+  tab.click("Start the day")
+  tab.reload()
+  expect tab.is_visible("Play") and not tab.is_visible("Salt Pan")
+  tab.click("Play")
+  wait(7s)
+  tab.reload()
+  expect tab.texts(css(".clock")) == ["06:30"]
+  tab.click("Play")
+  wait(1s)
+  tab.click("Pause")
+  before = tab.screen()
+  tab.reload()
+  expect tab.screen() == before
+}
+
+test "a reload at dusk can't change how the day went, even in the middle of a rewind" {
+  tab = at_dusk()
+  before = tab.screen()
+  tab.type("Rewind the day", "100")
+  tab.reload()
+  expect tab.screen() == before
+  tab.click("On to week 2")
+  tab.reload()
+  expect tab.is_visible("Week 2 of 12")
+}
+
+test "a tab that's playing stops and follows another that gets ahead" {
+  first = open_tab("/")
+  first.click("Start the day")
+  second = open_tab("/")
+  second.click("Skip to dusk")
+  second.click("On to week 2")
+  wait(6s)
+  expect first.is_visible("Week 2 of 12") and first.is_visible("Start the day")
+  first.click("Salt Pan")
+  expect second.attribute("Salt Pan", "aria-pressed") == "true"
+}
+
+test "a save that can't be read gives way to a new family" {
+  tab = at_dusk()
+  tab.store(:local, "somebody-has-to-watch", `{"family": 7}`)
+  tab.reload()
+  play_day(tab)
+  expect tab.is_visible("On to week 2")
+}
+
+test "starting over asks first" {
+  tab = at_dusk()
+  tab.click("On to week 2")
+  tab.click("Start a new family")
+  tab.press("escape")
+  expect tab.is_visible("Week 2 of 12")
+  tab.click("Start a new family")
+  tab.click("Start over")
+  tab.reload()
+  expect tab.is_visible("Week 1 of 12") and tab.texts(css(".work")) == ["3 work left"]
+}

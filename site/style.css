@@ -40,6 +40,8 @@ html, body { background: light-dark(#f8efe0, #1b1512); }
 .tally dt { color: var(--muted-foreground); font-size: 0.8rem; font-weight: 400; }
 .tally dd { margin: 0; font: 700 1.25rem var(--font-heading); font-variant-numeric: lining-nums; white-space: nowrap; }
 .colophon { grid-column: 1 / -1; display: flex; flex-wrap: wrap; align-items: center; justify-content: space-between; color: var(--muted-foreground); font-size: 0.85rem; }
+.notebook { grid-column: 1 / -1; display: grid; gap: 0.9rem; padding: 0.5rem 1rem 1.1rem; }
+.notebook > * { min-width: 0; margin: 0; }
 .picture { position: relative; container-type: inline-size; }
 .side { display: grid; align-content: start; gap: 1rem; padding: 0.9rem 1rem; }
 .page :where(p, h2, h3) { margin: 0; }

@@ -5,6 +5,7 @@ import widgets/tooltips
 import ./controls { Controls }
 import ./day_chart { DayChart }
 import ./game
+import ./notebook { Notebook }
 import ./planner { Planner }
 import ./raid_notes { Caption, RaidList }
 import ./reports { DuskReport, MorningNews }
@@ -42,6 +43,7 @@ view Page() {
         <RaidList/>
       }
     </aside>
+    <Notebook/>
     <footer class="colophon">
       <p>"Your family is saved in this browser."</p>
       <button class="ghost small" on.click={await ask_to_start_over()}>

@@ -1,0 +1,27 @@
+.school { display: grid; gap: 0.6rem; }
+.school > p { max-width: 48rem; }
+.line { display: grid; grid-template-columns: 12.5rem minmax(0, 1fr) 18rem; align-items: center; gap: 0.3rem 1.2rem; }
+.who { display: flex; align-items: center; gap: 0.6rem; }
+small { display: block; color: var(--muted-foreground); }
+.playback { padding-top: 0.7rem; border-top: 1px solid var(--border); }
+.playback input { width: calc(100% * 12 / 13 + 1rem); margin: 0 auto; }
+
+.scale { display: grid; grid-template-columns: repeat(13, minmax(0, 1fr)); }
+.band { display: flex; flex-wrap: wrap; align-items: center; justify-content: center; column-gap: 0.4rem; padding: 0.3rem 0; background: #f8e9cd; color: #45290f; line-height: 1.2; text-align: center; }
+.band:first-child { border-radius: 8px 0 0 8px; }
+.band:nth-child(2) { background: #f3d29c; }
+.band:last-child { border-radius: 0 8px 8px 0; background: #edb27e; }
+.band svg { width: 3rem; }
+.band b { text-transform: capitalize; }
+.band small { color: inherit; }
+
+.ladder { height: 1.9rem; place-items: center; border-radius: 8px; background: linear-gradient(90deg, #f8e9cd calc(500% / 13), #f3d29c 0 calc(800% / 13), #edb27e 0); }
+i { grid-row: 1; display: block; width: 1.3rem; height: 1.3rem; border: 2px solid #8a6540; border-radius: 50%; }
+i.voice { width: 0.8rem; height: 0.8rem; border: 0; background: #7a44ab; }
+.key, .key span { display: flex; align-items: center; gap: 0.35rem; color: var(--muted-foreground); }
+.key { gap: 1rem; }
+
+@media (max-width: 55rem) {
+  .line { grid-template-columns: minmax(0, 1fr); }
+  .pupil { padding-top: 0.4rem; }
+}

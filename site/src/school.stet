@@ -1,0 +1,108 @@
+// The pups' voices, and the lessons that they bring.
+import icons { Icon }
+import ./game
+import ./rules/events { Lesson }
+import ./rules/lessons { Outcome, Prey, live_from, prey_for, stingless_from }
+import ./rules/meerkats { Meerkat }
+import ./scene/cast { Scorpion }
+import ./voices
+
+const oldest_voice = 13
+
+pub view School() {
+  live pupils = game.shown.pups.map(pup => pup.meerkat).filter(pup => not pup.is_in_nursery())
+
+  <div class="school">
+    <p>
+      "A teacher can't tell how old a pup is, only how old it sounds. So a squeaky pup is kept on dead prey long after it's ready, and a gruff one gets stung."
+    </p>
+    <div class="line">
+      <p class="key"><span><i class="voice"></i>"Sounds"</span><span><i></i>"True age"</span></p>
+      <div class="scale bands">
+        <Band prey={:dead} from={1} to={stingless_from - 1}/>
+        <Band prey={:stingless} from={stingless_from} to={live_from - 1}/>
+        <Band prey={:live} from={live_from} to={oldest_voice}/>
+      </div>
+    </div>
+    for pup in @pupils {
+      <Pupil pup={pup} lessons={game.shown.lessons.filter(lesson => lesson.pup.id == pup.id)}/>
+    }
+    if @pupils.is_empty() {
+      <p class="muted">"No pups are out with the family this week."</p>
+    }
+    <Playback/>
+  </div>
+}
+
+view Band(prey: Prey, from: Int, to: Int) {
+  <div class="band" style.grid-column="{from} / {to + 1}">
+    <svg viewBox="-20 -18 40 28" aria-hidden="true"><Scorpion prey={prey}/></svg>
+    <span><b>{prey.name}</b><small>"{from}–{to} weeks"</small></span>
+  </div>
+}
+
+view Pupil(pup: Meerkat, lessons: List<Lesson>) {
+  <div class="line pupil">
+    <div class="who">
+      <button
+        class="icon"
+        aria-label="Listen to {pup.name}"
+        on.click={voices.play_call(pup.sounds_weeks())}
+      >
+        <Icon name={icons.volume_2}/>
+      </button>
+      <p>
+        <strong>{pup.name}</strong>
+        <small class="ages">"{pup.age_weeks} weeks old, sounds {pup.sounds_weeks()}"</small>
+      </p>
+    </div>
+    <div class="scale ladder" aria-hidden="true">
+      <i class="age" style.grid-column="{pup.age_weeks}"></i>
+      <i class="voice" style.grid-column="{pup.sounds_weeks()}"></i>
+    </div>
+    <p>
+      <span class="diet">"Gets a {prey_for(pup.sounds_weeks()).label}. Skill {pup.skill}%."</span>
+      <small class="results">{results(lessons)}</small>
+    </p>
+  </div>
+}
+
+fn results(lessons: [Lesson]) -> Text {
+  if lessons.is_empty() { return "No lessons yet today" }
+  counts = Outcome.all.filter_map(outcome => {
+    count = lessons.count(lesson => lesson.outcome == outcome)
+    if count == 0 { none } else { "{count} {describe(outcome)}" }
+  })
+
+  "Today: {counts.join(", ")}"
+}
+
+table describe(outcome: Outcome) -> Str {
+  :learned  => "handled"
+  :too_easy => "too easy"
+  :escaped  => "got away"
+  :stung    => "stung back"
+}
+
+// This is the experiment that showed the rule in wild meerkats, with a loudspeaker in the sand.
+view Playback() {
+  var weeks = 4
+
+  <div class="line playback">
+    <div class="who">
+      <button class="icon" aria-label="Play the recording" on.click={voices.play_call(@weeks)}>
+        <Icon name={icons.speaker}/>
+      </button>
+      <p><strong>"Try a recording"</strong><small>"No pup, just a call"</small></p>
+    </div>
+    <input
+      type="range"
+      aria-label="Age of the recorded call"
+      min="1"
+      max={oldest_voice}
+      value={edit @weeks}
+      on.change={voices.play_call(@weeks)}
+    />
+    <p role="status">"A {@weeks}-week call would fetch a {prey_for(@weeks).label}."</p>
+  </div>
+}

@@ -1,0 +1,48 @@
+import test_tabs { css, open_tab }
+import ./playing { build_stumps, play_day }
+import ./rules/family { Family }
+
+test "three pups of one age get three kinds of prey, by their voices" with test_tabs {
+  tab = open_tab("/")
+  expect tab.texts(css(".pupil .ages"))
+    == ["7 weeks old, sounds 5", "7 weeks old, sounds 7", "7 weeks old, sounds 9"]
+  expect tab.texts(css(".pupil .diet")) == [
+    "Gets a dead scorpion. Skill 38%.",
+    "Gets a stingless scorpion. Skill 42%.",
+    "Gets a live scorpion. Skill 42%.",
+  ]
+  expect tab.texts(css(".band small")) == ["1–5 weeks", "6–8 weeks", "9–13 weeks"]
+  expect tab.count(css(`.pupil .age[style*="7"]`)) == 3
+  expect [5, 7, 9].all(weeks => tab.count(css(".pupil .voice[style*=\"{weeks}\"]")) == 1)
+}
+
+test "a squeaky pup learns nothing from prey that's too easy, until its voice breaks"
+    with test_tabs {
+  tab = open_tab("/")
+  tab.click("Salt Pan")
+  build_stumps(tab)
+  play_day(tab)
+  results = tab.texts(css(".pupil .results"))
+  expect results[0].ends_with("too easy") and not results[0].contains(",")
+  expect results[1].contains("handled") and results[2].contains("stung back")
+  tab.click("On to week 2")
+  expect tab.texts(css(".pupil .diet"))[0] == "Gets a stingless scorpion. Skill 38%."
+  expect tab.texts(css(".pupil .results"))[0] == "No lessons yet today"
+}
+
+test "a recording fetches prey just as a pup does" with test_tabs {
+  tab = open_tab("/")
+  tab.click("Listen to Pip")
+  for (weeks, prey) in [(5, "dead"), (6, "stingless"), (9, "live")] {
+    tab.type("Age of the recorded call", "{weeks}")
+    tab.click("Play the recording")
+    expect tab.is_visible("A {weeks}-week call would fetch a {prey} scorpion.")
+  }
+}
+
+test "a day's lessons are counted by how they went" {
+  pup = Family(1).members[6]
+  lesson = Lesson { minute: 0, teacher: "Sabi", pup, prey: :live, outcome: :stung }
+  expect results([lesson, Lesson { ..lesson, outcome: :learned }, lesson])
+    == "Today: 1 handled, 2 stung back"
+}

@@ -1,9 +1,11 @@
 // The tabs under the game, which go into more detail.
 import widgets/tabs
+import ./family_table { FamilyTable }
 import ./school { School }
 
 table Topic | label: Str {
   lessons   | "Lessons"
+  family | "Family"
 }
 
 pub view Notebook() {
@@ -22,6 +24,7 @@ pub view Notebook() {
     <tabs.Panel id="notebook">
       match @topic {
         :lessons => <School/>
+        :family => <FamilyTable/>
       }
     </tabs.Panel>
   </section>

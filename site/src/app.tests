@@ -33,3 +33,11 @@ test "at dusk the clock stops, and everyone goes to bed" {
   expect tab.texts(css(".clock")) == ["18:00"]
   expect tab.count(css(".figure.sleep")) == tab.count(css(".figure"))
 }
+
+test "the field guide gives the game's own numbers" {
+  tab = open_tab("/")
+  tab.click("Field guide")
+  for fact in ["Below 40% full", "From 60% the keenest", "more than 5 h 30", "a watch of 85%"] {
+    expect tab.has_text(css(".guide"), fact)
+  }
+}

@@ -1,11 +1,15 @@
 // The tabs under the game, which go into more detail.
 import widgets/tabs
 import ./family_table { FamilyTable }
+import ./field_guide { FieldGuide }
 import ./school { School }
+import ./season_chart { SeasonChart }
 
 table Topic | label: Str {
   lessons   | "Lessons"
-  family | "Family"
+  family    | "Family"
+  season    | "Season"
+  guide     | "Field guide"
 }
 
 pub view Notebook() {
@@ -25,6 +29,8 @@ pub view Notebook() {
       match @topic {
         :lessons => <School/>
         :family => <FamilyTable/>
+        :season => <SeasonChart/>
+        :guide => <FieldGuide/>
       }
     </tabs.Panel>
   </section>

@@ -1,0 +1,27 @@
+import test_tabs { css, open_tab }
+import ./playing { play_day }
+
+test "each day is added at dusk, with its own ground and gaps" with test_tabs {
+  tab = open_tab("/")
+  tab.click("Season")
+  var scores = List<Text>(), gaps = List<Int>()
+  for week, ground in ["Salt Pan", "Dry Riverbed"] {
+    expect tab.count(css(".season li")) == week
+    tab.click(ground)
+    play_day(tab)
+    scores.extend(tab.texts(css(".score strong")))
+    gaps.push(tab.count(css(".gap-list button")))
+    tab.click("On to week {week + 2}")
+  }
+
+  expect tab.texts(css(".when")) == ["Week 1 Salt Pan", "Week 2 Dry Riverbed"]
+  expect tab.texts(css(".kept")) == scores and scores[0] != scores[1]
+  expect [1, 2].map(row => tab.count(css(".season li:nth-child({row}) .gap"))) == gaps
+}
+
+test "a day's toll names only what happened" {
+  calm = Record { week: 1, ground: :pan, gaps: [], overworked: [], hurt: [], lost: [], lessons: 0 }
+  expect toll(calm) == ""
+  expect toll(Record { ..calm, lost: ["Dot"], overworked: ["Tandi", "Sabi"] })
+    == "Dot lost. Tandi and Sabi overworked."
+}

@@ -37,7 +37,7 @@ test "at dusk the clock stops, and everyone goes to bed" {
 test "the field guide gives the game's own numbers" {
   tab = open_tab("/")
   tab.click("Field guide")
-  for fact in ["Below 40% full", "From 60% the keenest", "more than 5 h 30", "a watch of 85%"] {
+  for fact in ["Below 40% full", "From 60% the keenest", "more than 5 h 30", "a watch of 90%"] {
     expect tab.has_text(css(".guide"), fact)
   }
 }

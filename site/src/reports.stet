@@ -1,14 +1,16 @@
 // The news at dawn, and the report at dusk.
 import icons { Icon }
 import ./game
-import ./rules/family { News }
+import ./rules/family { News, first_dry_week }
 import ./rules/meerkats { Condition }
 import ./rules/records { Record, good_watch_percent }
 import ./words
 
 pub view MorningNews() {
-  live lines =
-    game.family.news.map(headline) + ailing(:worn_out, "worn out") + ailing(:limping, "limping")
+  live lines = weather()
+    + game.family.news.map(headline)
+    + ailing(:worn_out, "worn out")
+    + ailing(:limping, "limping")
 
   if game.family.week == 1 {
     <p class="news">
@@ -19,6 +21,16 @@ pub view MorningNews() {
       for line in @lines { <li>{line}</li> }
     </ul>
   }
+}
+
+fn weather() -> List<Text> {
+  week = game.family.week_of_season()
+  if week == 1 { return ["The rains are back, and the grounds will recover."] }
+  if week == first_dry_week {
+    return ["The dry weeks have begun. The grounds will barely recover now."]
+  }
+
+  []
 }
 
 fn headline(news: News) -> Text {

@@ -17,7 +17,7 @@ test "the report at dusk agrees with the timeline, and its work is there next mo
   expect tab.is_visible(
     "There were {gaps.size} gaps, and the longest was {words.duration(gaps.max() else 0)}."
   )
-  earned = if percent >= 85 { 3 } else { 2 }
+  earned = if percent >= 90 { 3 } else { 2 }
   expect tab.has_text(css(".report"), "You earn {earned} work")
   tab.click("On to week 2")
   expect tab.texts(css(".work")) == ["{3 + earned} work left"] and tab.is_visible("Week 2 of 12")
@@ -56,6 +56,7 @@ test "a season brings overwork, helpers and litters, and ends with a verdict on 
   }
 
   expect overworked_days > 0 and news.contains("has had a litter") and news.contains("now helpers")
+  expect news.contains("The dry weeks have begun")
   percent = (8640 - unwatched) * 100 / 8640
   expect tab.has_text(css(".verdict"), "kept for {percent}% of it, with {lost} pup")
   tab.click("Begin season 2")

@@ -114,7 +114,7 @@ fn Day.digest(edit self) {
   is_calm = @scare() is none
   mouths = @adults.size
   for edit adult in @adults {
-    is_lucky = @rng.below(1000) < foraging.luck(adult.meerkat, @site.food, mouths, lookout)
+    is_lucky = @rng.below(1000) < foraging.luck(adult, @site.food, mouths, lookout)
     adult.belly = foraging.belly_after_minute(adult, is_calm and is_lucky, lookout)
   }
 

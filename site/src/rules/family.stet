@@ -9,6 +9,7 @@ import ./plan { Plan, Work }
 import ./records { Record }
 
 pub const weeks_in_season = 12
+pub const first_dry_week = 7
 const weeks_between_litters = 6
 const extra_raids = 3
 
@@ -49,6 +50,8 @@ pub fn Family.site(self, ground: Ground) -> Site { @sites[Int(ground)] }
 pub fn Family.season(self) -> Int { (@week - 1) / weeks_in_season + 1 }
 pub fn Family.week_of_season(self) -> Int { (@week - 1) % weeks_in_season + 1 }
 pub fn Family.is_last_week(self) -> Bool { @week_of_season() == weeks_in_season }
+
+pub fn Family.is_dry(self) -> Bool { @week_of_season() >= first_dry_week }
 
 pub fn Family.raids_on(self, ground: Ground) -> Int {
   ground.raids + if @prowled == ground { extra_raids } else { 0 }
@@ -114,14 +117,15 @@ fn Family.give_birth(edit self, edit rng: Rng) {
   @news.push(:born(mother.name, pups))
 }
 
-// The ground that was dug is the poorer for it, while the others slowly recover.
+// The ground that was dug is the poorer for it, while the others recover if it's wet.
 fn Family.weather_land(edit self, plan: Plan, diggers: Int, edit rng: Rng) {
   @last_ground = plan.ground
   @sites[Int(plan.ground)] = plan.site
-  @rained_on = if rng.chance(0.5) { rng.choice(Ground.all) } else { none }
+  @rained_on = if not @is_dry() and rng.chance(0.5) { rng.choice(Ground.all) } else { none }
   @prowled = if rng.chance(0.6) { rng.choice(Ground.all) } else { none }
+  regrowth = if @is_dry() { 2 } else { 12 }
   for ground in Ground.all {
-    growth = if ground == plan.ground { -3 * diggers } else { 6 }
+    growth = if ground == plan.ground { -3 * diggers } else { regrowth }
     rain = if @rained_on == ground { 20 } else { 0 }
     edit site = @sites[Int(ground)]
     site.food = (site.food + growth + rain).clamp(0, ground.richness)

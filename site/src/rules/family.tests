@@ -48,9 +48,15 @@ test "what was built stays, the dug ground is poorer and the others recover" {
   day = play(edit family, plan)
   rain = Ground.all.map(ground => if family.rained_on == ground { 20 } else { 0 })
   expect family.site(:riverbed) == Site { food: 62 + rain[1], stumps: [5] }
-  expect family.site(:grove).food == min(85, 76 + rain[2])
-  expect family.work == if records.of_day(1, day).watched_percent() >= 85 { 5 } else { 4 }
+  expect family.site(:grove).food == min(85, 82 + rain[2])
+  expect family.work == if records.of_day(1, day).watched_percent() >= 90 { 5 } else { 4 }
   expect family.week == 2 and family.last_ground == :riverbed and family.records.size == 1
+}
+
+test "in the dry weeks it never rains, and a rested ground barely recovers" (seed: u16) {
+  var family = Family { ..Family(seed), week: 6 }
+  _ = play(edit family, family.plan_for(:dunes))
+  expect family.rained_on is none and family.site(:grove).food == 72
 }
 
 test "pups come out at three weeks, and are helpers at twelve with the skill that they learned" {

@@ -4,7 +4,6 @@ import ./crew { Adult }
 import ./danger { Lookout }
 import ./jobs { Belly, Job }
 import ./land { Burrow, Food }
-import ./meerkats { Meerkat }
 
 const grub = 30
 
@@ -14,15 +13,18 @@ pub fn belly_at_dawn(burrow: Burrow, edit rng: Rng) -> Belly {
 }
 
 // The chance, in thousandths, that a minute of digging turns up a grub.
-pub fn luck(meerkat: Meerkat, food: Food, adults: Size, lookout: Lookout) -> Int {
+pub fn luck(adult: Adult, food: Food, adults: Size, lookout: Lookout) -> Int {
   // A big family has to share the same ground.
-  from_ground = 145 + 3 * food / 2 - 6 * adults
-  from_skill = 60 + meerkat.skill / 2
-  from_condition = if meerkat.condition == :fit { 100 } else { 80 }
+  from_ground = 148 + 3 * food / 2 - 6 * adults
+  from_skill = 60 + adult.meerkat.skill / 2
+  from_condition = if adult.meerkat.condition == :fit { 100 } else { 80 }
+
+  // A nearly full meerkat digs idly, so the ones who won't help until they're fuller help less.
+  from_appetite = if adult.belly < 700 { 100 } else { 75 }
 
   // With nobody on watch, each digger has to keep stopping to look up.
   from_watch = if lookout == :nobody { 85 } else { 100 }
-  from_ground * from_skill * from_condition * from_watch / 1_000_000
+  from_ground * from_skill * from_condition * from_appetite * from_watch / 100_000_000
 }
 
 fn effort(job: Job, lookout: Lookout) -> Int {

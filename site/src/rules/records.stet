@@ -8,7 +8,7 @@ import ./timeline { Span, minutes_in_day }
 const weekly_work = 2
 
 // A watch that's kept for this much of the day earns an extra piece of work.
-pub const good_watch_percent = 85
+pub const good_watch_percent = 90
 
 pub data Record {
   key week: Int,

@@ -48,6 +48,16 @@ html, body { background: light-dark(#f8efe0, #1b1512); }
 .masthead h1 { font-size: 1.9rem; }
 .masthead p { color: var(--muted-foreground); }
 
+@media (max-width: 64rem) {
+  .page { grid-template-columns: minmax(0, 1fr); }
+}
+
+@media (max-width: 40rem) {
+  .page { padding-inline: 0.6rem; }
+  .masthead h1 { font-size: 1.55rem; }
+  .tally { width: 100%; justify-content: space-between; gap: 0.8rem; }
+}
+
 .sheet {
   min-width: 0;
   overflow: clip;

@@ -41,3 +41,25 @@ test "the field guide gives the game's own numbers" {
     expect tab.has_text(css(".guide"), fact)
   }
 }
+
+test "the page fits a phone at dawn and at dusk, on every tab" {
+  tab = open_tab("/")
+  tab.resize(360, 740)
+  expect not tab.overflows_horizontally(css("html"))
+  tab.click("Stump on patch 7")
+  tab.click("Start the day")
+  tab.click("Skip to dusk")
+  for topic in ["Lessons", "Family", "Season", "Field guide"] {
+    tab.click(topic)
+    expect not tab.overflows_horizontally(css("html"))
+    expect not tab.overflows_horizontally(css(".notebook"))
+  }
+}
+
+test "random clicking and reloading never breaks the page" {
+  set_time_limit(120s)
+  tab = open_tab("/")
+  tab.set_frame_rate(4)
+  tab.run_random_steps(80)
+  expect tab.is_visible("Somebody Has to Watch")
+}

@@ -29,7 +29,8 @@ pub view Controls() {
 // This stays one element whatever it says, so that it keeps the keyboard's focus.
 view MainButton() {
   <button
-    class="primary main-button"
+    id="main-button"
+    class.primary={not game.is_night}
     on.click={if game.is_playing { game.pause() } else { game.play() }}
   >
     <Icon name={if game.is_playing { icons.pause } else { icons.play }}/>

@@ -1,4 +1,4 @@
-.chart { --names: 5.2rem; --totals: 7.4rem; display: grid; gap: 0.6rem; padding: 0 1rem 1rem; font-size: 0.85rem; }
+.chart { --names: 5.2rem; --totals: 7.8rem; display: grid; gap: 0.6rem; padding: 0 1rem 1rem; font-size: 0.85rem; }
 .lanes { position: relative; display: grid; gap: 2px; }
 .lane { display: grid; grid-template-columns: var(--names) minmax(0, 1fr) var(--totals); align-items: center; }
 .lane > :last-child { padding-left: 0.7rem; white-space: nowrap; font-variant-numeric: tabular-nums; }
@@ -11,15 +11,16 @@
 
 .track { display: block; width: 100%; height: 15px; border-radius: 3px; background: var(--secondary); }
 .track rect { fill: var(--job); }
-.track .gap { fill: var(--gap-color); }
+/* The hairline keeps a one-minute gap visible on a narrow screen. */
+.track .gap { fill: var(--gap-color); stroke: var(--gap-color); stroke-width: 0.8px; vector-effect: non-scaling-stroke; }
 .watch-lane { margin-bottom: 5px; }
 .watch-lane .track { height: 24px; }
 .overworked :is(.who, .helped) { color: var(--destructive); font-weight: 700; }
 
 i { width: 9px; height: 9px; border: 1.5px solid #fff; outline: 1px solid #2b1d16; rotate: 45deg; background: #2b1d16; }
 i.foiled { background: #ffd24d; }
-.raid-marks { position: absolute; inset: 1.75rem var(--totals) auto var(--names); }
-.raid-marks i { position: absolute; translate: -50%; }
+.raid-lane div { position: relative; height: 10px; }
+.raid-lane i { position: absolute; translate: -50%; }
 
 .scrubber { position: absolute; inset: 1.1rem var(--totals) 0 var(--names); cursor: ew-resize; touch-action: pan-y; user-select: none; }
 .scrubber:has(:focus-visible) { outline: 2px solid var(--ring); outline-offset: 2px; border-radius: 3px; }
@@ -31,6 +32,11 @@ i.foiled { background: #ffd24d; }
 
 .gap-list { display: flex; flex-wrap: wrap; align-items: center; gap: 0.35rem; min-height: 2rem; }
 .gap-list button { color: var(--destructive); font-variant-numeric: tabular-nums; }
+
+/* Where the planner is under the timeline, an empty timeline would only push it away. */
+@media (max-width: 64rem) {
+  .chart.blank { display: none; }
+}
 
 @media (max-width: 40rem) {
   .chart { --names: 4.4rem; --totals: 3.7rem; padding-inline: 0.7rem; font-size: 0.8rem; }

@@ -10,7 +10,7 @@ const legend: List<Job> = [:watch, :babysit, :teach, :dig, :rest]
 pub view DayChart() {
   live gaps = timeline.gaps(game.day.log)
 
-  <section class="chart" aria-label="Timeline">
+  <section class="chart" class.blank={game.phase == :dawn} aria-label="Timeline">
     <div class="lanes">
       <div class="lane hours" aria-hidden="true">
         <span></span>
@@ -19,6 +19,7 @@ pub view DayChart() {
         </div>
         <span>"Helped"</span>
       </div>
+      <RaidLane/>
       <div class="lane watch-lane">
         <strong>"The watch"</strong>
         <GapStrip gaps={@gaps} minutes={game.day.log.size}/>
@@ -29,21 +30,9 @@ pub view DayChart() {
       for i, adult in game.day.adults key adult.meerkat.id {
         <Lane log={game.day.log} adult={i} name={adult.meerkat.name}/>
       }
-      <div class="raid-marks" aria-hidden="true">
-        for raid in game.day.raids {
-          <i class.foiled={raid.is_foiled()} style.left="{percent_of_day(raid.minute)}%"></i>
-        }
-      </div>
       if game.phase != :dawn { <Scrubber/> }
     </div>
-    <ul class="legend">
-      <li><span class="swatch nobody"></span>"Nobody on watch"</li>
-      for job in legend {
-        <li class="job-{job.name}"><span class="swatch"></span>{words.doing(job)}</li>
-      }
-      <li><i class="foiled"></i>"Predator foiled"</li>
-      <li><i></i>"Predator missed"</li>
-    </ul>
+    <Legend/>
     <GapList gaps={@gaps}/>
   </section>
 }
@@ -64,6 +53,18 @@ pub view GapStrip(gaps: List<Span>, minutes: Int) {
       <rect class="gap" x={gap.start} width={gap.length()} height="1"/>
     }
   </svg>
+}
+
+view RaidLane() {
+  <div class="lane raid-lane" aria-hidden="true">
+    <span class="muted">"Predators"</span>
+    <div>
+      for raid in game.day.raids {
+        <i class.foiled={raid.is_foiled()} style.left="{percent_of_day(raid.minute)}%"></i>
+      }
+    </div>
+    <span></span>
+  </div>
 }
 
 view Lane(log: List<Minute>, adult: Int, name: Str) {
@@ -124,6 +125,17 @@ view Scrubber() {
     />
     <div class="playhead" style.left="{percent_of_day(game.shown.log.size)}%"></div>
   </div>
+}
+
+view Legend() {
+  <ul class="legend">
+    <li><span class="swatch nobody"></span>"Nobody on watch"</li>
+    for job in legend {
+      <li class="job-{job.name}"><span class="swatch"></span>{words.doing(job)}</li>
+    }
+    <li><i class="foiled"></i>"Predator foiled"</li>
+    <li><i></i>"Predator missed"</li>
+  </ul>
 }
 
 view GapList(gaps: List<Span>) {

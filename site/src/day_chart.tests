@@ -17,7 +17,7 @@ fn covered(tab: BrowserTab, lane: Str, bar: Str) -> Set<Int> {
   minutes
 }
 
-fn lane(adult: Int) -> Text { ".adult-lane:nth-child({adult + 3})" }
+fn lane(adult: Int) -> Text { ".adult-lane:nth-child({adult + 4})" }
 
 test "the gaps that are drawn are just the minutes in which no adult's lane is on watch" {
   tab = at_dusk()

@@ -2,4 +2,4 @@ p { max-width: 48rem; }
 .pips { display: inline-flex; gap: 3px; }
 i { width: 0.6rem; height: 0.6rem; border-radius: 50%; background: var(--accent); }
 i.filled { background: var(--job); }
-small { margin-left: 0.6rem; color: var(--muted-foreground); white-space: nowrap; }
+small { display: inline-block; width: 1.8rem; margin-left: 0.6rem; color: var(--muted-foreground); white-space: nowrap; }

@@ -101,6 +101,8 @@ view Pips(own: Int, inherited: (Keenness, Keenness)?, ...span) {
     <span class="pips" role="img" aria-label="{own} of 5">
       for step in 0..5 { <i class.filled={step < own}></i> }
     </span>
-    if inherited is some((mother, father)) { <small>"{mother}, {father}"</small> }
+    <small>
+      if inherited is some((mother, father)) { "{mother}, {father}" }
+    </small>
   </span>
 }

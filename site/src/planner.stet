@@ -22,7 +22,7 @@ pub view Planner() {
         <div>
           <strong>"Lookout stumps"</strong>
           <small>
-            "Place them in the picture. They overlook "
+            "Place them in the picture, where each patch shows its hours of digging. They overlook  "
             <b class="overlooked">
               "{game.plan.site.hours_overlooked(game.plan.ground)} of {hours_in_day} hours"
             </b>

@@ -22,3 +22,7 @@ h3 { font-size: 1.05rem; }
 ul { display: grid; gap: 0.3rem; margin: 0; padding: 0; list-style: none; }
 li { display: flex; align-items: baseline; gap: 0.6rem; margin: 0; line-height: 1.35; }
 li button { flex: none; font-variant-numeric: tabular-nums; }
+
+@media (max-width: 40rem) {
+  .caption { top: 0.35rem; padding: 0.2rem 0.6rem; font-size: 0.75rem; line-height: 1.3; }
+}

@@ -19,9 +19,7 @@ pub view Caption() {
 }
 
 fn caption() -> Text {
-  if game.phase == :dawn {
-    return "Each patch shows the hours they'll dig there. Press + to place a stump."
-  }
+  if game.phase == :dawn { return "Press + to place a lookout stump." }
 
   if game.is_night { return "The family is asleep." }
   if game.shown.scare() is some(raid) { return story(raid) }

@@ -78,7 +78,7 @@ pub view DuskReport() {
       </li>
     </ul>
     if game.family.is_last_week() { <SeasonVerdict/> }
-    <button class="primary" on.click={game.next_week()}>
+    <button class="primary" on.click={move_on()}>
       if game.family.is_last_week() {
         "Begin season {game.family.season() + 1}"
       } else {
@@ -87,6 +87,12 @@ pub view DuskReport() {
       <Icon name={icons.arrow_right}/>
     </button>
   </section>
+}
+
+// The report goes away with its button, so the focus moves to the button that starts the next day.
+fn move_on() {
+  game.next_week()
+  Window.focus("main-button")
 }
 
 fn gap_summary(record: Record) -> Text {

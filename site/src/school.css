@@ -23,5 +23,6 @@ i.voice { width: 0.8rem; height: 0.8rem; border: 0; background: #7a44ab; }
 
 @media (max-width: 55rem) {
   .line { grid-template-columns: minmax(0, 1fr); }
+  .band { flex-direction: column; font-size: 0.8rem; }
   .pupil { padding-top: 0.4rem; }
 }

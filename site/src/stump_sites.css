@@ -8,3 +8,7 @@ button:hover { background: #45290f70; }
 button:disabled { opacity: 0.3; }
 button[aria-pressed="true"] { border-color: transparent; background: none; color: transparent; box-shadow: none; }
 button[aria-pressed="true"]:is(:hover, :focus-visible) { color: #fffaf0; }
+
+@media (max-width: 40rem) {
+  .site { top: 27%; height: 25%; }
+}

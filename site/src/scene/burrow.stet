@@ -27,9 +27,9 @@ view BoltHole(from: F64, to: F64) {
   <g class="bolt-hole">
     <path
       class="tunnel narrow"
-      d="M{from} 505Q{(from + to) / 2.0} 524 {to - 40.0} 505T{to} {soil_line + 4.0}"
+      d="M{from} 505Q{(from + to) / 2.0} 524 {to - 40.0} 505T{to} {soil_line + 10.0}"
     />
-    <ellipse class="hollow" cx={to} cy={soil_line} rx="19" ry="8"/>
+    <ellipse class="hollow" cx={to} cy={soil_line + 4.0} rx="19" ry="6"/>
   </g>
 }
 

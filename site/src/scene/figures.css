@@ -23,7 +23,7 @@
   .run .striding { animation: swing 0.14s infinite alternate; }
   .run .striding.late { animation-direction: alternate-reverse; }
   .spray { animation: spray 0.5s infinite ease-out var(--offbeat, 0s); }
-  .scratching, .spray { animation-play-state: var(--digging, running); }
+  
 }
 
 @keyframes scan {

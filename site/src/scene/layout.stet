@@ -13,6 +13,6 @@ pub const soil_line = 430.0
 
 pub const door = Point { x: 150.0, y: soil_line }
 pub const nursery = Point { x: 105.0, y: 528.0 }
-pub const chamber = Point { x: 330.0, y: 536.0 }
+pub const chamber = Point { x: 330.0, y: 531.0 }
 
 pub fn patch_x(patch: Int) -> F64 { 370.0 + 120.0 * F64(patch) }

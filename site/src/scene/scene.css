@@ -1,3 +1,13 @@
 .scene { display: block; width: 100%; }
-.land { transition: filter 1.2s; }
-.land.moonlit { filter: brightness(0.55) saturate(0.75); }
+
+.moonlight { fill: #8d86cf; mix-blend-mode: multiply; opacity: 0; transition: opacity 1.2s; }
+.moonlight.shining { opacity: 1; }
+
+/* A phone shows six tenths of the picture once the day has begun, and pans to follow the family. */
+@media (max-width: 40rem) {
+  .scene.close-up { width: calc(100% / 0.6); max-width: none; translate: clamp(-40%, 30% - var(--focus), 0%); }
+}
+
+@media (prefers-reduced-motion: no-preference) {
+  .scene { transition: translate 0.9s; }
+}

@@ -12,18 +12,19 @@ import ./staging
 pub view Scene(day: Day, is_night: Bool, pace: F64) {
   <svg
     class="scene ground-{day.ground.name}"
+    class.close-up={not day.log.is_empty()}
+    style.--focus="{staging.focus_x(day, is_night) * 100.0 / width}%"
     viewBox="0 0 {width} {height}"
     role="img"
     aria-label="The family at the {day.ground.label}"
   >
     <Sky minute={day.minute()} is_night={is_night}/>
-    <g class="land" class.moonlit={is_night}>
-      <Landscape ground={day.ground} food={day.site.food}/>
-      for patch in day.site.stumps {
-        <g class="stump" transform="translate({patch_x(patch)} {stump_row})"><Stump/></g>
-      }
-      <Cutaway burrow={day.site.burrow}/>
-    </g>
+    <Landscape ground={day.ground} food={day.site.food}/>
+    for patch in day.site.stumps {
+      <g class="stump" transform="translate({patch_x(patch)} {stump_row})"><Stump/></g>
+    }
+    <Cutaway burrow={day.site.burrow}/>
+    <rect class="moonlight" class.shining={is_night} width={width} height={height}/>
     <Cast marks={staging.marks(day, is_night)} pace={pace}/>
     if day.scare() is some(raid) and not is_night {
       <Raider key={raid.minute} raid={raid} minute={day.minute()} target_x={staging.party_x(day)}/>

@@ -59,8 +59,13 @@ fn facing_the_sunrise(meerkats: [Meerkat]) -> List<Mark> {
   })
 }
 
+// What a screen that's too narrow for the whole picture should keep in view.
+pub fn focus_x(day: Day, is_night: Bool) -> F64 {
+  if is_night or day.scare()?.predator == some(:cobra) { door.x } else { party_x(day) }
+}
+
 // The middle of the foraging party, which stays clear of the mound and of the picture's edge.
-pub fn party_x(day: Day) -> F64 { patch_x(day.patch()).clamp(430.0, 890.0) }
+pub fn party_x(day: Day) -> F64 { patch_x(day.patch()).clamp(430.0, 865.0) }
 
 fn at_work(day: Day, index: Int, pupils: [Pup]) -> Mark {
   adult = day.adults[index]
@@ -99,7 +104,7 @@ fn beside_pupil(day: Day, teacher: Adult, pupils: [Pup], take alone: Mark) -> Ma
     else return Mark { ..alone, pose: :walk }
 
   spot = pupil_spot(day, place, pupils.size)
-  at = Point { ..spot, x: spot.x - 92.0 }
+  at = Point { ..spot, x: spot.x - 96.0 }
   Mark { ..alone, at, pose: :walk, faces_left: false, prey: teacher.errand?.prey }
 }
 

@@ -1,6 +1,6 @@
 .school { display: grid; gap: 0.6rem; }
 .school > p { max-width: 48rem; }
-.line { display: grid; grid-template-columns: 12.5rem minmax(0, 1fr) 18rem; align-items: center; gap: 0.3rem 1.2rem; }
+.line { display: grid; grid-template-columns: 12.5rem minmax(0, 1fr) 21rem; align-items: center; gap: 0.3rem 1.2rem; }
 .who { display: flex; align-items: center; gap: 0.6rem; }
 small { display: block; color: var(--muted-foreground); }
 .playback { padding-top: 0.7rem; border-top: 1px solid var(--border); }

@@ -6,6 +6,7 @@ import ./rules/lessons { Outcome, Prey, live_from, prey_for, stingless_from }
 import ./rules/meerkats { Meerkat }
 import ./scene/cast { Scorpion }
 import ./voices
+import ./words
 
 const oldest_voice = 13
 
@@ -61,10 +62,19 @@ view Pupil(pup: Meerkat, lessons: List<Lesson>) {
       <i class="voice" style.grid-column="{pup.sounds_weeks()}"></i>
     </div>
     <p>
-      <span class="diet">"Gets a {prey_for(pup.sounds_weeks()).label}. Skill {pup.skill}%."</span>
-      <small class="results">{results(lessons)}</small>
+      <span class="diet">{diet(pup, lessons)}</span>
+      <small>
+        <span class="skill">"Skill {pup.skill}%"</span>
+        " · "
+        <span class="results">{results(lessons)}</span>
+      </small>
     </p>
   </div>
+}
+
+fn diet(pup: Meerkat, lessons: [Lesson]) -> Text {
+  latest = lessons.last() else return "Calls for a {prey_for(pup.sounds_weeks()).label}."
+  "{latest.teacher} brought a {latest.prey.label} at {words.clock(latest.minute)}."
 }
 
 fn results(lessons: [Lesson]) -> Text {

@@ -7,10 +7,11 @@ test "three pups of one age get three kinds of prey, by their voices" with test_
   expect tab.texts(css(".pupil .ages"))
     == ["7 weeks old, sounds 5", "7 weeks old, sounds 7", "7 weeks old, sounds 9"]
   expect tab.texts(css(".pupil .diet")) == [
-    "Gets a dead scorpion. Skill 38%.",
-    "Gets a stingless scorpion. Skill 42%.",
-    "Gets a live scorpion. Skill 42%.",
+    "Calls for a dead scorpion.",
+    "Calls for a stingless scorpion.",
+    "Calls for a live scorpion.",
   ]
+  expect tab.texts(css(".pupil .skill")) == ["Skill 38%", "Skill 42%", "Skill 42%"]
   expect tab.texts(css(".band small")) == ["1–5 weeks", "6–8 weeks", "9–13 weeks"]
   expect tab.count(css(`.pupil .age[style*="7"]`)) == 3
   expect [5, 7, 9].all(weeks => tab.count(css(".pupil .voice[style*=\"{weeks}\"]")) == 1)
@@ -22,11 +23,16 @@ test "a squeaky pup learns nothing from prey that's too easy, until its voice br
   tab.click("Salt Pan")
   build_stumps(tab)
   play_day(tab)
+  for i, prey in ["dead", "stingless", "live"] {
+    expect tab.texts(css(".pupil .diet"))[i].contains("brought a {prey} scorpion")
+  }
+
   results = tab.texts(css(".pupil .results"))
   expect results[0].ends_with("too easy") and not results[0].contains(",")
   expect results[1].contains("handled") and results[2].contains("stung back")
   tab.click("On to week 2")
-  expect tab.texts(css(".pupil .diet"))[0] == "Gets a stingless scorpion. Skill 38%."
+  expect tab.texts(css(".pupil .diet"))[0] == "Calls for a stingless scorpion."
+  expect tab.texts(css(".pupil .skill"))[0] == "Skill 38%"
   expect tab.texts(css(".pupil .results"))[0] == "No lessons yet today"
 }
 

@@ -22,6 +22,16 @@ pub fn settle(edit adults: List<Adult>, needs: Needs) {
     if adult.job.is_helping() and adult.job != (old adults)[i].job { adult.belly >= 600 }
   }
 
+  // Nobody joins a watch that somebody else is keeping.
+  claim if has_one_lookout_at_most(old adults) { has_one_lookout_at_most(adults) }
+
+  // A new errand answers one of the calls that can be heard.
+  claim every i, adult in adults {
+    if adult.errand is some(errand) {
+      adult.errand == (old adults)[i].errand or needs.calls.has(errand.call)
+    }
+  }
+
   // The watch is left empty only if nobody who's free is full enough to take it.
   claim is_anyone(adults, :watch) or every adult in adults { not adult.could_watch() }
 
@@ -39,6 +49,12 @@ pub fn settle(edit adults: List<Adult>, needs: Needs) {
     invariant is_anyone(adults, :watch) or every j in order[..turn] { not adults[j].could_watch() }
 
     if not adults[i].job.is_helping() { reconsider(edit adults, i, needs) }
+  }
+}
+
+spec fn has_one_lookout_at_most(adults: [Adult]) -> Bool {
+  every i, one in adults {
+    every j, other in adults { i == j or one.job != :watch or other.job != :watch }
   }
 }
 

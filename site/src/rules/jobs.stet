@@ -36,6 +36,8 @@ pub fn keenness(temper: Temper, job: Job) -> Keenness {
 
 // The less keen an adult is on a job, the fuller it has to be before it steps up.
 pub fn volunteers_at(temper: Temper, job: Job) -> Belly {
+  claim 600 <= result <= 920 and (result == 600) == (keenness(temper, job) == 5)
+
   well_fed + (5 - keenness(temper, job)) * 80
 }
 

@@ -7,6 +7,7 @@ test "the page opens at dawn, with the family lined up on the dunes" {
   expect tab.is_visible(role(:img, "The family at the Red Dunes"))
   expect tab.texts(css(".actor .name")).join(" ")
     == "Marula Boru Tandi Kito Sabi Juba Pip Fig Bongo"
+  expect tab.texts(css(".tally dd")) == ["Week 1 of 12", "6", "5", "–"]
   wait(2s)
   expect tab.texts(css(".clock")) == ["06:00"] and tab.is_disabled("Skip to dusk")
 }

@@ -134,7 +134,7 @@ view Legend() {
       <li class="job-{job.name}"><span class="swatch"></span>{words.doing(job)}</li>
     }
     <li><i class="foiled"></i>"Predator foiled"</li>
-    <li><i></i>"Predator missed"</li>
+    <li><i></i>"Predator got through"</li>
   </ul>
 }
 

@@ -23,6 +23,8 @@ test "the promised predators all come, and each can be seen again" with test_tab
   tab.click("Skip to dusk")
   (times, stories) = (tab.texts(css(".raids button")), tab.texts(css(".raids span")))
   expect times.size == 5 and tab.count(css(".raider")) == 0
+  foiled = stories.count(story => story.contains("alarm") or story.contains("drives"))
+  expect tab.count(css(".raid-lane i")) == 5 and tab.count(css(".raid-lane .foiled")) == foiled
   for i, time in times {
     tab.click("Rewind to {time}")
     expect tab.texts(css(".caption")) == [stories[i]]

@@ -64,3 +64,24 @@ test "a season brings overwork, helpers and litters, and ends with a verdict on 
   expect tab.is_visible("Season 2") and tab.is_visible("Week 1 of 12")
   expect tab.texts(css(".tally dd"))[3] == "–"
 }
+
+test "the report counts the lessons that the pups had" {
+  tab = open_tab("/")
+  build_stumps(tab)
+  play_day(tab)
+  counts =
+    tab.texts(css(".pupil .results")).join(" ").words().list().filter_map(word => word.to_int())
+  expect tab.count(css(".pupil")) == 3 and tab.is_visible("The pups had {counts.sum()} lessons.")
+}
+
+test "whoever was overworked is worn out in the next morning's news" {
+  tab = open_tab("/")
+  tab.click("Dry Riverbed")
+  build_stumps(tab)
+  play_day(tab)
+  overworked = tab.texts(css(".overworked .who"))
+  tab.click("On to week 2")
+  expect not overworked.is_empty()
+  news = words.sentence(overworked, "is worn out, and digs slowly", "are worn out, and dig slowly")
+  expect tab.texts(css(".news li")).has(news)
+}

@@ -91,3 +91,10 @@ test "rich ground and a warm burrow each mean a better watch" {
   expect unwatched(Site { food: 90 }) < unwatched(Site { food: 20 })
   expect unwatched(Site { food: 50, burrow: Burrow { chamber: 2 } }) < unwatched(Site { food: 50 })
 }
+
+test "a lesson is called off when its pup is taken" {
+  var day = Day(Morning { ..morning_of(keen, :dunes, Site { food: 100 }, 1), raids: 0 })
+  while not day.adults.any(adult => adult.is_teaching(102)) { day.advance() }
+  day.harm(102)
+  expect day.pups.size == 3 and not day.adults.any(adult => adult.is_teaching(102))
+}

@@ -109,3 +109,10 @@ test "whatever grounds are chosen, the family carries on and can be saved" (
 
   expect json.try_decode<Family>(json.encode(family)) == family
 }
+
+test "fresh tracks bring three more predators, to that ground alone" {
+  for (ground, raids) in [(Ground.pan, 4), (Ground.dunes, 3)] {
+    var family = Family { ..Family(1), prowled: :pan }
+    expect play(edit family, family.plan_for(ground)).raids.size == raids
+  }
+}

@@ -133,8 +133,8 @@ view Legend() {
     for job in legend {
       <li class="job-{job.name}"><span class="swatch"></span>{words.doing(job)}</li>
     }
-    <li><i class="foiled"></i>"Predator foiled"</li>
-    <li><i></i>"Predator got through"</li>
+    <li><i class="foiled"></i>"Foiled"</li>
+    <li><i></i>"Got through"</li>
   </ul>
 }
 

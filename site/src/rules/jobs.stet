@@ -11,7 +11,11 @@ const wakes_from_nap = 850
 
 pub type Job = dig | rest | watch | babysit | teach
 
-pub fn Job.is_helping(self) -> Bool { self is :watch | :babysit | :teach }
+pub fn Job.is_helping(self) -> Bool {
+  claim result == (self != :dig and self != :rest)
+
+  self is :watch | :babysit | :teach
+}
 
 // The helping jobs that want doing, and that nobody else is doing.
 pub data Openings { watch: Bool, babysit: Bool, teach: Bool }
@@ -26,6 +30,10 @@ pub fn Openings.has(self, job: Job) -> Bool {
 }
 
 pub fn keenness(temper: Temper, job: Job) -> Keenness {
+  claim if job == :watch { result == temper.watching }
+  claim if job == :babysit { result == temper.sitting }
+  claim if job == :teach { result == temper.teaching }
+
   match job {
     :watch => temper.watching
     :babysit => temper.sitting
@@ -37,6 +45,7 @@ pub fn keenness(temper: Temper, job: Job) -> Keenness {
 // The less keen an adult is on a job, the fuller it has to be before it steps up.
 pub fn volunteers_at(temper: Temper, job: Job) -> Belly {
   claim 600 <= result <= 920 and (result == 600) == (keenness(temper, job) == 5)
+  claim result == 1000 - 80 * keenness(temper, job)
 
   well_fed + (5 - keenness(temper, job)) * 80
 }
@@ -50,7 +59,20 @@ pub fn choose(belly: Belly, temper: Temper, current: Job, openings: Openings) ->
 
   // Only the well-fed take up a helping job, and only one that nobody else is doing.
   claim if result.is_helping() and result != current { belly >= 600 }
+  claim if result.is_helping() and result != current { belly >= volunteers_at(temper, result) }
   claim if result.is_helping() { openings.has(result) }
+
+  // A helper carries on while it's wanted, until it's a fifth of a bellyful short of stepping up.
+  claim if current.is_helping() {
+    (result == current) == (openings.has(current) and belly >= volunteers_at(temper, current) - 200)
+  }
+
+  // One who takes up a job prefers it to every other opening that it's full enough for.
+  claim every other: Job {
+    if result != current and openings.has(other) and belly >= volunteers_at(temper, other) {
+      result == other or prefers(temper, result, other)
+    }
+  }
 
   // Nobody who is full enough for its own temper leaves an opening unfilled.
   claim every job: Job {
@@ -65,6 +87,12 @@ pub fn choose(belly: Belly, temper: Temper, current: Job, openings: Openings) ->
   if openings.has(current) and belly >= gives_up_below(temper, current) { return current }
   if favorite_opening(belly, temper, openings) is some(job) { return job }
   if belly >= stuffed or (current == :rest and belly >= wakes_from_nap) { :rest } else { :dig }
+}
+
+// Between jobs that it likes as well, the watch comes first and teaching last.
+spec fn prefers(temper: Temper, job: Job, other: Job) -> Bool {
+  keenness(temper, job) > keenness(temper, other)
+    or (keenness(temper, job) == keenness(temper, other) and (job == :watch or other == :teach))
 }
 
 // Of the jobs that it's full enough for, an adult takes the one that it likes best. The watch wins

@@ -16,6 +16,22 @@ test "an adult whose favorite job is taken falls back on the next" {
   expect choose(800, nanny, :dig, all_covered) == :dig
 }
 
+test "among jobs that are liked as well, the watch comes first, then the nursery, then teaching" (
+  liking: Keenness,
+) {
+  even = Temper { watching: liking, sitting: liking, teaching: liking }
+  expect choose(920, even, :dig, all_open) == :watch
+  expect choose(920, even, :dig, Openings { ..all_open, babysit: false }) == :watch
+  expect choose(920, even, :dig, Openings { ..all_open, teach: false }) == :watch
+  expect choose(920, even, :dig, Openings { ..all_open, watch: false }) == :babysit
+  expect choose(920, even, :dig, Openings { ..all_covered, teach: true }) == :teach
+}
+
+test "a helper stays at its post when one that it likes better comes free" {
+  expect choose(800, nanny, :watch, all_open) == :watch
+  expect choose(800, nanny, :teach, all_open) == :teach
+}
+
 test "a keen lookout steps up at 60% and stays until it's hungry" {
   expect choose(599, sentry, :dig, all_open) == :dig
   expect choose(600, sentry, :dig, all_open) == :watch

@@ -11,19 +11,17 @@ pub data Needs { has_infants: Bool, calls: List<Call> }
 
 // Lets every adult choose its job for the coming minute.
 pub fn settle(edit adults: List<Adult>, needs: Needs) {
+  proved require share_no_job(adults)
+
+  // Only jobs and errands change.
   claim adults.size == old adults.size
-  claim every i, adult in adults { adult.belly == (old adults)[i].belly }
-
-  // No hungry adult is left doing anything but digging.
-  claim every adult in adults { adult.belly >= 400 or adult.job == :dig }
-
-  // Nobody who isn't well fed has taken up a helping job.
   claim every i, adult in adults {
-    if adult.job.is_helping() and adult.job != (old adults)[i].job { adult.belly >= 600 }
+    adult.belly == (old adults)[i].belly and adult.meerkat == (old adults)[i].meerkat
   }
 
-  // Nobody joins a watch that somebody else is keeping.
-  claim if has_one_lookout_at_most(old adults) { has_one_lookout_at_most(adults) }
+  claim hungry_dig(adults)
+  claim every i, adult in adults { adult.follows_own_temper((old adults)[i], needs.has_infants) }
+  claim share_no_job(adults)
 
   // A new errand answers one of the calls that can be heard.
   claim every i, adult in adults {
@@ -32,11 +30,19 @@ pub fn settle(edit adults: List<Adult>, needs: Needs) {
     }
   }
 
-  // The watch is left empty only if nobody who's free is full enough to take it.
-  claim is_anyone(adults, :watch) or every adult in adults { not adult.could_watch() }
+  // A job that wants doing is left undone only if nobody who's free is full enough to take it.
+  claim is_filled_if_possible(adults, :watch)
+  claim if needs.has_infants { is_filled_if_possible(adults, :babysit) }
+  claim are_answered(needs.calls, adults) or every adult in adults { not adult.could_take(:teach) }
 
   // Helpers go first, so that a post that's given up can be taken in the same minute.
   for i in 0..adults.size {
+    invariant share_no_job(adults)
+    invariant every j in i..adults.size { adults[j] == (old adults)[j] }
+    invariant every j in 0..i {
+      adults[j].follows_own_temper((old adults)[j], needs.has_infants)
+    }
+
     invariant every j in 0..i { adults[j].belly >= 400 or not adults[j].job.is_helping() }
 
     if adults[i].job.is_helping() { reconsider(edit adults, i, needs) }
@@ -44,22 +50,67 @@ pub fn settle(edit adults: List<Adult>, needs: Needs) {
 
   order = keenest_first(adults)
   for turn, i in order {
+    invariant share_no_job(adults)
+    invariant every j, adult in adults {
+      adult.follows_own_temper((old adults)[j], needs.has_infants)
+    }
+
     invariant every adult in adults { adult.belly >= 400 or not adult.job.is_helping() }
     invariant every j in order[..turn] { adults[j].belly >= 400 or adults[j].job == :dig }
-    invariant is_anyone(adults, :watch) or every j in order[..turn] { not adults[j].could_watch() }
+    invariant is_anyone(adults, :watch)
+      or every j in order[..turn] { not adults[j].could_take(:watch) }
+    invariant not needs.has_infants
+      or is_anyone(adults, :babysit)
+      or every j in order[..turn] { not adults[j].could_take(:babysit) }
+    invariant are_answered(needs.calls, adults)
+      or every j in order[..turn] { not adults[j].could_take(:teach) }
 
     if not adults[i].job.is_helping() { reconsider(edit adults, i, needs) }
   }
 }
 
-spec fn has_one_lookout_at_most(adults: [Adult]) -> Bool {
+// No adult who's under 40% full is doing anything but digging.
+pub spec fn hungry_dig(adults: [Adult]) -> Bool {
+  every adult in adults { adult.belly >= 400 or adult.job == :dig }
+}
+
+// The watch, the nursery and each pup have one helper at most, and only teachers run errands.
+pub spec fn share_no_job(adults: [Adult]) -> Bool {
   every i, one in adults {
-    every j, other in adults { i == j or one.job != :watch or other.job != :watch }
+    (one.errand is none or one.job == :teach)
+      and every j, other in adults { i == j or not one.shares_job_with(other) }
   }
 }
 
-spec fn Adult.could_watch(self) -> Bool {
-  not @job.is_helping() and @belly >= jobs.volunteers_at(@meerkat.temper, :watch)
+spec fn Adult.shares_job_with(self, other: Adult) -> Bool {
+  (@job == other.job and @job is :watch | :babysit)
+    or (@errand is some(errand) and other.is_teaching(errand.call.pup_id))
+}
+
+// How an adult's job may differ from the minute before. It takes up helping only if it's full
+// enough for its temper, and leaves work that's still wanted only once it's 20% below that.
+pub spec fn Adult.follows_own_temper(self, before: Adult, has_infants: Bool) -> Bool {
+  is_still_wanted = before.job == :watch
+    or (before.job == :babysit and has_infants)
+    or (before.job == :teach and before.errand is not none)
+  can_carry_on = @belly >= jobs.volunteers_at(@meerkat.temper, before.job) - 200
+  if @job == before.job { return not @job.is_helping() or can_carry_on }
+  not (is_still_wanted and can_carry_on)
+    and (not @job.is_helping() or @belly >= jobs.volunteers_at(@meerkat.temper, @job))
+}
+
+pub spec fn is_filled_if_possible(adults: [Adult], job: Job) -> Bool {
+  is_anyone(adults, job) or every adult in adults { not adult.could_take(job) }
+}
+
+spec fn Adult.could_take(self, job: Job) -> Bool {
+  not @job.is_helping() and @belly >= jobs.volunteers_at(@meerkat.temper, job)
+}
+
+spec fn are_answered(calls: [Call], adults: [Adult]) -> Bool {
+  every call in calls {
+    any adult in adults { adult.is_teaching(call.pup_id) }
+  }
 }
 
 // When several could take a job, the keenest and fullest gets there first.
@@ -94,7 +145,11 @@ pub fn openings_for(adults: [Adult], index: Int, needs: Needs) -> Openings {
   }
 }
 
-pub fn is_anyone(adults: [Adult], job: Job) -> Bool { adults.any(adult => adult.job == job) }
+pub fn is_anyone(adults: [Adult], job: Job) -> Bool {
+  claim result == any adult in adults { adult.job == job }
+
+  adults.any(adult => adult.job == job)
+}
 
 fn unanswered_call(adults: [Adult], needs: Needs) -> Call? {
   needs.calls.first_where(call => not adults.any(adult => adult.is_teaching(call.pup_id)))

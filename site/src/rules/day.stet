@@ -6,7 +6,7 @@ import ./danger { Defenses, Lookout, Predator }
 import ./events { Lesson, Raid }
 import ./foraging
 import ./jobs { Belly, Job }
-import ./land { Ground, Patch, Site }
+import ./land { Food, Ground, Patch, Site }
 import ./lessons { Errand }
 import ./meerkats { Meerkat }
 import ./timeline { Minute, minutes_in_day }
@@ -33,7 +33,24 @@ pub type Day {
 }
   claim @log.size <= minutes_in_day
 
+  // The latest minute in the log is just what the adults are doing, so each rule about them is a
+  // rule about every minute that's logged.
+  claim if @log.last() is some(minute) { minute.jobs == @adults.map(adult => adult.job) }
+  claim crew.hungry_dig(@adults) and crew.share_no_job(@adults)
+
+  // Once the day has begun, no post is empty beside a free adult who is full enough for it.
+  claim @log.is_empty() or crew.is_filled_if_possible(@adults, :watch)
+  claim if not @log.is_empty() and has_an_infant(@pups) {
+    crew.is_filled_if_possible(@adults, :babysit)
+  }
+
+spec fn has_an_infant(pups: [Pup]) -> Bool {
+  any pup in pups { pup.meerkat.age_weeks < 3 }
+}
+
 pub fn Day.new(morning: Morning) -> Day {
+  claim result.log.is_empty() and every adult in result.adults { adult.job == :dig }
+
   var rng = random.new(morning.seed), adults = List<Adult>(), pups = List<Pup>()
   for meerkat in morning.members {
     belly = foraging.belly_at_dawn(morning.site.burrow, edit rng)
@@ -94,31 +111,32 @@ pub fn Day.run_until(edit self, minutes: Int) {
 pub fn Day.advance(edit self) {
   require not @is_over()
 
-  // The log gains one minute, which holds just what each adult is now doing. The past stays put.
+  // The log gains one minute, and the past stays put.
   claim @log.size == old @log.size + 1 and @log[..old @log.size] == old @log
-  claim @log[old @log.size].jobs == @adults.map(adult => adult.job)
 
-  // No adult is hungry and doing anything but digging.
-  claim every adult in @adults { adult.belly >= 400 or adult.job == :dig }
+  // No adult is lost, and each takes up or leaves a job only as its own belly and temper say.
+  claim @adults.size == old @adults.size
+  claim every i, adult in @adults {
+    adult.follows_own_temper((old @adults)[i], has_an_infant(old @pups))
+  }
 
-  @digest()
-  needs = @needs()
+  for edit pup in @pups { pup.belly = max(0, pup.belly - 2) }
+  (needs, lookout, is_calm) = (@needs(), @lookout(), @scare() is none)
+  digest(edit @adults, @site.food, lookout, is_calm, edit @rng)
   crew.settle(edit @adults, needs)
   @log.push(Minute { jobs: @adults.map(adult => adult.job) })
   @run_errands()
   if @raid_minutes.has(@minute()) { @meet_predator() }
 }
 
-fn Day.digest(edit self) {
-  lookout = @lookout()
-  is_calm = @scare() is none
-  mouths = @adults.size
-  for edit adult in @adults {
-    is_lucky = @rng.below(1000) < foraging.luck(adult, @site.food, mouths, lookout)
+// This can leave a helper hungry, so it isn't given the Day, whose rules hold again once the adults
+// have chosen their jobs.
+fn digest(edit adults: List<Adult>, food: Food, lookout: Lookout, is_calm: Bool, edit rng: Rng) {
+  mouths = adults.size
+  for edit adult in adults {
+    is_lucky = rng.below(1000) < foraging.luck(adult, food, mouths, lookout)
     adult.belly = foraging.belly_after_minute(adult, is_calm and is_lucky, lookout)
   }
-
-  for edit pup in @pups { pup.belly = max(0, pup.belly - 2) }
 }
 
 fn Day.run_errands(edit self) {

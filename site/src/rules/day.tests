@@ -1,4 +1,4 @@
-import ./land { Burrow, Food }
+import ./land { Burrow }
 import ./meerkats { Voice, Weeks }
 import ./temper { Temper }
 

@@ -1,5 +1,6 @@
 import ./land { Burrow }
 import ./meerkats { Voice, Weeks }
+import ./plain_choices
 import ./temper { Temper }
 
 fn meerkat(id: Int, age_weeks: Weeks, temper: Temper, voice: Voice = 0) -> Meerkat {
@@ -41,6 +42,28 @@ test "no post or pup ever has two helpers, and only teachers have errands" (
     expect day.adults.count(adult => adult.job == :babysit) <= 1
     expect day.adults.all(adult => adult.errand is none or adult.job == :teach)
     expect [101, 102, 103].all(id => day.adults.count(adult => adult.is_teaching(id)) <= 1)
+  }
+}
+
+test "each minute's jobs and pupils are those that a plain model chooses" (
+  tempers: [Temper; 6],
+  ground: Ground,
+  food: Food,
+  burrow: Burrow,
+  seed: u16,
+) {
+  var morning = morning_of(tempers, ground, Site { food, burrow, stumps: [4] }, seed)
+  morning.members[0].condition = :limping
+  morning.members[1].condition = :worn_out
+  var day = Day(morning)
+  while not day.is_over() {
+    before = copy day
+    day.advance()
+    expected = plain_choices.choices(before, day.adults.map(adult => Int(adult.belly)))
+    expect day.log[before.log.size].jobs == expected.map(choice => choice.job)
+    for i, adult in day.adults {
+      if adult.errand is some(errand) { expect errand.call.pup_id == expected[i].pupil }
+    }
   }
 }
 

@@ -60,6 +60,26 @@ test "a save that can't be read gives way to a new family" {
   expect tab.is_visible("On to week 2")
 }
 
+// The first release wrote this, and it must never be written again from newer code.
+const old_save: Str = embed "samples/week_7.json"
+
+test "a game that the first release saved still opens" {
+  tab = open_tab("/")
+  tab.store(:local, "somebody-has-to-watch", old_save)
+  tab.reload()
+  expect tab.is_visible("Week 7 of 12") and tab.texts(css(".clock")) == ["11:00"]
+  expect tab.texts(css(".roster .who")).join(" ") == "Marula Boru Tandi Kito Sabi Juba Pip Bongo"
+  expect tab.count(css(".stump")) == 1
+}
+
+test "a save in which an id is used twice, or is still to be given out, gives way to a new family" {
+  damaged = old_save.replace(`"id":1,`, each(`"id":0,`, `"id":14,`))
+  tab = open_tab("/")
+  tab.store(:local, "somebody-has-to-watch", damaged)
+  tab.reload()
+  expect tab.is_visible("Week 1 of 12")
+}
+
 test "starting over asks first" {
   tab = at_dusk()
   tab.click("On to week 2")

@@ -8,7 +8,7 @@ import ./foraging
 import ./jobs { Belly, Job }
 import ./land { Food, Ground, Patch, Site }
 import ./lessons { Errand }
-import ./meerkats { Meerkat }
+import ./meerkats { Meerkat, have_own_ids }
 import ./timeline { Minute, minutes_in_day }
 
 const begs_below = 500
@@ -32,6 +32,7 @@ pub type Day {
   rng: Rng,
 }
   claim @log.size <= minutes_in_day
+  claim are_sorted_out(@adults, @pups)
 
   // The latest minute in the log is just what the adults are doing, so each rule about them is a
   // rule about every minute that's logged.
@@ -44,11 +45,25 @@ pub type Day {
     crew.is_filled_if_possible(@adults, :babysit)
   }
 
+// The adults are grown and the pups aren't, and no two of them share an id.
+spec fn are_sorted_out(adults: [Adult], pups: [Pup]) -> Bool {
+  (every i, one in adults {
+    one.meerkat.is_grown()
+      and (every j, other in adults { i == j or one.meerkat.id != other.meerkat.id })
+      and (every pup in pups { one.meerkat.id != pup.meerkat.id })
+  })
+    and every i, one in pups {
+      not one.meerkat.is_grown()
+        and every j, other in pups { i == j or one.meerkat.id != other.meerkat.id }
+    }
+}
+
 spec fn has_an_infant(pups: [Pup]) -> Bool {
   any pup in pups { pup.meerkat.age_weeks < 3 }
 }
 
 pub fn Day.new(morning: Morning) -> Day {
+  proved require have_own_ids(morning.members)
   claim result.log.is_empty() and every adult in result.adults { adult.job == :dig }
 
   var rng = random.new(morning.seed), adults = List<Adult>(), pups = List<Pup>()

@@ -4,7 +4,7 @@ import random { Rng }
 import ./day { Day, Morning }
 import ./kin
 import ./land { Ground, Site }
-import ./meerkats { Meerkat, Weeks }
+import ./meerkats { Meerkat, Weeks, have_own_ids }
 import ./plan { Plan, Work }
 import ./records { Record }
 
@@ -20,21 +20,24 @@ pub type News =
   | grew_up(helpers: List<Text>)
   | left(adults: List<Text>)
 
-pub data Family {
-  seed: u32,
-  week: Weeks,
-  members: List<Meerkat>,
-  next_id: Weeks,
+pub type Family {
+  pub readonly seed: u32,
+  pub readonly week: Weeks,
+  pub readonly members: List<Meerkat>,
+  pub readonly next_id: Weeks,
   // There's a site for each ground, in the order of `Ground.all`.
-  sites: [Site; 4],
-  last_ground: Ground = :dunes,
-  work: Work = 3,
-  rained_on: Ground? = none,
-  prowled: Ground? = none,
-  news: List<News> = [],
+  pub readonly sites: [Site; 4],
+  pub readonly last_ground: Ground = :dunes,
+  pub readonly work: Work = 3,
+  pub readonly rained_on: Ground? = none,
+  pub readonly prowled: Ground? = none,
+  pub readonly news: List<News> = [],
   // The earlier weeks of this season.
-  records: List<Record> = [],
+  pub readonly records: List<Record> = [],
 }
+  // allow(slow-guard): a family has some fifteen members.
+  claim have_own_ids(@members)
+  claim every member in @members { member.id < @next_id }
 
 pub Family is Json
 
@@ -71,6 +74,10 @@ pub fn Family.wake(self, plan: Plan) -> Day {
 
 // Moves on a week from the day that has just been watched.
 pub fn Family.pass_week(edit self, plan: Plan, day: Day) {
+  // The day has to be this family's own.
+  require day.adults.all(adult => adult.meerkat.id < @next_id)
+  require day.pups.all(pup => pup.meerkat.id < @next_id)
+
   var rng = random.stream(@seed, @week)
   record = records.of_day(@week_of_season(), day)
   @work = plan.work_left + record.work_earned()
@@ -86,6 +93,11 @@ pub fn Family.pass_week(edit self, plan: Plan, day: Day) {
 
 // Everyone who came through the day, a week older.
 fn after_day(day: Day) -> List<Meerkat> {
+  claim result.size == day.adults.size + day.pups.size
+  claim every i, adult in day.adults { is_a_week_on(result[i], adult.meerkat) }
+  claim every i, pup in day.pups { is_a_week_on(result[day.adults.size + i], pup.meerkat) }
+  claim have_own_ids(result)
+
   var members = List<Meerkat>()
   for i, adult in day.adults {
     condition = records.condition_after(day, i)
@@ -95,6 +107,10 @@ fn after_day(day: Day) -> List<Meerkat> {
   for pup in day.pups { members.push(pup.meerkat) }
   for edit member in members { member.age_weeks += 1 }
   members
+}
+
+spec fn is_a_week_on(now: Meerkat, before: Meerkat) -> Bool {
+  now.is_same_meerkat(before) and now.age_weeks == before.age_weeks + 1
 }
 
 fn Family.milestones(self) -> List<News> {

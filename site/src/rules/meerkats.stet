@@ -35,8 +35,29 @@ pub data Meerkat {
 
 pub Meerkat is Json
 
-pub fn Meerkat.is_grown(self) -> Bool { @age_weeks >= weeks_to_grow_up }
-pub fn Meerkat.is_in_nursery(self) -> Bool { @age_weeks < weeks_in_nursery }
+// Prey and predators find a meerkat by its id, so no two in a family may share one.
+pub spec fn have_own_ids(members: [Meerkat]) -> Bool {
+  every i, one in members {
+    every j, other in members { i == j or one.id != other.id }
+  }
+}
+
+// What a meerkat is born with, its voice and temper included, never changes.
+pub spec fn Meerkat.is_same_meerkat(self, other: Meerkat) -> Bool {
+  @id == other.id and @name == other.name and @sex == other.sex and @temper == other.temper and @voice == other.voice and @parents == other.parents
+}
+
+pub fn Meerkat.is_grown(self) -> Bool {
+  claim result == (@age_weeks >= 12)
+
+  @age_weeks >= weeks_to_grow_up
+}
+
+pub fn Meerkat.is_in_nursery(self) -> Bool {
+  claim result == (@age_weeks < 3)
+
+  @age_weeks < weeks_in_nursery
+}
 
 pub fn Meerkat.sounds_weeks(self) -> Int { max(1, @age_weeks + @voice) }
 pub fn Meerkat.call(self) -> Call { Call { pup_id: @id, sounds_weeks: @sounds_weeks() } }

@@ -44,7 +44,8 @@ table steps_up_at(liking: Int) -> Int {
   else => 920
 }
 
-// The ids of the pups that beg in the coming minute, which takes 2 from a belly. The hungriest is first.
+// The ids of the pups that beg in the coming minute, which takes 2 from a belly. The hungriest is
+// first.
 fn begging(before: Day) -> List<Int> {
   before.pups
     .filter(pup => pup.meerkat.age_weeks >= 3 and pup.belly - 2 < 500)

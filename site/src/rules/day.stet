@@ -7,7 +7,7 @@ import ./events { Lesson, Raid }
 import ./foraging
 import ./jobs { Belly, Job }
 import ./land { Food, Ground, Patch, Site }
-import ./lessons { Errand }
+import ./lessons { Errand, Prey }
 import ./meerkats { Meerkat, have_own_ids }
 import ./timeline { Minute, minutes_in_day }
 
@@ -44,6 +44,35 @@ pub type Day {
   claim if not @log.is_empty() and has_an_infant(@pups) {
     crew.is_filled_if_possible(@adults, :babysit)
   }
+
+  // Prey suits the voice of the pup that it's being fetched for, and of the pup that got it.
+  claim every adult in @adults {
+    if adult.errand is some(errand) { is_for_one_of(errand, @pups) }
+  }
+  claim every lesson in @lessons { suits(lesson.prey, lesson.pup) }
+
+// Infants get no prey, and older pups get what their voices ask for, whatever their age or skill.
+spec fn suits(prey: Prey, pup: Meerkat) -> Bool {
+  sounds = pup.age_weeks + pup.voice
+  pup.age_weeks >= 3 and (prey == :dead) == (sounds < 6) and (prey == :live) == (sounds >= 9)
+}
+
+spec fn is_for_one_of(errand: Errand, pups: [Pup]) -> Bool {
+  any pup in pups {
+    pup.meerkat.id == errand.call.pup_id and suits(errand.prey, pup.meerkat)
+  }
+}
+
+// Each pup was there before, and is as old as it was, with the same voice and temper.
+spec fn are_among(pups: [Pup], before: [Pup]) -> Bool {
+  every pup in pups { is_among(pup.meerkat, before) }
+}
+
+spec fn is_among(meerkat: Meerkat, pups: [Pup]) -> Bool {
+  any pup in pups {
+    meerkat.is_same_meerkat(pup.meerkat) and meerkat.age_weeks == pup.meerkat.age_weeks
+  }
+}
 
 // The adults are grown and the pups aren't, and no two of them share an id.
 spec fn are_sorted_out(adults: [Adult], pups: [Pup]) -> Bool {
@@ -112,6 +141,11 @@ pub fn Day.scare(self) -> Raid? {
 }
 
 pub fn Day.needs(self) -> Needs {
+  claim result.has_infants == has_an_infant(@pups)
+  claim every call in result.calls {
+    any pup in @pups { pup.meerkat.age_weeks >= 3 and call == pup.meerkat.call() }
+  }
+
   begging = @pups.filter(pup => pup.is_begging()).sorted_by(pup => pup.belly)
   Needs {
     has_infants: @pups.any(pup => pup.meerkat.is_in_nursery()),
@@ -135,6 +169,13 @@ pub fn Day.advance(edit self) {
     adult.follows_own_temper((old @adults)[i], has_an_infant(old @pups))
   }
 
+  // Nobody's age, voice or temper changes during a day.
+  claim are_among(@pups, old @pups)
+  claim every i, adult in @adults {
+    adult.meerkat.is_same_meerkat((old @adults)[i].meerkat)
+      and adult.meerkat.age_weeks == (old @adults)[i].meerkat.age_weeks
+  }
+
   for edit pup in @pups { pup.belly = max(0, pup.belly - 2) }
   (needs, lookout, is_calm) = (@needs(), @lookout(), @scare() is none)
   digest(edit @adults, @site.food, lookout, is_calm, edit @rng)
@@ -155,6 +196,8 @@ fn digest(edit adults: List<Adult>, food: Food, lookout: Lookout, is_calm: Bool,
 }
 
 fn Day.run_errands(edit self) {
+  claim are_among(@pups, old @pups)
+
   for i in 0..@adults.size {
     if edit @adults[i].errand is some(errand) { errand.minutes_left -= 1 }
     if @adults[i].errand is some(errand) and errand.minutes_left == 0 {
@@ -165,6 +208,20 @@ fn Day.run_errands(edit self) {
 }
 
 fn Day.give_lesson(edit self, take teacher: Text, errand: Errand) {
+  proved require is_for_one_of(errand, @pups)
+
+  // The pup that called gets the prey, and the others get nothing from it.
+  claim @lessons.size == old @lessons.size + 1 and @lessons[..old @lessons.size] == old @lessons
+  claim @pups.size == old @pups.size
+  claim every i, pup in old @pups {
+    if pup.meerkat.id == errand.call.pup_id {
+      @lessons[old @lessons.size].pup == pup.meerkat
+        and @lessons[old @lessons.size].prey == errand.prey
+    } else {
+      @pups[i] == pup
+    }
+  }
+
   index = @pups.find_where(pup => pup.meerkat.id == errand.call.pup_id) else return
   minute = @minute()
   edit pup = @pups[index]
@@ -177,6 +234,8 @@ fn Day.give_lesson(edit self, take teacher: Text, errand: Errand) {
 }
 
 fn Day.meet_predator(edit self) {
+  claim every pup in @pups { (old @pups).has(pup) }
+
   has_infants = @needs().has_infants
   predator = danger.pick_predator(@ground, has_infants, edit @rng)
   has_sitter = crew.is_anyone(@adults, :babysit)

@@ -73,6 +73,47 @@ test "littermates of one age are brought the prey that their voices ask for" (se
   expect brought == Set.of(["101 dead", "102 stingless", "103 live"].map(text => Text(text)))
 }
 
+test "pups of every age and voice are brought the prey that they sound ready for" {
+  (age, voice) = (each(3..12), each(-2..3))
+  pup = meerkat(100, age, keen[0], voice: voice)
+  members = List.filled_by(6, i => meerkat(i, 60, keen[i])) + [pup]
+  day = whole_day(Morning { ground: :pan, site: Site { food: 100 }, members, raids: 0, seed: 1 })
+  expected: Prey = match age + voice {
+    ..=5 => :dead
+    6..=8 => :stingless
+    else => :live
+  }
+
+  expect Set.of(day.lessons.map(lesson => lesson.prey)) == Set.of([expected])
+}
+
+test "a lesson takes 24 minutes, and feeds and teaches just the pup that called" (seed: u16) {
+  var day = Day(Morning { ..morning_of(keen, :dunes, Site { food: 100 }, seed), raids: 0 })
+  var minutes_waited = Map<Int, Int>()
+  while not day.is_over() {
+    before = copy day
+    day.advance()
+    for i, pup in before.pups {
+      id = pup.meerkat.id
+      var (belly, skill) = (max(0, pup.belly - 2), pup.meerkat.skill)
+      lesson = day.lessons[before.lessons.size..].first_where(lesson => lesson.pup.id == id)
+      teacher = before.adults.first_where(adult => adult.is_teaching(id))
+      if lesson is some(given) {
+        expect given.teacher == teacher?.meerkat.name and minutes_waited.get(id) == 23
+        belly += if given.outcome is :learned | :too_easy { 250 } else { 125 }
+        skill = lessons.skill_after(given.outcome, given.prey, skill)
+      }
+
+      expect day.pups[i].belly == belly and day.pups[i].meerkat.skill == skill
+      now_teaching = day.adults.first_where(adult => adult.is_teaching(id))
+      is_same_errand = teacher is not none and now_teaching?.meerkat.id == teacher?.meerkat.id
+      minutes_waited[id] = if is_same_errand { (minutes_waited.get(id) else 0) + 1 } else { 1 }
+    }
+  }
+
+  expect day.lessons.size > 0
+}
+
 test "each raid agrees with the log, and only a strike costs a pup" (
   tempers: [Temper; 6],
   food: Food,

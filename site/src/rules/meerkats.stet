@@ -44,7 +44,12 @@ pub spec fn have_own_ids(members: [Meerkat]) -> Bool {
 
 // What a meerkat is born with, its voice and temper included, never changes.
 pub spec fn Meerkat.is_same_meerkat(self, other: Meerkat) -> Bool {
-  @id == other.id and @name == other.name and @sex == other.sex and @temper == other.temper and @voice == other.voice and @parents == other.parents
+  @id == other.id
+    and @name == other.name
+    and @sex == other.sex
+    and @temper == other.temper
+    and @voice == other.voice
+    and @parents == other.parents
 }
 
 pub fn Meerkat.is_grown(self) -> Bool {
@@ -59,7 +64,19 @@ pub fn Meerkat.is_in_nursery(self) -> Bool {
   @age_weeks < weeks_in_nursery
 }
 
-pub fn Meerkat.sounds_weeks(self) -> Int { max(1, @age_weeks + @voice) }
-pub fn Meerkat.call(self) -> Call { Call { pup_id: @id, sounds_weeks: @sounds_weeks() } }
+pub fn Meerkat.sounds_weeks(self) -> Int {
+  claim if not @is_in_nursery() { result == @age_weeks + @voice }
+
+  // No voice is more than two weeks out.
+  claim @age_weeks - 2 <= result <= @age_weeks + 2
+
+  max(1, @age_weeks + @voice)
+}
+
+pub fn Meerkat.call(self) -> Call {
+  claim result.pup_id == @id and result.sounds_weeks == @sounds_weeks()
+
+  Call { pup_id: @id, sounds_weeks: @sounds_weeks() }
+}
 
 pub fn Meerkat.as_parent(self) -> Parent { Parent { name: @name, temper: @temper } }

@@ -51,6 +51,13 @@ pub type Day {
   }
   claim every lesson in @lessons { suits(lesson.prey, lesson.pup) }
 
+  // Each raid agrees with what the log has the adults doing in its minute.
+  claim every raid in @raids {
+    0 <= raid.minute < @log.size
+      and ended_fairly(raid, @log[raid.minute], has_stump_near(@ground, @site, raid.minute))
+      and caught_only_the_exposed(raid, @log[raid.minute], @adults)
+  }
+
 // Infants get no prey, and older pups get what their voices ask for, whatever their age or skill.
 spec fn suits(prey: Prey, pup: Meerkat) -> Bool {
   sounds = pup.age_weeks + pup.voice
@@ -72,6 +79,38 @@ spec fn is_among(meerkat: Meerkat, pups: [Pup]) -> Bool {
   any pup in pups {
     meerkat.is_same_meerkat(pup.meerkat) and meerkat.age_weeks == pup.meerkat.age_weeks
   }
+}
+
+// Whether there's a stump on the patch that the family digs in at this minute, or next to it.
+spec fn has_stump_near(ground: Ground, site: Site, minute: Int) -> Bool {
+  any stump in site.stumps { -1 <= stump - ground.route()[minute / 60] <= 1 }
+}
+
+// A babysitter always drives off a cobra, and a lookout with a stump always spots anything else.
+// Nothing is foiled from an empty post.
+spec fn ended_fairly(raid: Raid, minute: Minute, has_stump: Bool) -> Bool {
+  if raid.predator == :cobra {
+    return raid.ending != :alarm and (raid.ending == :driven_off) == minute.jobs.has(:babysit)
+  }
+
+  if not minute.jobs.has(:watch) { return raid.ending is :near_miss | :strike }
+  raid.ending == :alarm or (not has_stump and raid.ending != :driven_off)
+}
+
+// Only a strike has a victim. A cobra gets only at the infants, and an eagle or a jackal gets at
+// nobody who's down in the burrow, which means the infants and their babysitter.
+spec fn caught_only_the_exposed(raid: Raid, minute: Minute, adults: [Adult]) -> Bool {
+  victim = raid.victim else return true
+  raid.ending == :strike
+    and (victim.age_weeks < 3) == (raid.predator == :cobra)
+    and every i, adult in adults {
+      adult.meerkat.id != victim.id or minute.jobs.get(i) != some(:babysit)
+    }
+}
+
+// Whether a predator caught this meerkat in the latest minute.
+spec fn Day.has_just_caught(self, meerkat: Meerkat) -> Bool {
+  @raids.last() is some(raid) and raid.minute == @log.size - 1 and raid.victim?.id == meerkat.id
 }
 
 // The adults are grown and the pups aren't, and no two of them share an id.
@@ -129,6 +168,9 @@ pub fn Day.patch(self) -> Patch { @ground.route()[@minute() / 60] }
 
 pub fn Day.lookout(self) -> Lookout {
   claim (result == :nobody) == not @adults.any(adult => adult.job == :watch)
+  claim if result != :nobody {
+    (result == :on_stump) == has_stump_near(@ground, @site, max(0, @log.size - 1))
+  }
 
   if not crew.is_anyone(@adults, :watch) { return :nobody }
   if @site.stump_over(@patch()) is none { :on_foot } else { :on_stump }
@@ -176,6 +218,17 @@ pub fn Day.advance(edit self) {
       and adult.meerkat.age_weeks == (old @adults)[i].meerkat.age_weeks
   }
 
+  // A pup is lost, or an adult hurt, just when a predator catches it.
+  claim old @raids.size <= @raids.size and @raids[..old @raids.size] == old @raids
+  claim every pup in old @pups {
+    (any kept in @pups { kept.meerkat.id == pup.meerkat.id }) == not @has_just_caught(pup.meerkat)
+  }
+
+  claim every i, adult in old @adults {
+    @adults[i].meerkat.condition
+      == if @has_just_caught(adult.meerkat) { :limping } else { adult.meerkat.condition }
+  }
+
   for edit pup in @pups { pup.belly = max(0, pup.belly - 2) }
   (needs, lookout, is_calm) = (@needs(), @lookout(), @scare() is none)
   digest(edit @adults, @site.food, lookout, is_calm, edit @rng)
@@ -196,6 +249,8 @@ fn digest(edit adults: List<Adult>, food: Food, lookout: Lookout, is_calm: Bool,
 }
 
 fn Day.run_errands(edit self) {
+  claim @pups.size == old @pups.size
+    and every i, pup in @pups { pup.meerkat.id == (old @pups)[i].meerkat.id }
   claim are_among(@pups, old @pups)
 
   for i in 0..@adults.size {
@@ -234,7 +289,15 @@ fn Day.give_lesson(edit self, take teacher: Text, errand: Errand) {
 }
 
 fn Day.meet_predator(edit self) {
+  proved require not @log.is_empty()
   claim every pup in @pups { (old @pups).has(pup) }
+  claim @raids.size == old @raids.size + 1 and @raids[..old @raids.size] == old @raids
+  claim @pups == (old @pups).filter(pup => not @has_just_caught(pup.meerkat))
+
+  // The predator meets the defenses that the family really has.
+  claim before danger.face(_, defenses, _) {
+    defenses.lookout == (old self).lookout() and defenses.burrow == old @site.burrow
+  }
 
   has_infants = @needs().has_infants
   predator = danger.pick_predator(@ground, has_infants, edit @rng)
@@ -253,6 +316,12 @@ pub fn Day.name_of(self, job: Job) -> Text? {
 }
 
 fn Day.pick_victim(edit self, predator: Predator) -> Meerkat? {
+  claim identical(self, Day { ..old self, rng: @rng })
+  claim if result is some(victim) {
+    (victim.age_weeks < 3) == (predator == :cobra)
+      and every adult in @adults { adult.meerkat.id != victim.id or adult.job != :babysit }
+  }
+
   in_burrow = predator == :cobra
   var exposed = @pups.map(pup => pup.meerkat).filter(pup => pup.is_in_nursery() == in_burrow)
   if not in_burrow {
@@ -264,6 +333,20 @@ fn Day.pick_victim(edit self, predator: Predator) -> Meerkat? {
 
 // An adult gets away with a limp, but a pup is lost.
 fn Day.harm(edit self, id: Int) {
+  claim identical(self, Day { ..old self, adults: @adults, pups: @pups })
+  claim @pups == (old @pups).filter(pup => pup.meerkat.id != id)
+  claim @adults.size == old @adults.size
+  claim every i, adult in old @adults {
+    @adults[i].job == adult.job
+      and @adults[i].belly == adult.belly
+      and @adults[i].meerkat
+        == if adult.meerkat.id == id {
+          Meerkat { ..adult.meerkat, condition: :limping }
+        } else {
+          adult.meerkat
+        }
+  }
+
   @pups.retain(pup => pup.meerkat.id != id)
   for edit adult in @adults {
     if adult.meerkat.id == id { adult.meerkat.condition = :limping }

@@ -132,6 +132,41 @@ test "each raid agrees with the log, and only a strike costs a pup" (
   expect day.pups.size == 4 - lost
 }
 
+test "a stump changes nothing until the family digs on its patch or the next, and then it counts" (
+  ground: Ground,
+  stump: Patch,
+  seed: u16,
+) {
+  var bare = Day(morning_of(keen, ground, Site { food: 90 }, seed))
+  var built = Day(morning_of(keen, ground, Site { food: 90, stumps: [stump] }, seed))
+  is_near = ground.route().map(patch => (patch - stump).abs() <= 1)
+  arrival = 60 * (is_near.find(true) else panic("every route passes every patch, or the next"))
+  bare.run_until(arrival)
+  built.run_until(arrival)
+  expect built.adults == bare.adults and built.pups == bare.pups and built.raids == bare.raids
+  for minute in arrival..720 {
+    built.advance()
+    if built.log[minute].jobs.has(:watch) {
+      expect built.lookout() == if is_near[minute / 60] { :on_stump } else { :on_foot }
+    }
+  }
+}
+
+test "an eagle or a jackal can catch anyone above ground, but not the babysitter or an infant" {
+  var day = Day(Morning { ..morning_of(keen, :dunes, Site { food: 100 }, 1), raids: 0 })
+  while day.name_of(:babysit) is none { day.advance() }
+  above_ground = day.adults.filter(adult => adult.job != :babysit).map(adult => adult.meerkat.id)
+  for predator in Predator.all {
+    var caught = Set<Int>()
+    for _ in 0..300 {
+      caught.add(day.pick_victim(predator)?.id else panic("somebody is exposed"))
+    }
+
+    expected: List<Int> = if predator == :cobra { [100] } else { above_ground + [101, 102, 103] }
+    expect caught == Set.of(expected)
+  }
+}
+
 test "a day that's run in two parts is the same day" (seed: u16, pause: u8) {
   morning = morning_of(keen, :riverbed, Site { food: 80 }, seed)
   var day = Day(morning)

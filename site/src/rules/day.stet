@@ -3,11 +3,12 @@
 import random { Rng }
 import ./crew { Adult, Needs }
 import ./danger { Defenses, Lookout, Predator }
+import ./day_terms
 import ./events { Lesson, Raid }
 import ./foraging
 import ./jobs { Belly, Job }
 import ./land { Food, Ground, Patch, Site }
-import ./lessons { Errand, Prey }
+import ./lessons { Errand }
 import ./meerkats { Meerkat, have_own_ids }
 import ./timeline { Minute, minutes_in_day }
 
@@ -32,7 +33,7 @@ pub type Day {
   rng: Rng,
 }
   claim @log.size <= minutes_in_day
-  claim are_sorted_out(@adults, @pups)
+  claim day_terms.are_sorted_out(@adults, @pups)
 
   // The latest minute in the log is just what the adults are doing, so each rule about them is a
   // rule about every minute that's logged.
@@ -41,93 +42,30 @@ pub type Day {
 
   // Once the day has begun, no post is empty beside a free adult who is full enough for it.
   claim @log.is_empty() or crew.is_filled_if_possible(@adults, :watch)
-  claim if not @log.is_empty() and has_an_infant(@pups) {
+  claim if not @log.is_empty() and day_terms.has_an_infant(@pups) {
     crew.is_filled_if_possible(@adults, :babysit)
   }
 
   // Prey suits the voice of the pup that it's being fetched for, and of the pup that got it.
   claim every adult in @adults {
-    if adult.errand is some(errand) { is_for_one_of(errand, @pups) }
+    if adult.errand is some(errand) { day_terms.is_for_one_of(errand, @pups) }
   }
-  claim every lesson in @lessons { suits(lesson.prey, lesson.pup) }
+  claim every lesson in @lessons { day_terms.suits(lesson.prey, lesson.pup) }
 
   // Each raid agrees with what the log has the adults doing in its minute.
   claim every raid in @raids {
     0 <= raid.minute < @log.size
-      and ended_fairly(raid, @log[raid.minute], has_stump_near(@ground, @site, raid.minute))
-      and caught_only_the_exposed(raid, @log[raid.minute], @adults)
+      and day_terms.ended_fairly(
+        raid,
+        @log[raid.minute],
+        day_terms.has_stump_near(@ground, @site, raid.minute),
+      )
+      and day_terms.caught_only_the_exposed(raid, @log[raid.minute], @adults)
   }
-
-// Infants get no prey, and older pups get what their voices ask for, whatever their age or skill.
-spec fn suits(prey: Prey, pup: Meerkat) -> Bool {
-  sounds = pup.age_weeks + pup.voice
-  pup.age_weeks >= 3 and (prey == :dead) == (sounds < 6) and (prey == :live) == (sounds >= 9)
-}
-
-spec fn is_for_one_of(errand: Errand, pups: [Pup]) -> Bool {
-  any pup in pups {
-    pup.meerkat.id == errand.call.pup_id and suits(errand.prey, pup.meerkat)
-  }
-}
-
-// Each pup was there before, and is as old as it was, with the same voice and temper.
-spec fn are_among(pups: [Pup], before: [Pup]) -> Bool {
-  every pup in pups { is_among(pup.meerkat, before) }
-}
-
-spec fn is_among(meerkat: Meerkat, pups: [Pup]) -> Bool {
-  any pup in pups {
-    meerkat.is_same_meerkat(pup.meerkat) and meerkat.age_weeks == pup.meerkat.age_weeks
-  }
-}
-
-// Whether there's a stump on the patch that the family digs in at this minute, or next to it.
-spec fn has_stump_near(ground: Ground, site: Site, minute: Int) -> Bool {
-  any stump in site.stumps { -1 <= stump - ground.route()[minute / 60] <= 1 }
-}
-
-// A babysitter always drives off a cobra, and a lookout with a stump always spots anything else.
-// Nothing is foiled from an empty post.
-spec fn ended_fairly(raid: Raid, minute: Minute, has_stump: Bool) -> Bool {
-  if raid.predator == :cobra {
-    return raid.ending != :alarm and (raid.ending == :driven_off) == minute.jobs.has(:babysit)
-  }
-
-  if not minute.jobs.has(:watch) { return raid.ending is :near_miss | :strike }
-  raid.ending == :alarm or (not has_stump and raid.ending != :driven_off)
-}
-
-// Only a strike has a victim. A cobra gets only at the infants, and an eagle or a jackal gets at
-// nobody who's down in the burrow, which means the infants and their babysitter.
-spec fn caught_only_the_exposed(raid: Raid, minute: Minute, adults: [Adult]) -> Bool {
-  victim = raid.victim else return true
-  raid.ending == :strike
-    and (victim.age_weeks < 3) == (raid.predator == :cobra)
-    and every i, adult in adults {
-      adult.meerkat.id != victim.id or minute.jobs.get(i) != some(:babysit)
-    }
-}
 
 // Whether a predator caught this meerkat in the latest minute.
 spec fn Day.has_just_caught(self, meerkat: Meerkat) -> Bool {
   @raids.last() is some(raid) and raid.minute == @log.size - 1 and raid.victim?.id == meerkat.id
-}
-
-// The adults are grown and the pups aren't, and no two of them share an id.
-spec fn are_sorted_out(adults: [Adult], pups: [Pup]) -> Bool {
-  (every i, one in adults {
-    one.meerkat.is_grown()
-      and (every j, other in adults { i == j or one.meerkat.id != other.meerkat.id })
-      and (every pup in pups { one.meerkat.id != pup.meerkat.id })
-  })
-    and every i, one in pups {
-      not one.meerkat.is_grown()
-        and every j, other in pups { i == j or one.meerkat.id != other.meerkat.id }
-    }
-}
-
-spec fn has_an_infant(pups: [Pup]) -> Bool {
-  any pup in pups { pup.meerkat.age_weeks < 3 }
 }
 
 pub fn Day.new(morning: Morning) -> Day {
@@ -169,7 +107,7 @@ pub fn Day.patch(self) -> Patch { @ground.route()[@minute() / 60] }
 pub fn Day.lookout(self) -> Lookout {
   claim (result == :nobody) == not @adults.any(adult => adult.job == :watch)
   claim if result != :nobody {
-    (result == :on_stump) == has_stump_near(@ground, @site, max(0, @log.size - 1))
+    (result == :on_stump) == day_terms.has_stump_near(@ground, @site, max(0, @log.size - 1))
   }
 
   if not crew.is_anyone(@adults, :watch) { return :nobody }
@@ -183,7 +121,7 @@ pub fn Day.scare(self) -> Raid? {
 }
 
 pub fn Day.needs(self) -> Needs {
-  claim result.has_infants == has_an_infant(@pups)
+  claim result.has_infants == day_terms.has_an_infant(@pups)
   claim every call in result.calls {
     any pup in @pups { pup.meerkat.age_weeks >= 3 and call == pup.meerkat.call() }
   }
@@ -208,11 +146,11 @@ pub fn Day.advance(edit self) {
   // No adult is lost, and each takes up or leaves a job only as its own belly and temper say.
   claim @adults.size == old @adults.size
   claim every i, adult in @adults {
-    adult.follows_own_temper((old @adults)[i], has_an_infant(old @pups))
+    adult.follows_own_temper((old @adults)[i], day_terms.has_an_infant(old @pups))
   }
 
   // Nobody's age, voice or temper changes during a day.
-  claim are_among(@pups, old @pups)
+  claim day_terms.are_among(@pups, old @pups)
   claim every i, adult in @adults {
     adult.meerkat.is_same_meerkat((old @adults)[i].meerkat)
       and adult.meerkat.age_weeks == (old @adults)[i].meerkat.age_weeks
@@ -251,7 +189,7 @@ fn digest(edit adults: List<Adult>, food: Food, lookout: Lookout, is_calm: Bool,
 fn Day.run_errands(edit self) {
   claim @pups.size == old @pups.size
     and every i, pup in @pups { pup.meerkat.id == (old @pups)[i].meerkat.id }
-  claim are_among(@pups, old @pups)
+  claim day_terms.are_among(@pups, old @pups)
 
   for i in 0..@adults.size {
     if edit @adults[i].errand is some(errand) { errand.minutes_left -= 1 }
@@ -263,7 +201,7 @@ fn Day.run_errands(edit self) {
 }
 
 fn Day.give_lesson(edit self, take teacher: Text, errand: Errand) {
-  proved require is_for_one_of(errand, @pups)
+  proved require day_terms.is_for_one_of(errand, @pups)
 
   // The pup that called gets the prey, and the others get nothing from it.
   claim @lessons.size == old @lessons.size + 1 and @lessons[..old @lessons.size] == old @lessons

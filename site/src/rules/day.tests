@@ -1,4 +1,5 @@
 import ./land { Burrow }
+import ./lessons { Prey }
 import ./meerkats { Voice, Weeks }
 import ./plain_choices
 import ./temper { Temper }

@@ -1,0 +1,76 @@
+// The terms that the claims in day.stet are stated in. None of this runs. It spells out its own
+// numbers, so that a slip in the rules can't change the claims along with it.
+import ./crew { Adult }
+import ./day { Pup }
+import ./events { Raid }
+import ./land { Ground, Site }
+import ./lessons { Errand, Prey }
+import ./meerkats { Meerkat }
+import ./timeline { Minute }
+
+// Infants get no prey, and older pups get what their voices ask for, whatever their age or skill.
+pub spec fn suits(prey: Prey, pup: Meerkat) -> Bool {
+  sounds = pup.age_weeks + pup.voice
+  pup.age_weeks >= 3 and (prey == :dead) == (sounds < 6) and (prey == :live) == (sounds >= 9)
+}
+
+pub spec fn is_for_one_of(errand: Errand, pups: [Pup]) -> Bool {
+  any pup in pups {
+    pup.meerkat.id == errand.call.pup_id and suits(errand.prey, pup.meerkat)
+  }
+}
+
+// Each pup was there before, and is as old as it was, with the same voice and temper.
+pub spec fn are_among(pups: [Pup], before: [Pup]) -> Bool {
+  every pup in pups { is_among(pup.meerkat, before) }
+}
+
+spec fn is_among(meerkat: Meerkat, pups: [Pup]) -> Bool {
+  any pup in pups {
+    meerkat.is_same_meerkat(pup.meerkat) and meerkat.age_weeks == pup.meerkat.age_weeks
+  }
+}
+
+// Whether there's a stump on the patch that the family digs in at this minute, or next to it.
+pub spec fn has_stump_near(ground: Ground, site: Site, minute: Int) -> Bool {
+  any stump in site.stumps { -1 <= stump - ground.route()[minute / 60] <= 1 }
+}
+
+// A babysitter always drives off a cobra, and a lookout with a stump always spots anything else.
+// Nothing is foiled from an empty post.
+pub spec fn ended_fairly(raid: Raid, minute: Minute, has_stump: Bool) -> Bool {
+  if raid.predator == :cobra {
+    return raid.ending != :alarm and (raid.ending == :driven_off) == minute.jobs.has(:babysit)
+  }
+
+  if not minute.jobs.has(:watch) { return raid.ending is :near_miss | :strike }
+  raid.ending == :alarm or (not has_stump and raid.ending != :driven_off)
+}
+
+// Only a strike has a victim. A cobra gets only at the infants, and an eagle or a jackal gets at
+// nobody who's down in the burrow, which means the infants and their babysitter.
+pub spec fn caught_only_the_exposed(raid: Raid, minute: Minute, adults: [Adult]) -> Bool {
+  victim = raid.victim else return true
+  raid.ending == :strike
+    and (victim.age_weeks < 3) == (raid.predator == :cobra)
+    and every i, adult in adults {
+      adult.meerkat.id != victim.id or minute.jobs.get(i) != some(:babysit)
+    }
+}
+
+// The adults are grown and the pups aren't, and no two of them share an id.
+pub spec fn are_sorted_out(adults: [Adult], pups: [Pup]) -> Bool {
+  (every i, one in adults {
+    one.meerkat.is_grown()
+      and (every j, other in adults { i == j or one.meerkat.id != other.meerkat.id })
+      and (every pup in pups { one.meerkat.id != pup.meerkat.id })
+  })
+    and every i, one in pups {
+      not one.meerkat.is_grown()
+        and every j, other in pups { i == j or one.meerkat.id != other.meerkat.id }
+    }
+}
+
+pub spec fn has_an_infant(pups: [Pup]) -> Bool {
+  any pup in pups { pup.meerkat.age_weeks < 3 }
+}

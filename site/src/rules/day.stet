@@ -71,6 +71,11 @@ spec fn Day.has_just_caught(self, meerkat: Meerkat) -> Bool {
 pub fn Day.new(morning: Morning) -> Day {
   proved require have_own_ids(morning.members)
   claim result.log.is_empty() and every adult in result.adults { adult.job == :dig }
+  claim result.ground == morning.ground and result.site == morning.site
+  claim result.adults.map(adult => adult.meerkat)
+    == morning.members.filter(member => member.is_grown())
+  claim result.pups.map(pup => pup.meerkat)
+    == morning.members.filter(member => not member.is_grown())
 
   var rng = random.new(morning.seed), adults = List<Adult>(), pups = List<Pup>()
   for meerkat in morning.members {

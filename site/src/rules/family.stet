@@ -63,6 +63,11 @@ pub fn Family.raids_on(self, ground: Ground) -> Int {
 pub fn Family.plan_for(self, ground: Ground) -> Plan { Plan(ground, @site(ground), @work) }
 
 pub fn Family.wake(self, plan: Plan) -> Day {
+  // The day is spent where the plan says, by the whole family and nobody else.
+  claim result.log.is_empty() and result.ground == plan.ground and result.site == plan.site
+  claim result.adults.map(adult => adult.meerkat) == @members.filter(member => member.is_grown())
+  claim result.pups.map(pup => pup.meerkat) == @members.filter(member => not member.is_grown())
+
   Day(Morning {
     ground: plan.ground,
     site: plan.site,
@@ -77,6 +82,15 @@ pub fn Family.pass_week(edit self, plan: Plan, day: Day) {
   // The day has to be this family's own.
   require day.adults.all(adult => adult.meerkat.id < @next_id)
   require day.pups.all(pup => pup.meerkat.id < @next_id)
+
+  // Each member is newborn and takes after its parents, or came through the day and is a week
+  // older.
+  claim every member in @members {
+    if member.age_weeks == 0 { member.takes_after_parents() } else { came_through(member, day) }
+  }
+
+  // The family never dies out.
+  claim if not day.adults.is_empty() { @members.any(member => member.is_grown()) }
 
   var rng = random.stream(@seed, @week)
   record = records.of_day(@week_of_season(), day)
@@ -96,7 +110,7 @@ fn after_day(day: Day) -> List<Meerkat> {
   claim result.size == day.adults.size + day.pups.size
   claim every i, adult in day.adults { is_a_week_on(result[i], adult.meerkat) }
   claim every i, pup in day.pups { is_a_week_on(result[day.adults.size + i], pup.meerkat) }
-  claim have_own_ids(result)
+  claim have_own_ids(result) and every member in result { came_through(member, day) }
 
   var members = List<Meerkat>()
   for i, adult in day.adults {
@@ -107,6 +121,11 @@ fn after_day(day: Day) -> List<Meerkat> {
   for pup in day.pups { members.push(pup.meerkat) }
   for edit member in members { member.age_weeks += 1 }
   members
+}
+
+spec fn came_through(member: Meerkat, day: Day) -> Bool {
+  (any adult in day.adults { is_a_week_on(member, adult.meerkat) })
+    or any pup in day.pups { is_a_week_on(member, pup.meerkat) }
 }
 
 spec fn is_a_week_on(now: Meerkat, before: Meerkat) -> Bool {
@@ -127,6 +146,20 @@ fn Family.names_aged(self, weeks: Int) -> List<Text> {
 }
 
 fn Family.give_birth(edit self, edit rng: Rng) {
+  claim old @members.size <= @members.size and @members[..old @members.size] == old @members
+
+  // A litter's mother is one of the family's grown females, with her own temper.
+  claim every i in old @members.size..@members.size {
+    @members[i].age_weeks == 0
+      and @members[i].takes_after_parents()
+      and any mother in old @members {
+        mother.is_grown()
+          and mother.sex == :female
+          and @members[i].parents?.mother.name == mother.name
+          and @members[i].parents?.mother.temper == mother.temper
+      }
+  }
+
   mother = kin.next_mother(@members) else return
   pups = kin.add_litter(edit @members, mother.as_parent(), @next_id, edit rng)
   @next_id += pups.size

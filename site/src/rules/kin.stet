@@ -1,6 +1,6 @@
 // Who is in the family: its founders, its litters, and those who grow up and leave.
 import random { Rng }
-import ./meerkats { Meerkat, Parent, Parents, Sex, Weeks }
+import ./meerkats { Meerkat, Parent, Parents, Sex, Weeks, have_own_ids }
 import ./temper { Keenness, Temper }
 
 pub const most_adults = 9
@@ -15,6 +15,8 @@ const rover_names: List<Text> = ["Rascal", "Drifter", "Scar", "Whiskers", "Bandi
 
 // The older litter's voices are spread out, so that the first day shows all three kinds of lesson.
 pub fn founders(edit rng: Rng) -> List<Meerkat> {
+  claim every member in result { member.is_grown() or member.takes_after_parents() }
+
   mother = founder(0, "Marula", :female, 190, (2, 2, 3))
   father = founder(1, "Boru", :male, 170, (4, 1, 2))
   parents = Parents { mother: mother.as_parent(), father: father.as_parent() }
@@ -65,6 +67,15 @@ pub fn add_litter(
   first_id: Int,
   edit rng: Rng,
 ) -> List<Text> {
+  claim result.size == 3 and members.size == old members.size + 3
+  claim members[..old members.size] == old members
+  claim every i in old members.size..members.size {
+    members[i].id == first_id + i - old members.size
+      and members[i].age_weeks == 0
+      and members[i].takes_after_parents()
+      and members[i].parents?.mother == mother
+  }
+
   father = Parent { name: rover_names[rng.below(6)], temper: temper.of_stranger(edit rng) }
   var names = List<Text>()
   for id in first_id..first_id + litter_size {
@@ -97,12 +108,25 @@ pub fn has_pups(members: [Meerkat], meerkat: Meerkat) -> Bool {
 
 // The next mother is the eldest female who's in good shape and has no pups already, if there's one.
 pub fn next_mother(members: [Meerkat]) -> Meerkat? {
+  claim if result is some(mother) {
+    members.has(mother) and mother.is_grown() and mother.sex == :female
+  }
+
   females = members.filter(member => member.is_grown() and member.sex == :female)
   females.min_by(female => (has_pups(members, female), female.condition != :fit, -female.age_weeks))
 }
 
 // The eldest leave a crowded family to start their own. Parents and the last female stay.
 pub fn send_off_eldest(edit members: List<Meerkat>) -> List<Text> {
+  proved require have_own_ids(members)
+  claim have_own_ids(members) and every member in members { (old members).has(member) }
+
+  // No pup is sent away, and nor is the last adult.
+  claim every member in old members { member.is_grown() or members.has(member) }
+  claim if (old members).any(member => member.is_grown()) {
+    members.any(member => member.is_grown())
+  }
+
   var names = List<Text>()
   for _ in most_adults..members.count(member => member.is_grown()) {
     free = members.filter(member => is_free_to_leave(members, member))

@@ -52,6 +52,10 @@ pub spec fn Meerkat.is_same_meerkat(self, other: Meerkat) -> Bool {
     and @parents == other.parents
 }
 
+pub spec fn Meerkat.takes_after_parents(self) -> Bool {
+  @parents is some(parents) and @temper.takes_after(parents.mother.temper, parents.father.temper)
+}
+
 pub fn Meerkat.is_grown(self) -> Bool {
   claim result == (@age_weeks >= 12)
 

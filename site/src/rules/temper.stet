@@ -21,9 +21,7 @@ pub fn Temper.word(self) -> Str {
 
 // Each side of a pup's temper comes from one parent or the other, give or take a step.
 pub fn inherit(mother: Temper, father: Temper, edit rng: Rng) -> Temper {
-  claim takes_after(result.watching, mother.watching, father.watching)
-  claim takes_after(result.sitting, mother.sitting, father.sitting)
-  claim takes_after(result.teaching, mother.teaching, father.teaching)
+  claim result.takes_after(mother, father)
 
   Temper {
     watching: inherit_one(mother.watching, father.watching, edit rng),
@@ -32,7 +30,13 @@ pub fn inherit(mother: Temper, father: Temper, edit rng: Rng) -> Temper {
   }
 }
 
-spec fn takes_after(pup: Int, mother: Int, father: Int) -> Bool {
+pub spec fn Temper.takes_after(self, mother: Temper, father: Temper) -> Bool {
+  is_near_either(@watching, mother.watching, father.watching)
+    and is_near_either(@sitting, mother.sitting, father.sitting)
+    and is_near_either(@teaching, mother.teaching, father.teaching)
+}
+
+spec fn is_near_either(pup: Int, mother: Int, father: Int) -> Bool {
   -1 <= pup - mother <= 1 or -1 <= pup - father <= 1
 }
 

@@ -139,6 +139,8 @@ pub fn Day.needs(self) -> Needs {
 }
 
 pub fn Day.run_until(edit self, minutes: Int) {
+  claim @log.size == max(old @log.size, min(minutes, 720)) and @log[..old @log.size] == old @log
+
   for _ in @log.size..min(minutes, minutes_in_day) { @advance() }
 }
 

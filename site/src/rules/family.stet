@@ -60,7 +60,11 @@ pub fn Family.raids_on(self, ground: Ground) -> Int {
   ground.raids + if @prowled == ground { extra_raids } else { 0 }
 }
 
-pub fn Family.plan_for(self, ground: Ground) -> Plan { Plan(ground, @site(ground), @work) }
+pub fn Family.plan_for(self, ground: Ground) -> Plan {
+  claim result.ground == ground and result.site == @sites[Int(ground)] and result.work_left == @work
+
+  Plan(ground, @site(ground), @work)
+}
 
 pub fn Family.wake(self, plan: Plan) -> Day {
   // The day is spent where the plan says, by the whole family and nobody else.
@@ -88,6 +92,14 @@ pub fn Family.pass_week(edit self, plan: Plan, day: Day) {
   claim every member in @members {
     if member.age_weeks == 0 { member.takes_after_parents() } else { came_through(member, day) }
   }
+
+  // What was built stays where it was built, and the work that wasn't spent is kept.
+  claim every ground: Ground {
+    built = if ground == plan.ground { plan.site } else { (old @sites)[Int(ground)] }
+    @sites[Int(ground)].stumps == built.stumps and @sites[Int(ground)].burrow == built.burrow
+  }
+
+  claim plan.work_left + 2 <= @work <= plan.work_left + 3
 
   // The family never dies out.
   claim if not day.adults.is_empty() { @members.any(member => member.is_grown()) }

@@ -19,6 +19,8 @@ pub type Plan {
 pub Plan is Json
 
 pub fn Plan.new(ground: Ground, site: Site, budget: Work) -> Plan {
+  claim result.ground == ground and result.site == site and result.work_left == budget
+
   Plan { ground, site, work_left: budget, as_found: site, budget }
 }
 
@@ -29,6 +31,8 @@ pub fn Plan.can_improve(self, improvement: Improvement) -> Bool {
 }
 
 pub fn Plan.improve(edit self, improvement: Improvement) {
+  claim @work_left + @site.work_done() == old @work_left + (old @site).work_done()
+
   if not @can_improve(improvement) { return }
   @site.burrow.set_level(improvement, @site.burrow.level(improvement) + 1)
   @work_left -= 1
@@ -40,6 +44,8 @@ pub fn Plan.can_toggle_stump(self, patch: Patch) -> Bool {
 
 // Taking a stump away gives its work back, so a stump can always be moved.
 pub fn Plan.toggle_stump(edit self, patch: Patch) {
+  claim @work_left + @site.work_done() == old @work_left + (old @site).work_done()
+
   if @site.stumps.find(patch) is some(index) {
     _ = @site.stumps.remove(index)
     @work_left += 1

@@ -23,6 +23,22 @@ pub data Record {
 pub Record is Json
 
 pub fn of_day(week: Int, day: Day) -> Record {
+  // The season's chart has the day's own gaps.
+  claim every minute in 0..day.log.size {
+    result.gaps.any(gap => gap.start <= minute < gap.end) == not day.log[minute].jobs.has(:watch)
+  }
+
+  // It names everyone who was overworked, and nobody else.
+  claim every i, adult in day.adults {
+    if timeline.is_overworked(day.log, i) { result.overworked.has(adult.meerkat.name) }
+  }
+
+  claim every name in result.overworked {
+    any i, adult in day.adults {
+      adult.meerkat.name == name and timeline.is_overworked(day.log, i)
+    }
+  }
+
   victims = day.raids.filter_map(raid => raid.victim)
   var overworked = List<Text>(), hurt = List<Text>()
   for i, adult in day.adults {

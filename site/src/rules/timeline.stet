@@ -29,6 +29,7 @@ pub fn gaps(log: [Minute]) -> List<Span> {
 
   // The gaps are in order and never touch, so one stretch is never counted as two.
   claim every i in 1..result.size { result[i - 1].end < result[i].start }
+  claim total_minutes(result) == log.count(minute => not minute.jobs.has(:watch))
 
   spans_of(log.map(minute => not minute.jobs.has(:watch)))
 }
@@ -51,6 +52,7 @@ fn spans_of(marks: [Bool]) -> List<Span> {
 
   claim every span in result { span.start < span.end <= marks.size }
   claim every i in 1..result.size { result[i - 1].end < result[i].start }
+  claim total_minutes(result) == marks.count(is_marked => is_marked)
 
   var spans = List<Span>()
   for minute, is_marked in marks {
@@ -72,5 +74,9 @@ pub fn minutes_helping(log: [Minute], adult: Int) -> Int {
 }
 
 pub fn is_overworked(log: [Minute], adult: Int) -> Bool {
+  // That's more than five and a half hours, at any of the three helping jobs.
+  claim result
+    == (log.count(minute => minute.jobs.get(adult) is some(:watch | :babysit | :teach)) > 330)
+
   minutes_helping(log, adult) > overwork_minutes
 }

@@ -1,5 +1,6 @@
 import test_tabs { BrowserTab, css, open_tab, wait }
-import ./playing { at_dusk }
+import ./playing { at_dusk, at_dusk_of, morning_where }
+import ./saving { Save }
 
 with test_tabs
 
@@ -19,8 +20,12 @@ fn covered(tab: BrowserTab, lane: Str, bar: Str) -> Set<Int> {
 
 fn lane(adult: Int) -> Text { ".adult-lane:nth-child({adult + 4})" }
 
+fn gappy_morning() -> Save {
+  morning_where(:dunes, [], day => timeline.gaps(day.log).size > 1)
+}
+
 test "the gaps that are drawn are just the minutes in which no adult's lane is on watch" {
-  tab = at_dusk()
+  tab = at_dusk_of(gappy_morning())
   marked = covered(tab, ".watch-lane", ".gap")
   watches = List.filled_by(6, adult => covered(tab, lane(adult), ".job-watch"))
   expect 0 < marked.size < 720
@@ -33,7 +38,7 @@ test "the gaps that are drawn are just the minutes in which no adult's lane is o
 }
 
 test "each adult's lane has one job a minute, and its total is the helping that's drawn" {
-  tab = at_dusk()
+  tab = at_dusk_of(morning_where(:riverbed, [], day => timeline.is_overworked(day.log, 2)))
   for adult in 0..6 {
     drawn = Job.all.map(job => covered(tab, lane(adult), ".job-{job.name}").size)
     expect drawn.sum() == 720 and covered(tab, lane(adult), "").size == 720
@@ -44,7 +49,7 @@ test "each adult's lane has one job a minute, and its total is the helping that'
 }
 
 test "picking a gap rewinds to a picture with no lookout, and a minute earlier there's one" {
-  tab = at_dusk()
+  tab = at_dusk_of(gappy_morning())
   listed = tab.texts(css(".gap-list button"))
   expect listed.size == tab.count(css(".watch-lane .gap")) and listed.size > 1
   for gap in listed {

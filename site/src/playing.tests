@@ -1,5 +1,48 @@
 // Steps that the page tests share.
+import json
 import test_tabs { BrowserTab, open_tab }
+import ./rules/day { Day }
+import ./rules/family { Family }
+import ./rules/land { Ground, Patch }
+import ./saving { Save }
+
+// These overlook the whole of any ground.
+pub const three_stumps: List<Patch> = [4, 1, 6]
+
+// A first morning whose day has what a test needs, such as a gap or an overworked adult. It's
+// searched for, so that a change in the rules or in the luck fails only the tests that are about
+// it.
+pub fn morning_where(ground: Ground, stumps: [Patch], is_wanted: fn(Day) -> Bool) -> Save {
+  game_where(ground, stumps, game => is_wanted(whole_day(game)))
+}
+
+pub fn game_where(ground: Ground, stumps: [Patch], is_wanted: fn(Save) -> Bool) -> Save {
+  for seed in 0..1000 {
+    family = Family(u32(seed))
+    var plan = family.plan_for(ground)
+    for patch in stumps { plan.toggle_stump(patch) }
+    game = Save { family, plan, minutes: 0 }
+    if is_wanted(game) { return game }
+  }
+
+  panic("none of a thousand families has the kind of day that this test needs")
+}
+
+pub fn whole_day(game: Save) -> Day { Save { ..game, minutes: 720 }.day() }
+
+pub fn open_game(game: Save) -> BrowserTab {
+  tab = open_tab("/")
+  tab.store(:local, "somebody-has-to-watch", json.encode(game))
+  tab.reload()
+  tab
+}
+
+// Opens a game at dawn, and plays its day.
+pub fn at_dusk_of(game: Save) -> BrowserTab {
+  tab = open_game(game)
+  play_day(tab)
+  tab
+}
 
 pub fn play_day(tab: BrowserTab) {
   tab.click("Start the day")
@@ -16,7 +59,7 @@ pub fn build_stumps(tab: BrowserTab) {
   }
 }
 
-// A new family, at the end of its first day.
+// A new family at the end of its first day, for a test that holds however the day went.
 pub fn at_dusk() -> BrowserTab {
   tab = open_tab("/")
   play_day(tab)

@@ -1,5 +1,5 @@
-import test_tabs { css, open_tab }
-import ./playing { at_dusk }
+import test_tabs { css }
+import ./playing { at_dusk_of, morning_where }
 import ./rules/family { Family }
 
 test "each way that a raid can go has its own story" {
@@ -17,10 +17,11 @@ test "each way that a raid can go has its own story" {
 }
 
 test "the promised predators all come, and each can be seen again" with test_tabs {
-  tab = open_tab("/")
-  tab.click("Dry Riverbed")
-  tab.click("Start the day")
-  tab.click("Skip to dusk")
+  tab = at_dusk_of(morning_where(:riverbed, [], day => {
+    Set.of(day.raids.map(raid => raid.predator)).size == 3
+      and 0 < day.raids.count(raid => raid.is_foiled()) < day.raids.size
+  }))
+
   (times, stories) = (tab.texts(css(".raids button")), tab.texts(css(".raids span")))
   expect times.size == 5 and tab.count(css(".raider")) == 0
   foiled = stories.count(story => story.contains("alarm") or story.contains("drives"))
@@ -34,7 +35,15 @@ test "the promised predators all come, and each can be seen again" with test_tab
 }
 
 test "the caption names the lookout, or says that there's none" with test_tabs {
-  tab = at_dusk()
+  // At one of the minutes below it has a lookout and at another it has none, with no predator
+  // about.
+  tab = at_dusk_of(morning_where(:dunes, [], day => {
+    calm = List
+      .filled_by(36, i => 20 * i)
+      .filter(minute => day.raids.all(raid => (raid.minute - minute).abs() > 20))
+    0 < calm.count(minute => day.log[minute].jobs.has(:watch)) < calm.size
+  }))
+
   var captions = Set<Text>()
   for minute in 0..720 by 20 {
     tab.type("Rewind the day", "{minute}")

@@ -1,5 +1,8 @@
 import test_tabs { BrowserTab, css, open_tab }
-import ./playing { at_dusk, build_stumps, minute_of, play_day }
+import ./playing {
+  at_dusk_of, build_stumps, minute_of, morning_where, open_game, play_day, three_stumps, whole_day,
+}
+import ./rules/timeline
 
 with test_tabs
 
@@ -9,8 +12,18 @@ fn gap_lengths(tab: BrowserTab) -> List<Int> {
     .map(gap => minute_of(gap[gap.size - 5..]) - minute_of(gap[..5]))
 }
 
+fn pupils_aged(tab: BrowserTab, weeks: Int) -> List<Text> {
+  var names = List<Text>()
+  ages = tab.texts(css(".pupil .ages"))
+  for i, name in tab.texts(css(".pupil strong")) {
+    if ages[i].starts_with("{weeks} weeks old") { names.push(name) }
+  }
+
+  names
+}
+
 test "the report at dusk agrees with the timeline, and its work is there next morning" {
-  tab = at_dusk()
+  tab = at_dusk_of(morning_where(:dunes, [], day => timeline.gaps(day.log).size > 1))
   gaps = gap_lengths(tab)
   percent = (720 - gaps.sum()) * 100 / 720
   expect tab.texts(css(".score strong")) == ["{percent}%"]
@@ -38,14 +51,19 @@ test "what was built is still there next week, on a poorer ground" {
 
 test "a season brings overwork, helpers and litters, and ends with a verdict on all twelve days" {
   set_time_limit(120s)
-  tab = open_tab("/")
+  tab = open_game(morning_where(:grove, three_stumps, day => timeline.is_overworked(day.log, 2)))
   var unwatched = 0, lost = 0, overworked_days = 0, news = ""
+  var growing_up = List<Text>(), helpers = 0
   for week in 1..=12 {
     news.add(tab.texts(css(".news li")).join(" "))
+    welcome = words.sentence(growing_up, "is now a helper", "are now helpers")
+    expect tab.texts(css(".news li")).has(welcome) == not growing_up.is_empty()
+    helpers += growing_up.size
     tab.click(["Dry Riverbed", "Camelthorn Grove", "Red Dunes"][week % 3])
     build_stumps(tab)
 
     play_day(tab)
+    growing_up = pupils_aged(tab, 11)
     unwatched += gap_lengths(tab).sum()
     lost += tab.texts(css(".raids li")).count(story => story.ends_with("is taken."))
     overworked = tab.texts(css(".overworked .who"))
@@ -56,7 +74,7 @@ test "a season brings overwork, helpers and litters, and ends with a verdict on 
     if week < 12 { tab.click("On to week {week + 1}") }
   }
 
-  expect overworked_days > 0 and news.contains("has had a litter") and news.contains("now helpers")
+  expect overworked_days > 0 and news.contains("has had a litter") and helpers > 0
   expect news.contains("The dry weeks have begun")
   percent = (8640 - unwatched) * 100 / 8640
   expect tab.has_text(css(".verdict"), "kept for {percent}% of it, with {lost} pup")
@@ -66,22 +84,39 @@ test "a season brings overwork, helpers and litters, and ends with a verdict on 
 }
 
 test "the report counts the lessons that the pups had" {
-  tab = open_tab("/")
-  build_stumps(tab)
-  play_day(tab)
+  tab = at_dusk_of(
+    morning_where(:dunes, three_stumps, day => day.pups.size == 5 and day.lessons.size > 1)
+  )
   counts =
     tab.texts(css(".pupil .results")).join(" ").words().list().filter_map(word => word.to_int())
   expect tab.count(css(".pupil")) == 3 and tab.is_visible("The pups had {counts.sum()} lessons.")
 }
 
 test "whoever was overworked is worn out in the next morning's news" {
-  tab = open_tab("/")
-  tab.click("Dry Riverbed")
-  build_stumps(tab)
-  play_day(tab)
+  // An adult who's hurt as well is said to be limping instead.
+  tab = at_dusk_of(morning_where(:riverbed, three_stumps, day => {
+    timeline.is_overworked(day.log, 2) and day.raids.all(raid => raid.victim is none)
+  }))
+
   overworked = tab.texts(css(".overworked .who"))
   tab.click("On to week 2")
   expect not overworked.is_empty()
   news = words.sentence(overworked, "is worn out, and digs slowly", "are worn out, and dig slowly")
   expect tab.texts(css(".news li")).has(news)
+}
+
+test "an adult who's caught is limping next morning, and a pup who's caught is gone" {
+  game = morning_where(:riverbed, [], day => {
+    ages = day.raids.filter_map(raid => raid.victim?.age_weeks)
+    ages.size == 2 and ages[0] >= 12 and ages[1] == 7
+  })
+
+  victims = whole_day(game).raids.filter_map(raid => raid.victim?.name)
+  (adult, pup) = (victims[0], victims[1])
+  tab = at_dusk_of(game)
+  expect tab.is_visible("{adult} was hurt.") and tab.is_visible("{pup} was lost.")
+  tab.click("On to week 2")
+  expect tab.texts(css(".news li")).has("{adult} is limping, and digs slowly.")
+  expect tab.texts(css(".tally dd"))[1..3] == ["6", "4"]
+  expect tab.texts(css(".actor .name")).has(adult) and not tab.texts(css(".actor .name")).has(pup)
 }

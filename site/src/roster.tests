@@ -1,10 +1,30 @@
 import test_tabs { css }
-import ./playing { at_dusk }
+import ./playing { at_dusk_of, game_where }
+import ./saving { Save }
 
 with test_tabs
 
+const kinds_of_reason: List<Text> = [
+  "Too hungry to look up",
+  "On foot, with no stump near",
+  "Won't watch until 84% full",
+  "Every other job is covered",
+  "A dead scorpion for Pip, who sounds 5 wk",
+  "A live scorpion for Bongo, who sounds 9 wk",
+]
+
+fn gives_each_kind_of_reason(morning: Save) -> Bool {
+  var day = morning.day(), given = Set<Text>()
+  for minute in 0..720 by 9 {
+    day.run_until(minute + 1)
+    for i in 0..day.adults.size { given.add(reasons.why(day, i)) }
+  }
+
+  kinds_of_reason.all(reason => given.has(reason))
+}
+
 test "all day long, the roster agrees with the picture, and the hungry are digging" {
-  tab = at_dusk()
+  tab = at_dusk_of(game_where(:dunes, [], morning => gives_each_kind_of_reason(morning)))
   var seen = Set<Text>()
   for minute in 0..720 by 9 {
     tab.type("Rewind the day", "{minute}")
@@ -21,8 +41,5 @@ test "all day long, the roster agrees with the picture, and the hungry are diggi
     }
   }
 
-  expect seen.has("Too hungry to look up") and seen.has("On foot, with no stump near")
-  expect seen.has("Won't watch until 84% full") and seen.has("Every other job is covered")
-  expect seen.has("A dead scorpion for Pip, who sounds 5 wk")
-  expect seen.has("A live scorpion for Bongo, who sounds 9 wk")
+  expect kinds_of_reason.all(reason => seen.has(reason))
 }

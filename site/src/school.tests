@@ -1,5 +1,5 @@
 import test_tabs { css, open_tab }
-import ./playing { build_stumps, play_day }
+import ./playing { at_dusk_of, morning_where, three_stumps }
 import ./rules/family { Family }
 
 test "three pups of one age get three kinds of prey, by their voices" with test_tabs {
@@ -19,10 +19,13 @@ test "three pups of one age get three kinds of prey, by their voices" with test_
 
 test "a squeaky pup learns nothing from prey that's too easy, until its voice breaks"
     with test_tabs {
-  tab = open_tab("/")
-  tab.click("Salt Pan")
-  build_stumps(tab)
-  play_day(tab)
+  tab = at_dusk_of(morning_where(:pan, three_stumps, day => {
+    day.pups.size == 5
+      and day.lessons.any(lesson => lesson.pup.name == "Pip")
+      and day.lessons.any(lesson => lesson.pup.name == "Fig" and lesson.outcome == :learned)
+      and day.lessons.any(lesson => lesson.pup.name == "Bongo" and lesson.outcome == :stung)
+  }))
+
   for i, prey in ["dead", "stingless", "live"] {
     expect tab.texts(css(".pupil .diet"))[i].contains("brought a {prey} scorpion")
   }

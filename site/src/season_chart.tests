@@ -1,8 +1,9 @@
-import test_tabs { css, open_tab }
-import ./playing { play_day }
+import test_tabs { css }
+import ./playing { morning_where, open_game, play_day }
 
 test "each day is added at dusk, with its own ground and gaps" with test_tabs {
-  tab = open_tab("/")
+  // The first day is so badly watched that the richer ground's can't be mistaken for it.
+  tab = open_game(morning_where(:pan, [], day => records.of_day(1, day).watched_percent() < 55))
   tab.click("Season")
   var scores = List<Text>(), gaps = List<Int>()
   for week, ground in ["Salt Pan", "Dry Riverbed"] {

@@ -59,8 +59,19 @@ test "in the dry weeks it never rains, and a rested ground barely recovers" (see
   expect family.rained_on is none and family.site(:grove).food == 72
 }
 
+// A family that loses no pup in its first five weeks, if it's carefully played.
+fn lucky_family() -> Family {
+  for seed in 0..1000 {
+    var family = Family(u32(seed))
+    for _ in 0..5 { _ = play(edit family, careful_plan(family)) }
+    if family.records.all(record => record.lost.is_empty()) { return Family(u32(seed)) }
+  }
+
+  panic("none of a thousand families keeps all its pups")
+}
+
 test "pups come out at three weeks, and are helpers at twelve with the skill that they learned" {
-  var family = Family(1)
+  var family = lucky_family()
   for _ in 1..=2 { _ = play(edit family, careful_plan(family)) }
   expect family.news == [News.came_out(["Dot", "Miko"])]
   for _ in 3..=4 { _ = play(edit family, careful_plan(family)) }

@@ -1,22 +1,11 @@
 import test_tabs { BrowserTab, css, open_tab, wait }
-import ./playing { at_dusk, at_dusk_of, morning_where }
+import ./playing {
+  at_dusk, at_dusk_of, covered, minute_of, morning_where, open_game, unwatched, whole_day,
+}
+import ./rules/day { Day }
 import ./saving { Save }
 
 with test_tabs
-
-// Reads back the minutes that some bars cover, which are those that match `selector`.
-fn covered(tab: BrowserTab, lane: Str, bar: Str) -> Set<Int> {
-  var minutes = Set<Int>()
-  for child in 1..=tab.count(css("{lane} rect")) {
-    selector = css("{lane} rect{bar}:nth-child({child})")
-    if tab.count(selector) == 0 { continue }
-    start = tab.attribute(selector, "x")?.to_int() else panic("a bar has a start")
-    width = tab.attribute(selector, "width")?.to_int() else panic("a bar has a width")
-    for minute in start..start + width { minutes.add(minute) }
-  }
-
-  minutes
-}
 
 fn lane(adult: Int) -> Text { ".adult-lane:nth-child({adult + 4})" }
 
@@ -35,6 +24,77 @@ test "the gaps that are drawn are just the minutes in which no adult's lane is o
 
   expect tab.texts(css(".watched")) == [words.duration(720 - marked.size)]
   expect tab.has_text(css(".gap-list"), "Nobody was on watch for {words.duration(marked.size)}.")
+}
+
+fn expect_timeline_of(tab: BrowserTab, day: Day) {
+  expect covered(tab, ".watch-lane", ".gap") == unwatched(day)
+  expect tab.attribute(css(".watch-lane rect:not(.gap)"), "width") == "{day.log.size}"
+  expect tab.attribute(css(".watch-lane svg"), "viewBox") == "0 0 720 1"
+  var listed = Set<Int>()
+  for gap in tab.texts(css(".gap-list button")) {
+    for minute in minute_of(gap[..5])..minute_of(gap[gap.size - 5..]) { listed.add(minute) }
+  }
+
+  expect listed == unwatched(day)
+  expect tab.texts(css(".watched")) == [words.duration(day.log.size - listed.size)]
+  expect tab.is_visible("Somebody has been on watch for every minute.")
+    == (listed.is_empty() and not day.log.is_empty())
+}
+
+type Oddity = no_gap | one_minute_gap | gap_at_dawn | gap_at_dusk
+
+fn has_oddity(day: Day, oddity: Oddity) -> Bool {
+  gaps = timeline.gaps(day.log)
+  match oddity {
+    :no_gap => gaps.is_empty()
+    :one_minute_gap => gaps.any(gap => gap.length() == 1)
+    :gap_at_dawn => gaps.any(gap => gap.start == 0)
+    :gap_at_dusk => gaps.any(gap => gap.end == 720)
+  }
+}
+
+test "the timeline shows the day's own gaps, however short, at either end of the day, or none" {
+  oddity = each(Oddity.all)
+  morning = morning_where(:riverbed, [4], day => has_oddity(day, oddity))
+  expect_timeline_of(at_dusk_of(morning), whole_day(morning))
+}
+
+test "while the day goes by, a gap grows with it and nothing is marked ahead of the clock" {
+  morning = morning_where(
+    :pan,
+    [],
+    day => timeline.gaps(day.log).any(gap => gap.start > 0 and gap.length() > 30),
+  )
+  gap = timeline.gaps(whole_day(morning).log).last_where(gap => gap.length() > 30)
+    else panic("it was searched for")
+  expect_timeline_of(open_game(morning), morning.day())
+  tab = open_game(Save { ..morning, minutes: Int(gap.start) })
+  tab.click("Play")
+  for _ in 0..4 {
+    wait(1s)
+    now = minute_of(tab.texts(css(".clock"))[0])
+    expect gap.start <= now < gap.end
+    expect_timeline_of(tab, Save { ..morning, minutes: now + 1 }.day())
+  }
+}
+
+test "a rewind shows each adult at the job that's in the log, and leaves the timeline whole" {
+  morning = morning_where(:grove, [1, 5], day => timeline.gaps(day.log).size > 1)
+  (tab, day) = (at_dusk_of(morning), whole_day(morning))
+  for minute in 0..720 by 47 {
+    tab.type("Rewind the day", "{minute}")
+    expect tab.texts(css(".roster .job")) == day.log[minute].jobs.map(job => Text(words.doing(job)))
+  }
+
+  expect_timeline_of(tab, day)
+  for i, adult in day.adults {
+    expect tab.texts(css("{lane(i)} .who")) == [adult.meerkat.name]
+    for job in Job.all {
+      logged =
+        List.filled_by(720, minute => minute).filter(minute => day.log[minute].jobs[i] == job)
+      expect covered(tab, lane(i), ".job-{job.name}") == Set.of(logged)
+    }
+  }
 }
 
 test "each adult's lane has one job a minute, and its total is the helping that's drawn" {

@@ -1,6 +1,6 @@
 // Steps that the page tests share.
 import json
-import test_tabs { BrowserTab, open_tab }
+import test_tabs { BrowserTab, css, open_tab }
 import ./rules/day { Day }
 import ./rules/family { Family }
 import ./rules/land { Ground, Patch }
@@ -70,4 +70,28 @@ pub fn at_dusk() -> BrowserTab {
 pub fn minute_of(clock: Str) -> Int {
   (hours, some(minutes)) = clock.cut(':') else panic("a time has a colon")
   ((hours.to_int() else panic("hours")) - 6) * 60 + (minutes.to_int() else panic("minutes"))
+}
+
+// Reads back the minutes that some bars cover, which are those that match `selector`.
+pub fn covered(tab: BrowserTab, lane: Str, bar: Str) -> Set<Int> {
+  var minutes = Set<Int>()
+  for child in 1..=tab.count(css("{lane} rect")) {
+    selector = css("{lane} rect{bar}:nth-child({child})")
+    if tab.count(selector) == 0 { continue }
+    start = tab.attribute(selector, "x")?.to_int() else panic("a bar has a start")
+    width = tab.attribute(selector, "width")?.to_int() else panic("a bar has a width")
+    for minute in start..start + width { minutes.add(minute) }
+  }
+
+  minutes
+}
+
+// The minutes in which the day's log has nobody on watch, found without the timeline's code.
+pub fn unwatched(day: Day) -> Set<Int> {
+  var minutes = Set<Int>()
+  for minute, entry in day.log {
+    if entry.jobs.all(job => job != :watch) { minutes.add(minute) }
+  }
+
+  minutes
 }

@@ -52,6 +52,26 @@ test "a tab that's playing stops and follows another that gets ahead" {
   expect second.attribute("Salt Pan", "aria-pressed") == "true"
 }
 
+test "when two tabs play at once, one carries on and the other follows it" {
+  first = open_tab("/")
+  first.click("Start the day")
+  second = open_tab("/")
+  second.click("4×")
+  second.click("Play")
+  expect first.is_visible("Pause") and second.is_visible("Pause")
+  wait(3s)
+  expect first.is_visible("Play") and first.texts(css(".clock")) == ["07:00"]
+  second.click("Pause")
+  for part in [".clock", ".roster li", ".gap-list"] {
+    expect first.texts(css(part)) == second.texts(css(part))
+  }
+
+  // The tab that followed can take the lead in its turn.
+  first.click("Skip to dusk")
+  expect second.texts(css(".clock")) == ["18:00"]
+  expect second.texts(css(".report li")) == first.texts(css(".report li"))
+}
+
 test "a save that can't be read gives way to a new family" {
   tab = at_dusk()
   tab.store(:local, "somebody-has-to-watch", `{"family": 7}`)

@@ -60,6 +60,7 @@ pub type Day {
         @log[raid.minute],
         day_terms.has_stump_near(@ground, @site, raid.minute),
       )
+      and day_terms.names_its_defender(raid, @log[raid.minute], @adults)
       and day_terms.caught_only_the_exposed(raid, @log[raid.minute], @adults)
   }
 
@@ -154,6 +155,12 @@ pub fn Day.advance(edit self) {
   claim @adults.size == old @adults.size
   claim every i, adult in @adults {
     adult.follows_own_temper((old @adults)[i], day_terms.has_an_infant(old @pups))
+  }
+
+  // Only digging fills a belly, and nobody digs for 14 minutes after a predator comes.
+  spec is_scared = (old @raids).last() is some(raid) and old @log.size <= raid.minute + 14
+  claim every i, adult in old @adults {
+    if is_scared or adult.job != :dig { @adults[i].belly <= adult.belly }
   }
 
   // Nobody's age, voice or temper changes during a day.
@@ -262,6 +269,14 @@ pub fn Day.name_of(self, job: Job) -> Text? {
 
 fn Day.pick_victim(edit self, predator: Predator) -> Meerkat? {
   claim identical(self, Day { ..old self, rng: @rng })
+  claim if result is none {
+    if predator == :cobra {
+      not day_terms.has_an_infant(@pups)
+    } else {
+      every adult in @adults { adult.job == :babysit }
+    }
+  }
+
   claim if result is some(victim) {
     (victim.age_weeks < 3) == (predator == :cobra)
       and every adult in @adults { adult.meerkat.id != victim.id or adult.job != :babysit }

@@ -198,3 +198,13 @@ test "a lesson is called off when its pup is taken" {
   day.harm(102)
   expect day.pups.size == 3 and not day.adults.any(adult => adult.is_teaching(102))
 }
+
+test "the family lies low for 14 minutes after a predator, and is then calm until the next" (
+  seed: u16,
+) {
+  var day = Day(morning_of(keen, :riverbed, Site { food: 80 }, seed))
+  for minute in 0..720 {
+    day.advance()
+    expect day.scare() == day.raids.first_where(raid => raid.minute <= minute < raid.minute + 14)
+  }
+}

@@ -3,6 +3,7 @@
 import ./crew { Adult }
 import ./day { Pup }
 import ./events { Raid }
+import ./jobs { Job }
 import ./land { Ground, Site }
 import ./lessons { Errand, Prey }
 import ./meerkats { Meerkat }
@@ -47,10 +48,19 @@ pub spec fn ended_fairly(raid: Raid, minute: Minute, has_stump: Bool) -> Bool {
   raid.ending == :alarm or (not has_stump and raid.ending != :driven_off)
 }
 
-// Only a strike has a victim. A cobra gets only at the infants, and an eagle or a jackal gets at
-// nobody who's down in the burrow, which means the infants and their babysitter.
+// Whoever was at the post that this predator had to get past is named, and nobody else.
+pub spec fn names_its_defender(raid: Raid, minute: Minute, adults: [Adult]) -> Bool {
+  post = if raid.predator == :cobra { Job.babysit } else { Job.watch }
+  name = raid.defender else return not minute.jobs.has(post)
+  any i, adult in adults { adult.meerkat.name == name and minute.jobs.get(i) == post }
+}
+
+// Only a strike has a victim, and it has one if anyone is in reach. A cobra gets only at the
+// infants. An eagle or a jackal gets at nobody who's down in the burrow: the infants and their
+// babysitter.
 pub spec fn caught_only_the_exposed(raid: Raid, minute: Minute, adults: [Adult]) -> Bool {
-  victim = raid.victim else return true
+  is_anyone_in_reach = raid.predator == :cobra or minute.jobs.any(job => job != :babysit)
+  victim = raid.victim else return raid.ending != :strike or not is_anyone_in_reach
   raid.ending == :strike
     and (victim.age_weeks < 3) == (raid.predator == :cobra)
     and every i, adult in adults {

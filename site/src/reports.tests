@@ -120,3 +120,10 @@ test "an adult who's caught is limping next morning, and a pup who's caught is g
   expect tab.texts(css(".tally dd"))[1..3] == ["6", "4"]
   expect tab.texts(css(".actor .name")).has(adult) and not tab.texts(css(".actor .name")).has(pup)
 }
+
+test "a season's title needs both its watch and its pups" {
+  expect title(90, 0) == "The envy of the Kalahari"
+  expect [title(89, 0), title(100, 1), title(80, 2)].all(it => it == "A family to be proud of")
+  expect [title(79, 0), title(100, 3), title(60, 9)].all(it => it == "They muddled through")
+  expect title(59, 0) == "Somebody had to watch"
+}

@@ -93,6 +93,11 @@ pub fn Family.pass_week(edit self, plan: Plan, day: Day) {
     if member.age_weeks == 0 { member.takes_after_parents() } else { came_through(member, day) }
   }
 
+  // No pup goes missing between one day and the next. One that has just grown up is free to leave.
+  claim every pup in day.pups {
+    pup.meerkat.age_weeks == 11 or @members.any(member => member.id == pup.meerkat.id)
+  }
+
   // What was built stays where it was built, and the work that wasn't spent is kept.
   claim every ground: Ground {
     built = if ground == plan.ground { plan.site } else { (old @sites)[Int(ground)] }

@@ -121,7 +121,8 @@ pub fn send_off_eldest(edit members: List<Meerkat>) -> List<Text> {
   proved require have_own_ids(members)
   claim have_own_ids(members) and every member in members { (old members).has(member) }
 
-  // No pup is sent away, and nor is the last adult.
+  // No pup is sent away, and nor is the last adult or the last female.
+  claim if has_grown_female(old members) { has_grown_female(members) }
   claim every member in old members { member.is_grown() or members.has(member) }
   claim if (old members).any(member => member.is_grown()) {
     members.any(member => member.is_grown())
@@ -136,6 +137,10 @@ pub fn send_off_eldest(edit members: List<Meerkat>) -> List<Text> {
   }
 
   names
+}
+
+spec fn has_grown_female(members: [Meerkat]) -> Bool {
+  any member in members { member.is_grown() and member.sex == :female }
 }
 
 fn is_free_to_leave(members: [Meerkat], meerkat: Meerkat) -> Bool {

@@ -63,6 +63,16 @@ fn was_hurt(day: Day, adult: Int) -> Bool {
 
 // The best sleeping chamber lets an overworked adult sleep it off.
 pub fn condition_after(day: Day, adult: Int) -> Condition {
+  // Whoever was caught today limps, and nobody else does, so an old limp has always healed.
+  claim (result == :limping) == any raid in day.raids {
+    raid.victim is some(victim) and victim.id == day.adults[adult].meerkat.id
+  }
+
+  claim if result != :limping {
+    (result == :worn_out)
+      == (timeline.is_overworked(day.log, adult) and day.site.burrow.chamber < 2)
+  }
+
   if was_hurt(day, adult) { return :limping }
   sleeps_well = day.site.burrow.chamber == land.top_level
   if timeline.is_overworked(day.log, adult) and not sleeps_well { :worn_out } else { :fit }

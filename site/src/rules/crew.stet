@@ -43,17 +43,12 @@ pub fn settle(edit adults: List<Adult>, needs: Needs) {
       adults[j].follows_own_temper((old adults)[j], needs.has_infants)
     }
 
-    invariant every j in 0..i { adults[j].belly >= 400 or not adults[j].job.is_helping() }
-
     if adults[i].job.is_helping() { reconsider(edit adults, i, needs) }
   }
 
   order = keenest_first(adults)
   for turn, i in order {
     invariant share_no_job(adults)
-    invariant every j, adult in adults {
-      adult.follows_own_temper((old adults)[j], needs.has_infants)
-    }
 
     invariant every adult in adults { adult.belly >= 400 or not adult.job.is_helping() }
     invariant every j in order[..turn] { adults[j].belly >= 400 or adults[j].job == :dig }

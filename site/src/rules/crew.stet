@@ -151,5 +151,7 @@ fn unanswered_call(adults: [Adult], needs: Needs) -> Call? {
 }
 
 pub fn Adult.is_teaching(self, pup_id: Int) -> Bool {
+  claim result == (@errand?.call.pup_id == pup_id)
+
   @errand is some(errand) and errand.call.pup_id == pup_id
 }

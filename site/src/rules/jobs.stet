@@ -21,6 +21,9 @@ pub fn Job.is_helping(self) -> Bool {
 pub data Openings { watch: Bool, babysit: Bool, teach: Bool }
 
 pub fn Openings.has(self, job: Job) -> Bool {
+  claim result
+    == ((job == :watch and @watch) or (job == :babysit and @babysit) or (job == :teach and @teach))
+
   match job {
     :watch => @watch
     :babysit => @babysit

@@ -39,3 +39,13 @@ test "the eldest leaves a crowded family, but not while she has pups" {
   expect send_off_eldest(edit members).join(" ") == "Tandi"
   expect members.size == 10
 }
+
+test "the last female stays in a crowded family, though she's the eldest" {
+  var members = first_family()
+  for edit member in members {
+    member.age_weeks += 12
+    member.sex = if member.name == "Marula" { :female } else { :male }
+  }
+
+  expect send_off_eldest(edit members).join(" ") == "Boru Tandi"
+}

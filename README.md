@@ -27,42 +27,78 @@ guide. The game is saved in the browser.
 
 ## The rules, and how each is checked
 
+The proofs are about the simulation in `site/src/rules/`. A rule about any one minute is a claim on
+`Day`, so no code can break it, and a rule about what changes from one minute to the next is a claim
+on `Day.advance` (`day.stet`). A proof says nothing of a call that panics. That the page runs the
+right day, and draws it faithfully, is only tested.
+
 **Each adult chooses one job at a time, from its hunger, its temper and what the others are doing.**
-An adult has a single `job`, so two at once can't be written. These are proved for every minute's
-choices (`jobs.stet`, `crew.stet` and `day.stet`):
+An adult has a single `job`, so two at once can't be written. These are proved of each logged minute:
 
 - An adult who is under 40% full digs.
-- Nobody takes up a helping job at under 60% full. One who has started may carry on below that.
-- Nobody joins a watch that somebody else is keeping.
-- The watch is left empty only if no free adult is full enough for its own temper. That's 60% for
-  the keenest, and never more than 92%.
+- Nobody takes up a helping job until it's full enough for its own temper. That's 60% for the
+  keenest, and 8 points more for each step less keen, up to 92%.
+- A helper stays at work that's still wanted until it's more than 20 points below that, and no longer.
+- The watch, the nursery and each pup have one helper at most.
+- The watch is left empty only if no free adult is full enough for it. The same goes for the nursery,
+  while it has infants.
 
-Which of several open jobs a temper prefers, and that the nursery and each pup get one helper at
-most, are only tested.
+Two more are proved only of the choosing (`jobs.stet` and `crew.stet`), given the openings and calls:
 
-**Teachers choose prey by the age that a pup sounds.** A teacher is given a pup's call, which holds
-neither its true age nor its skill. It's proved that each errand answers one of the calls, with dead
-prey for a voice under 6 weeks, live prey from 9 weeks and stingless prey in between (`lessons.stet`
-and `crew.stet`). Making the call from the pup's voice, and handing the prey to that pup, are only
-tested.
+- An adult takes the job that it likes best, of those that are open and that it's full enough for.
+  In a tie the watch comes first, then the nursery, then teaching.
+- A call goes unanswered only if no free adult is full enough to teach.
+
+That the day passes in the right openings and every begging pup's call is only tested, by comparing
+each minute with a plain model (`plain_choices.tests`). So is who gets to a job first, that the
+hungriest pup is answered first, and when an adult naps.
+
+**Teachers choose prey by the age that a pup sounds.** It's proved that each errand and each lesson
+has the prey for its own pup's voice: dead for one who sounds under 6 weeks, live from 9 weeks and
+stingless in between. It's proved too that the prey goes to the pup that called, and never to an
+infant. That an errand does end in a lesson, and what the pup gains from it, are only tested.
 
 **The timeline marks exactly the minutes when nobody was on watch.** It's proved that each minute
-adds just the adults' jobs to the day's log and leaves the past alone, and that a minute is in a gap
-if and only if the log has nobody on watch in it (`day.stet` and `timeline.stet`). The drawing is
-only tested, by reading its bars back and comparing them with the adults' lanes and the picture.
+adds just the adults' jobs to the day's log and leaves the past alone. It's proved that a minute is in
+a gap if and only if the log has nobody on watch in it, both for the day and in the season's record,
+and that a day's gaps add up to the number of such minutes (`timeline.stet` and `records.stet`). The
+drawing is only tested, by reading its bars back and comparing them with the log.
 
-These are proved too:
+**Predators.** These are proved of each raid, against the log of its minute:
 
-- A lookout on a stump always spots an eagle or a jackal, and a babysitter always drives off a cobra
-  (`danger.stet`). That the day passes in the right lookout and sitter, and picks a victim only
-  after a strike, is only tested.
-- Each side of an inherited temper is within a step of one parent's (`temper.stet`). That a litter
-  is given its own parents' tempers is only tested.
-- In a morning's plan, what's built and the work that's left always add up to the same amount
-  (`plan.stet`).
+- A lookout is on a stump just when there's one on the family's patch or the next, and then it always
+  spots an eagle or a jackal. A babysitter always drives off a cobra. An empty post foils nothing.
+- Only a strike has a victim. A cobra takes only infants, and an eagle or a jackal never gets an
+  infant or the babysitter.
+- A pup is lost, or an adult starts to limp, just when it's the victim. No adult is ever lost.
+- No adult's belly fills for 14 minutes afterward.
 
-Everything else is only tested, including overwork, growing up, the totals, rewinding and saving.
-The tests check that the pups' calls play without an error, but not how they sound.
+The odds, and that the promised number of predators come, are only tested.
+
+**From week to week,** these are proved (`family.stet`, `kin.stet`, `records.stet` and `plan.stet`):
+
+- Everyone keeps the voice and the temper that it was born with, and no two share an id.
+- Each side of a newborn's temper is within a step of one parent's. A new litter's mother is one of
+  the family's grown females. That the first pups are Marula's and Boru's is only tested.
+- No pup goes missing between days, and an adult always remains. A crowded family never sends off its
+  last grown female.
+- The day's record names as overworked just those who helped for more than five and a half hours.
+- An adult's condition after a day is limping if it was caught. Otherwise it's worn out if it was
+  overworked and the sleeping chamber isn't the best. That this reaches the next morning, and slows
+  its digging, is only tested.
+- Building never changes the sum of what's built and the work that's left. Both carry over to the
+  next week, with 2 or 3 more work. Which of the two is earned is only tested.
+
+**Checked as the page runs.** A save is refused, and a new family begins, if its ids clash, its
+plan's work doesn't add up or a number is out of its range. A week is passed only with a day whose
+meerkats have ids that this family has given out.
+
+Everything else is only tested, including foraging, the weather, growing up, the percentages,
+rewinding, saving and two tabs at once. The tests check that the pups' calls play without an error,
+but not how they sound.
+
+A test that needs a certain kind of day, such as one with an overworked adult, searches for it with
+`morning_where` in `playing.tests`. Don't rely on what the test browser's fixed seed happens to give.
 
 ## Where the brief is silent
 

@@ -55,7 +55,9 @@ fn has_oddity(day: Day, oddity: Oddity) -> Bool {
 
 test "the timeline shows the day's own gaps, however short, at either end of the day, or none" {
   oddity = each(Oddity.all)
-  morning = morning_where(:riverbed, [4], day => has_oddity(day, oddity))
+
+  // Without a warm burrow, hardly a day in a thousand has no gap.
+  morning = morning_where(:dunes, [4], day => has_oddity(day, oddity), chamber: 2)
   expect_timeline_of(at_dusk_of(morning), whole_day(morning))
 }
 

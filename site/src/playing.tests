@@ -3,7 +3,7 @@ import json
 import test_tabs { BrowserTab, css, open_tab }
 import ./rules/day { Day }
 import ./rules/family { Family }
-import ./rules/land { Ground, Patch }
+import ./rules/land { Ground, Level, Patch }
 import ./saving { Save }
 
 // These overlook the whole of any ground.
@@ -12,15 +12,26 @@ pub const three_stumps: List<Patch> = [4, 1, 6]
 // A first morning whose day has what a test needs, such as a gap or an overworked adult. It's
 // searched for, so that a change in the rules or in the luck fails only the tests that are about
 // it.
-pub fn morning_where(ground: Ground, stumps: [Patch], is_wanted: fn(Day) -> Bool) -> Save {
-  game_where(ground, stumps, game => is_wanted(whole_day(game)))
+pub fn morning_where(
+  ground: Ground,
+  stumps: [Patch],
+  is_wanted: fn(Day) -> Bool,
+  chamber: Level = 0,
+) -> Save {
+  game_where(ground, stumps, game => is_wanted(whole_day(game)), chamber: chamber)
 }
 
-pub fn game_where(ground: Ground, stumps: [Patch], is_wanted: fn(Save) -> Bool) -> Save {
+pub fn game_where(
+  ground: Ground,
+  stumps: [Patch],
+  is_wanted: fn(Save) -> Bool,
+  chamber: Level = 0,
+) -> Save {
   for seed in 0..1000 {
     family = Family(u32(seed))
     var plan = family.plan_for(ground)
     for patch in stumps { plan.toggle_stump(patch) }
+    for _ in 0..chamber { plan.improve(:chamber) }
     game = Save { family, plan, minutes: 0 }
     if is_wanted(game) { return game }
   }

@@ -111,3 +111,16 @@ test "starting over asks first" {
   tab.reload()
   expect tab.is_visible("Week 1 of 12") and tab.texts(css(".work")) == ["3 work left"]
 }
+
+test "a week that couldn't be saved isn't said to be, and is saved once there's room" {
+  tab = at_dusk()
+  tab.set_storage_full(true)
+  tab.click("On to week 2")
+  play_day(tab)
+  was_said_to_be_saved = tab.is_visible("Your family is saved in this browser.")
+  tab.set_storage_full(false)
+  tab.click("Watch again")
+  tab.click("Pause")
+  tab.reload()
+  expect (tab.texts(css(".tally dd"))[0], was_said_to_be_saved) == ("Week 2 of 12", false)
+}

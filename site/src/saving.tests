@@ -1,5 +1,5 @@
 import test_tabs { css, open_tab, wait }
-import ./playing { at_dusk, play_day }
+import ./playing { at_dusk, minute_of, play_day }
 
 with test_tabs
 
@@ -123,4 +123,40 @@ test "a week that couldn't be saved isn't said to be, and is saved once there's 
   tab.click("Pause")
   tab.reload()
   expect (tab.texts(css(".tally dd"))[0], was_said_to_be_saved) == ("Week 2 of 12", false)
+}
+
+type Step = play_on | pause | fill_storage | make_room | damage_save
+
+test "whatever befalls the storage, the page says that the family is saved just when it is" (
+  steps: [Step; 6],
+) {
+  set_time_limit(120s)
+  tab = open_tab("/")
+  var has_room = true
+  for step in steps {
+    match step {
+      :play_on => if tab.is_visible("Start the day") {
+        play_day(tab)
+      } else {
+        tab.click(css(".report button"))
+      }
+      :pause => {
+        // This pauses the game at any time of day.
+        tab.click("Start a new family")
+        tab.press("escape")
+      }
+      :fill_storage | :make_room => {
+        has_room = step == :make_room
+        tab.set_storage_full(not has_room)
+      }
+      :damage_save => tab.store(:local, "somebody-has-to-watch", `{"family": 7}`)
+    }
+
+    kept = json.try_decode<Save>(tab.stored(:local, "somebody-has-to-watch") else "")
+    is_saved = kept is some(game)
+      and tab.is_visible("Week {game.family.week} of 12")
+      and game.minutes == minute_of(tab.texts(css(".clock"))[0])
+    expect tab.is_visible("Your family is saved in this browser.") == is_saved
+    if has_room and step is :play_on | :pause { expect is_saved }
+  }
 }

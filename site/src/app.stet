@@ -4,7 +4,7 @@ import widgets/dialog
 import widgets/tooltips
 import ./controls { Controls }
 import ./day_chart { DayChart }
-import ./game
+import ./game { Keeping }
 import ./notebook { Notebook }
 import ./planner { Planner }
 import ./raid_notes { Caption, RaidList }
@@ -45,7 +45,7 @@ view Page() {
     </aside>
     <Notebook/>
     <footer class="colophon">
-      <p>"Your family is saved in this browser."</p>
+      <p>{about_save(game.keeping)}</p>
       <button class="ghost small" on.click={await ask_to_start_over()}>
         <Icon name={icons.rotate_ccw}/>"Start a new family"
       </button>
@@ -53,6 +53,13 @@ view Page() {
     <tooltips.Tooltips/>
     <dialog.ConfirmDialog/>
   </main>
+}
+
+table about_save(keeping: Keeping) -> Str {
+  :saved => "Your family is saved in this browser."
+  :not_yet => "Your family will be saved in this browser as you play."
+  :failed => "Your latest play isn't saved. It's tried again as you play on."
+  :unreadable => "The saved family couldn't be read. Playing on replaces it with this one."
 }
 
 fn ask_to_start_over() {

@@ -21,6 +21,19 @@ var first_game = new_game()
 live saved =
   storage.slot("somebody-has-to-watch", @first_game, on.outside_change: follow_other_tab())
 
+// Whether the browser has the game that's being played.
+pub type Keeping = saved | not_yet | failed | unreadable
+
+pub live keeping: Keeping = if @saved.has_failed {
+  :failed
+} else if @saved.is_unreadable {
+  :unreadable
+} else if @saved.found is none {
+  :not_yet
+} else {
+  :saved
+}
+
 pub var family = @saved.value.family
 pub var plan = @saved.value.plan
 pub var day = @saved.value.day()
@@ -137,7 +150,9 @@ fn load(take game: Save) {
 
 fn save() {
   game = Save { family: @family, plan: @plan, minutes: @day.log.size }
-  if @saved.found != game { @saved.set(game) }
+
+  // The slot holds on to a game that it failed to save, so that one has to be tried again.
+  if @saved.found != game or @saved.has_failed { @saved.set(game) }
 }
 
 task run_clock {

@@ -76,6 +76,7 @@ test "a save that can't be read gives way to a new family" {
   tab = at_dusk()
   tab.store(:local, "somebody-has-to-watch", `{"family": 7}`)
   tab.reload()
+  expect tab.has_text(css(".colophon"), "The saved family couldn't be read.")
   play_day(tab)
   expect tab.is_visible("On to week 2")
 }
@@ -132,6 +133,7 @@ test "whatever befalls the storage, the page says that the family is saved just 
 ) {
   set_time_limit(120s)
   tab = open_tab("/")
+  junk = `{"family": 7}`
   var has_room = true
   for step in steps {
     match step {
@@ -149,14 +151,16 @@ test "whatever befalls the storage, the page says that the family is saved just 
         has_room = step == :make_room
         tab.set_storage_full(not has_room)
       }
-      :damage_save => tab.store(:local, "somebody-has-to-watch", `{"family": 7}`)
+      :damage_save => tab.store(:local, "somebody-has-to-watch", junk)
     }
 
-    kept = json.try_decode<Save>(tab.stored(:local, "somebody-has-to-watch") else "")
-    is_saved = kept is some(game)
+    stored = tab.stored(:local, "somebody-has-to-watch") else ""
+    is_saved = json.try_decode<Save>(stored) is some(game)
       and tab.is_visible("Week {game.family.week} of 12")
       and game.minutes == minute_of(tab.texts(css(".clock"))[0])
     expect tab.is_visible("Your family is saved in this browser.") == is_saved
-    if has_room and step is :play_on | :pause { expect is_saved }
+
+    // What can't be read may be a later release's save, so a mere pause needn't replace it.
+    if has_room and (step == :play_on or (step == :pause and stored != junk)) { expect is_saved }
   }
 }

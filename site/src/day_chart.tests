@@ -1,6 +1,6 @@
-import test_tabs { BrowserTab, css, open_tab, wait }
+import test_tabs { BrowserTab, css, open_blank_tab, open_tab, wait }
 import ./playing {
-  at_dusk, at_dusk_of, covered, minute_of, morning_where, open_game, unwatched, whole_day,
+  at_dusk, at_dusk_of, covered, minute_of, morning_where, open_game, play_day, unwatched, whole_day,
 }
 import ./rules/day { Day }
 import ./saving { Save }
@@ -160,4 +160,21 @@ test "dragging along the timeline rewinds, until the pointer is let go" {
   tab.pointer_up()
   tab.point_at(css(".scrubber"), 500.0 * minute_width, 20.0)
   expect tab.texts(css(".clock")) == ["07:30"]
+}
+
+fn phone_at_dusk() -> BrowserTab {
+  tab = open_blank_tab()
+  tab.add_touch_screen()
+  tab.resize(390, 800)
+  tab.visit("/")
+  play_day(tab)
+  tab
+}
+
+test "scrolling past the timeline with a finger doesn't rewind the day" {
+  tab = phone_at_dusk()
+  tab.finger_down(css(".scrubber"), 100.0, 120.0)
+  tab.finger_move(css(".scrubber"), 101.0, -60.0)
+  tab.finger_up()
+  expect tab.texts(css(".clock")) == ["18:00"] and tab.is_visible("On to week 2")
 }

@@ -178,3 +178,24 @@ test "scrolling past the timeline with a finger doesn't rewind the day" {
   tab.finger_up()
   expect tab.texts(css(".clock")) == ["18:00"] and tab.is_visible("On to week 2")
 }
+
+test "a finger rewinds the day just when it taps the timeline or slides along it" {
+  set_time_limit(120s)
+  tab = phone_at_dusk()
+  minute_width = tab.bounding_box(css(".scrubber")).width / 720.0
+  for minutes in [-300, -40, 0, 40, 300] {
+    for down in [-130.0, -40.0, 0.0, 40.0, 130.0] {
+      across = F64(minutes) * minute_width
+      tab.finger_down(css(".scrubber"), 360.5 * minute_width, 80.0)
+      tab.finger_move(css(".scrubber"), 360.5 * minute_width + across, 80.0 + down)
+      is_scroll = down.abs() > across.abs()
+      expected = words.clock(if is_scroll { 720 } else { 360 + minutes })
+
+      // A long slide is followed as it goes, and a short one may wait until the finger lifts.
+      if minutes.abs() == 300 { expect tab.texts(css(".clock")) == [expected] }
+      tab.finger_up()
+      expect tab.texts(css(".clock")) == [expected]
+      if not is_scroll { tab.press_in("Back to now", "enter") }
+    }
+  }
+}

@@ -91,9 +91,35 @@ view Lane(log: List<Minute>, adult: Int, name: Str) {
   </div>
 }
 
+// A finger or a pen that has come down may be about to scroll the page, so it isn't dragging until
+// it has clearly gone sideways.
+type Grip = loose | touched(x: F64, y: F64) | dragging
+
+const wobble_pixels = 10.0
+
 // This lies over the lanes, and rewinds the day to wherever it's pressed or dragged.
 view Scrubber() {
-  var is_dragging = false
+  var grip = Grip.loose
+
+  fn press(event: PointerEvent) {
+    if event.button != 0 { return }
+    @grip = if event.touch or event.pen {
+      :touched(event.client_x, event.client_y)
+    } else {
+      :dragging
+    }
+
+    if @grip is :dragging { follow(event) }
+  }
+
+  fn move(event: PointerEvent) {
+    if @grip is :touched(x, y) {
+      (across, down) = ((event.client_x - x).abs(), (event.client_y - y).abs())
+      if across > max(down, wobble_pixels) { @grip = :dragging }
+    }
+
+    if @grip is :dragging { follow(event) }
+  }
 
   fn follow(event: PointerEvent) {
     minute = event.x / event.width * F64(minutes_in_day)
@@ -102,16 +128,13 @@ view Scrubber() {
 
   <div
     class="scrubber"
-    on.pointerdown={
-      @is_dragging = event.button == 0
-      if @is_dragging and not event.touch { follow(event) }
-    }
-    on.pointermove={if @is_dragging { follow(event) }}
+    on.pointerdown={press(event)}
+    on.pointermove={move(event)}
     on.pointerup={
-      if @is_dragging { follow(event) }
-      @is_dragging = false
+      if @grip is not :loose { follow(event) }
+      @grip = :loose
     }
-    on.pointercancel={@is_dragging = false}
+    on.pointercancel={@grip = :loose}
   >
     <input
       type="range"

@@ -1,5 +1,7 @@
 import test_tabs { css }
-import ./playing { at_dusk_of, game_where }
+import ./playing { at_dusk_of, game_where, morning_where, whole_day }
+import ./rules/day { Day }
+import ./rules/timeline { Span }
 import ./saving { Save }
 
 with test_tabs
@@ -42,4 +44,22 @@ test "all day long, the roster agrees with the picture, and the hungry are diggi
   }
 
   expect kinds_of_reason.all(reason => seen.has(reason))
+}
+
+test "a gap that begins while a predator is about is explained like any other" {
+  morning = morning_where(:riverbed, [], day => gap_in_scare(day) is not none)
+  tab = at_dusk_of(morning)
+  tab.click(words.span(gap_in_scare(whole_day(morning)) else panic("it was searched for")))
+  doing = tab.texts(css(".roster .job"))
+  expect doing.has("Digging")
+  for i, reason in tab.texts(css(".roster .reason")) {
+    if doing[i] == "Digging" {
+      expect reason == "Too hungry to look up" or reason.starts_with("Won't watch until")
+    }
+  }
+}
+
+fn gap_in_scare(day: Day) -> Span? {
+  timeline.gaps(day.log)
+    .first_where(gap => day.raids.any(raid => raid.minute <= gap.start < raid.minute + 14))
 }

@@ -1,4 +1,5 @@
 import ./rules/family { Family }
+import ./rules/land { Ground }
 
 test "what's said of each adult is true of its minute" (seed: u16) {
   family = Family(seed)
@@ -20,6 +21,33 @@ test "what's said of each adult is true of its minute" (seed: u16) {
       if said.starts_with("Won't watch") { expect not doing.has(:watch) }
       if said.starts_with("Won't babysit") { expect not doing.has(:babysit) }
       if said == "Every other job is covered" { expect doing.has(:watch) }
+    }
+  }
+}
+
+test "whenever a post is empty, each free adult says what its belly lacks for it" (
+  seed: u16,
+  ground: Ground,
+) {
+  family = Family(seed)
+  var day = family.wake(family.plan_for(ground))
+  for minute in 0..720 {
+    day.advance()
+    doing = day.log[minute].jobs
+    has_infants = day.pups.any(pup => pup.meerkat.age_weeks < 3)
+    for i, adult in day.adults {
+      if doing[i].is_helping() or adult.belly < 400 { continue }
+      temper = adult.meerkat.temper
+      if not doing.has(:watch) {
+        expect why(day, i) == "Won't watch until {100 - 8 * temper.watching}% full"
+      } else if has_infants and not doing.has(:babysit) {
+        expect why(day, i) == "Won't babysit until {100 - 8 * temper.sitting}% full"
+      } else if why(day, i) is "Lying low until the danger passes" | "Every other job is covered" {
+        expect why(day, i).starts_with("Lying low") == (day.scare() is not none)
+        expect day.pups.all(
+          pup => not pup.is_begging() or day.adults.any(other => other.is_teaching(pup.meerkat.id))
+        )
+      }
     }
   }
 }

@@ -15,8 +15,7 @@ pub fn why(day: Day, index: Int) -> Text {
     :babysit => "Keeping cobras out of the nursery"
     :teach => lesson_plan(day, adult)
     _ if adult.belly < jobs.hungry_below => "Too hungry to look up"
-    _ if day.scare() is not none => "Lying low until the danger passes"
-    else => holding_back(adult, crew.openings_for(day.adults, index, day.needs()))
+    else => holding_back(day, index)
   }
 }
 
@@ -27,7 +26,10 @@ fn lesson_plan(day: Day, teacher: Adult) -> Text {
   "A {errand.prey.label} for {pup.meerkat.name}, who sounds {errand.call.sounds_weeks} wk"
 }
 
-fn holding_back(adult: Adult, openings: jobs.Openings) -> Text {
+// A scare stops nobody from volunteering, so it's never the reason that a job is left undone.
+fn holding_back(day: Day, index: Int) -> Text {
+  adult = day.adults[index]
+  openings = crew.openings_for(day.adults, index, day.needs())
   for (job, verb) in helping_jobs {
     if not openings.has(job) { continue }
     needed = jobs.volunteers_at(adult.meerkat.temper, job)
@@ -38,5 +40,9 @@ fn holding_back(adult: Adult, openings: jobs.Openings) -> Text {
     }
   }
 
-  "Every other job is covered"
+  if day.scare() is none {
+    "Every other job is covered"
+  } else {
+    "Lying low until the danger passes"
+  }
 }

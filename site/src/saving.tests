@@ -164,3 +164,10 @@ test "whatever befalls the storage, the page says that the family is saved just 
     if has_room and (step == :play_on or (step == :pause and stored != junk)) { expect is_saved }
   }
 }
+
+test "a save with a gap that outlasts its day gives way to a new family" {
+  tab = open_tab("/")
+  tab.store(:local, "somebody-has-to-watch", old_save.replace(`"end":66}`, `"end":60000}`))
+  tab.reload()
+  expect tab.texts(css(".tally dd")) == ["Week 1 of 12", "6", "5", "–"]
+}

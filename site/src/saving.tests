@@ -171,3 +171,38 @@ test "a save with a gap that outlasts its day gives way to a new family" {
   tab.reload()
   expect tab.texts(css(".tally dd")) == ["Week 1 of 12", "6", "5", "–"]
 }
+
+fn expect_sane(game: Save) {
+  family = game.family
+  expect 1 <= family.week_of_season() <= 12
+  expect Set.of(family.records.map(record => record.week)).size == family.records.size
+  for record in family.records {
+    expect 1 <= record.week < family.week_of_season()
+    var minutes = Set<Int>()
+    for gap in record.gaps {
+      expect gap.start < gap.end <= 720
+      for minute in gap.start..gap.end { minutes.add(minute) }
+    }
+
+    expect record.watched_percent() == (720 - minutes.size) * 100 / 720
+  }
+
+  for site in family.sites.list() + [game.plan.site] {
+    expect Set.of(site.stumps).size == site.stumps.size
+  }
+}
+
+test "whichever number in a save is damaged, it's refused or its calendar and charts make sense" {
+  wrong = each("-1", "0", "2", "7", "100", "721")
+  digits = ascii_set("0123456789")
+  for at in 1..old_save.size {
+    if not old_save[at].is_digit() or old_save[at - 1].is_digit() { continue }
+    damaged = "{old_save[..at]}{wrong}{old_save[old_save.bytes.skip(at, digits)..]}"
+    if json.try_decode<Save>(damaged) is some(game) { expect_sane(game) }
+  }
+}
+
+test "a save with two stumps on one patch is refused, even if they were paid for" {
+  damaged = old_save.replace(`"stumps":[1]},"work_left":12`, `"stumps":[1,1]},"work_left":11`)
+  expect json.try_decode<Save>(damaged) is none
+}

@@ -56,9 +56,9 @@ view Page() {
 }
 
 table about_save(keeping: Keeping) -> Str {
-  :saved => "Your family is saved in this browser."
-  :not_yet => "Your family will be saved in this browser as you play."
-  :failed => "Your latest play isn't saved. It's tried again as you play on."
+  :saved      => "Your family is saved in this browser."
+  :not_yet    => "Your family will be saved in this browser as you play."
+  :failed     => "Your latest play isn't saved. It's tried again as you play on."
   :unreadable => "The saved family couldn't be read. Playing on replaces it with this one."
 }
 

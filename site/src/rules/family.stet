@@ -38,6 +38,16 @@ pub type Family {
   // allow(slow-guard): a family has some fifteen members.
   claim have_own_ids(@members)
   claim every member in @members { member.id < @next_id }
+  claim every site in @sites { land.are_apart(site.stumps) }
+
+  // The records are of weeks that this season has already had, in order.
+  claim @week >= 1 and every record in @records { 1 <= record.week <= (@week - 1) % 12 }
+  claim every i in 1..@records.size { @records[i - 1].week < @records[i].week }
+  claim every record in @records { record.has_orderly_gaps() }
+
+  // The records are of weeks that this season has already had, in order.
+  claim @week >= 1 and every record in @records { 1 <= record.week <= (@week - 1) % 12 }
+  claim every i in 1..@records.size { @records[i - 1].week < @records[i].week }
 
 pub Family is Json
 

@@ -63,6 +63,13 @@ pub fn Burrow.set_level(edit self, improvement: Improvement, level: Level) {
 pub data Site { food: Food, burrow: Burrow = Burrow {}, stumps: List<Patch> = [] }
 pub Site is Json
 
+// No patch has more than one stump.
+pub spec fn are_apart(stumps: [Patch]) -> Bool {
+  every i, one in stumps {
+    every j, other in stumps { i == j or one != other }
+  }
+}
+
 // A stump overlooks its own patch and the one on each side. A lookout climbs the nearest.
 pub fn Site.stump_over(self, patch: Patch) -> Patch? {
   claim (result is none) == not @stumps.any(stump => patch - 1 <= stump <= patch + 1)

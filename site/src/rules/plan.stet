@@ -15,10 +15,13 @@ pub type Plan {
 }
   // Nothing is built for free, and no work goes missing.
   claim @work_left + @site.work_done() == @budget + @as_found.work_done()
+  // allow(slow-guard): a ground has seven patches.
+  claim land.are_apart(@site.stumps)
 
 pub Plan is Json
 
 pub fn Plan.new(ground: Ground, site: Site, budget: Work) -> Plan {
+  proved require land.are_apart(site.stumps)
   claim result.ground == ground and result.site == site and result.work_left == budget
 
   Plan { ground, site, work_left: budget, as_found: site, budget }

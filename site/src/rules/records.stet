@@ -22,7 +22,15 @@ pub data Record {
 
 pub Record is Json
 
+// The gaps are within the day and in order, so no minute counts against the watch twice.
+pub spec fn Record.has_orderly_gaps(self) -> Bool {
+  (every gap in @gaps { gap.start < gap.end <= 720 })
+    and every i in 1..@gaps.size { @gaps[i - 1].end < @gaps[i].start }
+}
+
 pub fn of_day(week: Int, day: Day) -> Record {
+  claim result.week == week and result.has_orderly_gaps()
+
   // The season's chart has the day's own gaps.
   claim every minute in 0..day.log.size {
     result.gaps.any(gap => gap.start <= minute < gap.end) == not day.log[minute].jobs.has(:watch)

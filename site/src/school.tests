@@ -49,6 +49,13 @@ test "a recording fetches prey just as a pup does" with test_tabs {
   }
 }
 
+test "an eight-week recording is described in good English" with test_tabs {
+  tab = open_tab("/")
+  tab.type("Age of the recorded call", "8")
+  expect tab.texts(css(".playback [role=status]"))
+    == ["An 8-week call would fetch a stingless scorpion."]
+}
+
 test "a day's lessons are counted by how they went" {
   pup = Family(1).members[6]
   lesson = Lesson { minute: 0, teacher: "Sabi", pup, prey: :live, outcome: :stung }

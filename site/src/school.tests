@@ -49,11 +49,15 @@ test "a recording fetches prey just as a pup does" with test_tabs {
   }
 }
 
-test "an eight-week recording is described in good English" with test_tabs {
+test "every age of recording is described rightly" with test_tabs {
   tab = open_tab("/")
-  tab.type("Age of the recorded call", "8")
-  expect tab.texts(css(".playback [role=status]"))
-    == ["An 8-week call would fetch a stingless scorpion."]
+  ages = "A 1,A 2,A 3,A 4,A 5,A 6,A 7,An 8,A 9,A 10,An 11,A 12,A 13".split(',').list()
+  for i, age in ages {
+    tab.type("Age of the recorded call", "{i + 1}")
+    prey = if i < 5 { "dead" } else if i < 8 { "stingless" } else { "live" }
+    expect tab.texts(css(".playback [role=status]"))
+      == ["{age}-week call would fetch a {prey} scorpion."]
+  }
 }
 
 test "a day's lessons are counted by how they went" {

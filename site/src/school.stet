@@ -97,6 +97,7 @@ table describe(outcome: Outcome) -> Str {
 // This is the experiment that showed the rule in wild meerkats, with a loudspeaker in the sand.
 view Playback() {
   var weeks = 4
+  live article = if @weeks is 8 | 11 { "An" } else { "A" }
 
   <div class="line playback">
     <div class="who">
@@ -113,6 +114,6 @@ view Playback() {
       value={edit @weeks}
       on.change={voices.play_call(@weeks)}
     />
-    <p role="status">"A {@weeks}-week call would fetch a {prey_for(@weeks).label}."</p>
+    <p role="status">"{@article} {@weeks}-week call would fetch a {prey_for(@weeks).label}."</p>
   </div>
 }

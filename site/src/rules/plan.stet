@@ -36,6 +36,14 @@ pub fn Plan.can_improve(self, improvement: Improvement) -> Bool {
 pub fn Plan.improve(edit self, improvement: Improvement) {
   claim @work_left + @site.work_done() == old @work_left + (old @site).work_done()
 
+  // The part that was chosen gains a level if there's work and room for one, and no other changes.
+  claim @ground == old @ground and @site == Site { ..old @site, burrow: @site.burrow }
+  claim every part: Improvement {
+    before = (old @site).burrow.level(part)
+    is_built = part == improvement and old @work_left > 0 and before < 2
+    @site.burrow.level(part) == before + if is_built { 1 } else { 0 }
+  }
+
   if not @can_improve(improvement) { return }
   @site.burrow.set_level(improvement, @site.burrow.level(improvement) + 1)
   @work_left -= 1
@@ -48,6 +56,13 @@ pub fn Plan.can_toggle_stump(self, patch: Patch) -> Bool {
 // Taking a stump away gives its work back, so a stump can always be moved.
 pub fn Plan.toggle_stump(edit self, patch: Patch) {
   claim @work_left + @site.work_done() == old @work_left + (old @site).work_done()
+
+  // The patch that was chosen loses its stump, or gains one if there's work, and no other changes.
+  claim @ground == old @ground and @site.burrow == old @site.burrow and @site.food == old @site.food
+  claim @site.stumps.has(patch) == (not (old @site).stumps.has(patch) and old @work_left > 0)
+  claim every other: Patch {
+    other == patch or @site.stumps.has(other) == (old @site).stumps.has(other)
+  }
 
   if @site.stumps.find(patch) is some(index) {
     _ = @site.stumps.remove(index)

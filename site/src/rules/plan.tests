@@ -14,6 +14,12 @@ test "a burrow can't be improved past its top level" {
   expect plan.site.burrow.bolt_holes == 2 and plan.work_left == 3
 }
 
+test "of several stumps, just the one that's chosen is taken away" {
+  var plan = Plan(:dunes, Site { food: 50, stumps: [1, 4, 6] }, 0)
+  plan.toggle_stump(4)
+  expect plan.site.stumps == [1, 6]
+}
+
 test "an old stump can be moved with no work to spare" {
   var plan = Plan(:dunes, Site { food: 50, stumps: [1] }, 0)
   plan.toggle_stump(1)

@@ -163,6 +163,11 @@ pub fn Day.advance(edit self) {
     if is_scared or adult.job != :dig { @adults[i].belly <= adult.belly }
   }
 
+  // They dig on today's ground, under the watch that's really being kept.
+  claim before digest(_, food, guard, _, _) {
+    food == old @site.food and guard == (old self).lookout()
+  }
+
   // Nobody's age, voice or temper changes during a day.
   claim day_terms.are_among(@pups, old @pups)
   claim every i, adult in @adults {
@@ -193,6 +198,13 @@ pub fn Day.advance(edit self) {
 // This can leave a helper hungry, so it isn't given the Day, whose rules hold again once the adults
 // have chosen their jobs.
 fn digest(edit adults: List<Adult>, food: Food, lookout: Lookout, is_calm: Bool, edit rng: Rng) {
+  // Each belly answers to the real ground, family and lookout.
+  claim before foraging.luck(_, dug, sharers, guard) {
+    dug == food and sharers == old adults.size and guard == lookout
+  }
+
+  claim before foraging.belly_after_minute(_, _, post) { post == lookout }
+
   mouths = adults.size
   for edit adult in adults {
     is_lucky = rng.below(1000) < foraging.luck(adult, food, mouths, lookout)
@@ -246,7 +258,8 @@ fn Day.meet_predator(edit self) {
   claim @raids.size == old @raids.size + 1 and @raids[..old @raids.size] == old @raids
   claim @pups == (old @pups).filter(pup => not @has_just_caught(pup.meerkat))
 
-  // The predator meets the defenses that the family really has.
+  // The predator is one of this ground's, and meets the defenses that the family really has.
+  claim before danger.pick_predator(haunt, _, _) { haunt == old @ground }
   claim before danger.face(_, defenses, _) {
     defenses.lookout == (old self).lookout() and defenses.burrow == old @site.burrow
   }

@@ -47,6 +47,13 @@ pub fn of_day(week: Int, day: Day) -> Record {
     }
   }
 
+  // It names just the pups that were taken, infants included.
+  claim result.lost
+    == day.raids
+      .filter_map(raid => raid.victim)
+      .filter(victim => victim.age_weeks < 12)
+      .map(victim => victim.name)
+
   victims = day.raids.filter_map(raid => raid.victim)
   var overworked = List<Text>(), hurt = List<Text>()
   for i, adult in day.adults {

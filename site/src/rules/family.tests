@@ -127,3 +127,42 @@ test "fresh tracks bring three more predators, to that ground alone" {
     expect play(edit family, family.plan_for(ground)).raids.size == raids
   }
 }
+
+test "over three seasons, litters keep coming, and only a crowded family's elders leave" {
+  var voices = Set<Int>(), prowled = Set<Ground?>(), fathers_pups = 0
+  for seed in 0..4 {
+    var family = Family(u32(seed))
+    for week in 2..=36 {
+      day = play(edit family, careful_plan(family))
+      prowled.add(family.prowled)
+      litter = family.members.filter(member => member.age_weeks == 0)
+      expect litter.size == if week % 6 == 0 { 3 } else { 0 }
+      for pup in litter {
+        voices.add(pup.voice)
+        mother = pup.parents?.mother else panic("a pup has parents")
+        if (pup.temper.watching - mother.temper.watching).abs() > 1 { fathers_pups += 1 }
+      }
+
+      grown = day.adults.size + day.pups.count(pup => pup.meerkat.age_weeks == 11)
+      expect family.members.count(member => member.is_grown()) == min(9, grown)
+      expect day.pups.all(pup => family.members.any(member => member.id == pup.meerkat.id))
+    }
+  }
+
+  // Every voice turns up, some tempers can only be a father's, and tracks appear anywhere or
+  // nowhere.
+  expect voices.size == 5 and fathers_pups > 0 and prowled.size == 5
+}
+
+test "an adult gains a point of skill in a week" {
+  var family = Family(1)
+  _ = play(edit family, family.plan_for(:dunes))
+  expect family.members[..6].all(adult => adult.skill == 81)
+}
+
+test "each week has its own luck" {
+  bellies = [Family(1), Family { ..Family(1), week: 2 }].map(
+    family => family.wake(family.plan_for(:dunes)).adults.map(adult => adult.belly)
+  )
+  expect bellies[0] != bellies[1]
+}

@@ -18,6 +18,12 @@ test "an aunt has the next litter, unless she's worn out" {
   expect next_mother(members)?.name == "Sabi"
 }
 
+test "a helper who has just grown up isn't chosen as a mother over a fit aunt" {
+  var members = first_family()
+  for i in 6..9 { members[i].age_weeks = 12 }
+  expect next_mother(members)?.name == "Tandi"
+}
+
 test "a litter's pups have new names, and tempers near their parents'" (seed: u16) {
   var members = first_family(), rng = random.new(seed)
   mother = members[2].as_parent()

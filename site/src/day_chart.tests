@@ -162,6 +162,19 @@ test "dragging along the timeline rewinds, until the pointer is let go" {
   expect tab.texts(css(".clock")) == ["07:30"]
 }
 
+test "the hours run from dawn to dusk, and each predator is marked over its own minute" {
+  tab = at_dusk()
+  expect tab.texts(css(".hours div span")).join(" ") == "06:00 08:00 10:00 12:00 14:00 16:00 18:00"
+  track = tab.bounding_box(css(".watch-lane svg"))
+  times = tab.texts(css(".raids button"))
+  expect times.size == 3
+  for i, time in times {
+    mark = tab.bounding_box(css(".raid-lane i:nth-child({i + 1})"))
+    drawn_at = (mark.x + mark.width / 2.0 - track.x) / track.width * 720.0
+    expect drawn_at.round() == F64(minute_of(time))
+  }
+}
+
 fn phone_at_dusk() -> BrowserTab {
   tab = open_blank_tab()
   tab.add_touch_screen()

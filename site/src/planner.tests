@@ -1,4 +1,7 @@
 import test_tabs { css, open_tab, role }
+import ./playing { game_where, open_game, play_day, whole_day }
+import ./rules/family { Family }
+import ./saving { Save }
 
 with test_tabs
 
@@ -11,6 +14,28 @@ test "each ground shows its own food and predators, and choosing one moves the f
   tab.click("Camelthorn Grove")
   expect tab.is_visible(role(:img, "The family at the Camelthorn Grove"))
   expect tab.texts(css(".site .hours")) == ["1 h", "1 h", "3 h", "3 h", "2 h", "0 h", "2 h"]
+}
+
+fn week_after(morning: Save) -> Family {
+  var family = morning.family
+  family.pass_week(morning.plan, whole_day(morning))
+  family
+}
+
+test "fresh tracks are shown on their own ground, which promises the predators that then come" {
+  first_week = game_where(:dunes, [], morning => {
+    family = week_after(morning)
+    family.prowled == some(:pan) and family.rained_on == some(:grove)
+  })
+
+  tab = open_game(saving.at_dawn(week_after(first_week)))
+  expect tab.count(css(".ground .badge")) == 2
+  expect tab.texts(css("#about-grove .badge, #about-pan .badge")) == ["Rain", "Fresh tracks"]
+  expect tab.texts(css("#about-pan .badge, #about-pan .food + span"))
+    == ["Fresh tracks", "4 predators"]
+  tab.click("Salt Pan")
+  play_day(tab)
+  expect tab.count(css(".raids li")) == 4
 }
 
 test "a stump costs work, overlooks three patches and can be taken back" {

@@ -39,6 +39,19 @@ test "a squeaky pup learns nothing from prey that's too easy, until its voice br
   expect tab.texts(css(".pupil .results"))[0] == "No lessons yet today"
 }
 
+test "a rewind shows the lessons and skills as they were then" with test_tabs {
+  tab = at_dusk_of(
+    morning_where(
+      :dunes,
+      three_stumps,
+      day => day.lessons.any(lesson => lesson.outcome == :learned),
+    )
+  )
+  tab.type("Rewind the day", "0")
+  expect tab.count(css(".pupil .results", text: "No lessons yet today")) == 3
+  expect tab.texts(css(".pupil .skill")) == ["Skill 38%", "Skill 42%", "Skill 42%"]
+}
+
 test "a recording fetches prey just as a pup does" with test_tabs {
   tab = open_tab("/")
   tab.click("Listen to Pip")

@@ -23,7 +23,25 @@ You watch one day in each week, and a season is twelve weeks.
    and the grounds wear out and recover.
 
 The tabs under the game have the pups' voices, the family's tempers, the season so far and a field
-guide. The game is saved in the browser.
+guide. The game is saved in the browser, and the foot of the page says so if it isn't.
+
+## Open questions
+
+The brief settles none of these. Each says what the game does today.
+
+- **Should a teacher have to be well fed for each new lesson?** It only has to be for the first. It
+  then answers calls until it's too hungry, and drops the errand that it's on. That wastes about one
+  errand in ten for a careful player, and one in four for an idle one.
+- **Should a raid interrupt lessons?** It stops only the digging. So about one lesson in twelve is
+  given while the picture shows the pup and its teacher cowering.
+- **Should a mother have to be older than a helper?** If no elder female is both fit and without pups,
+  one can have a litter on the morning that she turns 12 weeks. That's about one litter in 500.
+- **Should an old stump give its work back?** It does, and that work can go into a burrow, or to
+  another ground next week. It could be tied to moving the stump instead.
+- **Should looking at another ground keep the morning's building?** It's undone and refunded, without
+  asking, so a player who comes back has to place it again.
+- **Should the run to the stump count as a gap?** A lookout is on watch from the minute that it
+  volunteers, even while the picture shows it running there.
 
 ## The rules, and how each is checked
 
@@ -39,6 +57,7 @@ An adult has a single `job`, so two at once can't be written. These are proved o
 - Nobody takes up a helping job until it's full enough for its own temper. That's 60% for the
   keenest, and 8 points more for each step less keen, up to 92%.
 - A helper stays at work that's still wanted until it's more than 20 points below that, and no longer.
+  That a teacher keeps its pupil, and goes on to the next one after a lesson, is only tested.
 - The watch, the nursery and each pup have one helper at most.
 - The watch is left empty only if no free adult is full enough for it. The same goes for the nursery,
   while it has infants.
@@ -56,7 +75,8 @@ hungriest pup is answered first, and when an adult naps.
 **Teachers choose prey by the age that a pup sounds.** It's proved that each errand and each lesson
 has the prey for its own pup's voice: dead for one who sounds under 6 weeks, live from 9 weeks and
 stingless in between. It's proved too that the prey goes to the pup that called, and never to an
-infant. That an errand does end in a lesson, and what the pup gains from it, are only tested.
+infant. An errand ends in a lesson after 24 minutes, unless its teacher gets too hungry, its pup is
+taken or the day ends. That, and what the pup gains from it, are only tested.
 
 **The timeline marks exactly the minutes when nobody was on watch.** It's proved that each minute
 adds just the adults' jobs to the day's log and leaves the past alone. It's proved that a minute is in
@@ -80,18 +100,22 @@ The odds, and that the promised number of predators come, are only tested.
 - Everyone keeps the voice and the temper that it was born with, and no two share an id.
 - Each side of a newborn's temper is within a step of one parent's. A new litter's mother is one of
   the family's grown females. That the first pups are Marula's and Boru's is only tested.
-- No pup goes missing between days, and an adult always remains. A crowded family never sends off its
-  last grown female.
-- The day's record names as overworked just those who helped for more than five and a half hours.
+- No pup goes missing between days while it's still a pup, and an adult always remains. A crowded
+  family never sends off its last grown female. That a pup stays on as it grows up, and that adults
+  leave only a family of more than nine, are only tested.
+- The day's record names as overworked just those who helped for more than five and a half hours, and
+  as lost just the pups that were taken.
 - An adult's condition after a day is limping if it was caught. Otherwise it's worn out if it was
   overworked and the sleeping chamber isn't the best. That this reaches the next morning, and slows
   its digging, is only tested.
-- Building never changes the sum of what's built and the work that's left. Both carry over to the
-  next week, with 2 or 3 more work. Which of the two is earned is only tested.
+- Building changes just the stump or the part of the burrow that was chosen, whenever there's work
+  and room for it, and never changes the sum of what's built and the work that's left. Both carry over
+  to the next week, with 2 or 3 more work. Which of the two is earned is only tested.
 
 **Checked as the page runs.** A save is refused, and a new family begins, if its ids clash, its
-plan's work doesn't add up or a number is out of its range. A week is passed only with a day whose
-meerkats have ids that this family has given out.
+plan's work doesn't add up, a patch has two stumps, or a week, gap, age, temper, skill or level is out
+of its range. Its plan isn't checked against its family, so an edited save can give itself more work.
+A week is passed only with a day whose meerkats have ids that this family has given out.
 
 Everything else is only tested, including foraging, the weather, growing up, the percentages,
 rewinding, saving and two tabs at once. The tests check that the pups' calls play without an error,
@@ -102,8 +126,6 @@ A test that needs a certain kind of day, such as one with an overworked adult, s
 
 ## Where the brief is silent
 
-- A lookout counts as on watch from the minute that it volunteers, even while the picture shows it
-  running to its stump.
 - A pup can sound up to two weeks older or younger than it is, and keeps that voice as it grows.
 - An adult is overworked after more than five and a half hours of helping in a day.
 - A predator can take a pup, but only hurts an adult, so the family never dies out.

@@ -25,23 +25,35 @@ You watch one day in each week, and a season is twelve weeks.
 The tabs under the game have the pups' voices, the family's tempers, the season so far and a field
 guide. The game is saved in the browser, and the foot of the page says so if it isn't.
 
-## Open questions
+## What the owner has decided
 
-The brief settles none of these. Each says what the game does today.
+The brief settles none of these, so they were put to its owner. No question is open.
 
-- **Should a teacher have to be well fed for each new lesson?** It only has to be for the first. It
-  then answers calls until it's too hungry, and drops the errand that it's on. That wastes about one
-  errand in ten for a careful player, and one in four for an idle one.
-- **Should a raid interrupt lessons?** It stops only the digging. So about one lesson in twelve is
-  given while the picture shows the pup and its teacher cowering.
-- **Should a mother have to be older than a helper?** If no elder female is both fit and without pups,
-  one can have a litter on the morning that she turns 12 weeks. That's about one litter in 500.
-- **Should an old stump give its work back?** It does, and that work can go into a burrow, or to
-  another ground next week. It could be tied to moving the stump instead.
-- **Should looking at another ground keep the morning's building?** It's undone and refunded, without
-  asking, so a player who comes back has to place it again.
-- **Should the run to the stump count as a gap?** A lookout is on watch from the minute that it
-  volunteers, even while the picture shows it running there.
+- **A teacher has to be well fed for each new lesson.** It answers another call only if it's at or
+  above the level at which its temper volunteers to teach. Otherwise it leaves off, and may take any
+  other open job that it's full enough for. During an errand it carries on until it's more than 20
+  points below that level.
+- **A scare holds up lessons.** A scare is the minute that any predator comes and the next 13, whatever
+  its ending. An errand needs 24 minutes outside scares, and keeps its pup and its prey while it waits.
+  The wait counts as teaching, for the belly, the timeline and overwork. Adults still take up and leave
+  jobs during a scare.
+- **Looking at another ground loses nothing.** Each ground remembers this morning's building, and is
+  planned from the whole of the morning's work. Only the chosen ground's building shows on its card,
+  is undone by "Undo this morning's building", and is built and paid for. The other grounds' plans are
+  forgotten when the day starts, on a reload, on starting a new family and on following another tab.
+- **Any grown female can be a mother,** even on the morning that she turns 12 weeks.
+- **An old stump gives its work back,** and that work can be spent on anything.
+- **A lookout is on watch from the minute that it volunteers,** even while the picture shows it running
+  to its stump.
+
+These must always hold:
+
+- No errand is begun by an adult who isn't full enough to volunteer to teach.
+- No lesson is given during a scare.
+- Nothing is built or paid for on a ground where the family didn't spend the day.
+
+An old save still opens with its earlier weeks' records unchanged, and a day that it had begun is lived
+again by these rules. A save that was edited by hand gets no more defense than is listed below.
 
 ## The rules, and how each is checked
 

@@ -30,6 +30,13 @@ pub fn settle(edit adults: List<Adult>, needs: Needs) {
     }
   }
 
+  // No errand is begun by an adult who isn't full enough to volunteer to teach.
+  claim every i, adult in adults {
+    if adult.errand is not none and adult.errand != (old adults)[i].errand {
+      adult.belly >= 1000 - 80 * adult.meerkat.temper.teaching
+    }
+  }
+
   // A job that wants doing is left undone only if nobody who's free is full enough to take it.
   claim is_filled_if_possible(adults, :watch)
   claim if needs.has_infants { is_filled_if_possible(adults, :babysit) }
@@ -82,14 +89,16 @@ spec fn Adult.shares_job_with(self, other: Adult) -> Bool {
     or (@errand is some(errand) and other.is_teaching(errand.call.pup_id))
 }
 
-// How an adult's job may differ from the minute before. It takes up helping only if it's full
-// enough for its temper, and leaves work that's still wanted only once it's 20% below that.
+// How an adult's job may differ from the minute before. It takes up helping, or a new errand, only
+// if it's full enough for its temper, and leaves work that's still wanted only once it's 20% below
+// that.
 pub spec fn Adult.follows_own_temper(self, before: Adult, has_infants: Bool) -> Bool {
   is_still_wanted = before.job == :watch
     or (before.job == :babysit and has_infants)
     or (before.job == :teach and before.errand is not none)
   can_carry_on = @belly >= jobs.volunteers_at(@meerkat.temper, before.job) - 200
-  if @job == before.job { return not @job.is_helping() or can_carry_on }
+  is_new_errand = @job == :teach and before.errand is none
+  if @job == before.job and not is_new_errand { return not @job.is_helping() or can_carry_on }
   not (is_still_wanted and can_carry_on)
     and (not @job.is_helping() or @belly >= jobs.volunteers_at(@meerkat.temper, @job))
 }
@@ -122,12 +131,18 @@ fn reconsider(edit adults: List<Adult>, index: Int, needs: Needs) {
   waiting = unanswered_call(adults, needs)
   open = openings_for(adults, index, needs)
   edit adult = adults[index]
+  if adult.is_too_hungry_for_next_lesson() { adult.job = :dig }
   adult.job = jobs.choose(adult.belly, adult.meerkat.temper, adult.job, open)
   if adult.job != :teach {
     adult.errand = none
   } else if adult.errand is none {
     adult.errand = waiting.map(call => call.answer())
   }
+}
+
+// A teacher has to be as full for each new lesson as it was for its first.
+fn Adult.is_too_hungry_for_next_lesson(self) -> Bool {
+  @job == :teach and @errand is none and @belly < jobs.volunteers_at(@meerkat.temper, :teach)
 }
 
 // What one adult sees when it looks up to check on the others.

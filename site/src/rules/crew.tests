@@ -51,4 +51,41 @@ test "a teacher who gets hungry drops the lesson, and another picks it up" {
   expect crew[2].is_teaching(7)
 }
 
+// Tandi volunteers to teach at 68%, and for the other jobs at 60%. She has just given a lesson.
+fn tandi(belly: Belly) -> Adult {
+  var teacher = adult(belly, job: :teach)
+  teacher.meerkat.temper.teaching = 4
+  teacher
+}
+
+const next_call = Call { pup_id: 8, sounds_weeks: 7 }
+const one_calling = Needs { has_infants: true, calls: [next_call] }
+
+fn with_posts_covered(teacher: Adult) -> Adult {
+  var crew = [teacher, adult(500, job: :watch), adult(500, job: :babysit)].list()
+  settle(edit crew, one_calling)
+  crew[0]
+}
+
+test "a teacher answers another call only if it's full enough to volunteer" {
+  expect with_posts_covered(tandi(680)) == Adult { ..tandi(680), errand: next_call.answer() }
+  expect with_posts_covered(tandi(679)) == Adult { ..tandi(679), job: :dig }
+}
+
+test "a teacher who leaves off takes another job that it's full enough for" {
+  crew = [tandi(650), adult(599), adult(500, job: :babysit)]
+  expect settled(crew, one_calling) == [Job.watch, Job.dig, Job.babysit]
+}
+
+test "a teacher who is full enough goes on teaching, though a job that it likes better is open" {
+  expect settled([tandi(680)], one_calling) == [Job.teach]
+}
+
+test "during an errand, a teacher carries on until it's more than 20 points short" {
+  var errand = next_call.answer()
+  errand.minutes_left = 12
+  expect with_posts_covered(Adult { ..tandi(480), errand }) == Adult { ..tandi(480), errand }
+  expect with_posts_covered(Adult { ..tandi(479), errand }) == Adult { ..tandi(479), job: :dig }
+}
+
 expect settled([], no_pups).is_empty()

@@ -115,6 +115,23 @@ test "a lesson takes 24 minutes, and feeds and teaches just the pup that called"
   expect day.lessons.size > 0
 }
 
+test "with no predator about, every errand that's begun in time ends in a lesson" (
+  tempers: [Temper; 6],
+  food: Food,
+  seed: u16,
+) {
+  var day = Day(Morning { ..morning_of(tempers, :dunes, Site { food }, seed), raids: 0 }), begun = 0
+  while not day.is_over() {
+    before = copy day.adults
+    day.advance()
+    for i, adult in day.adults {
+      if adult.job == :teach and before[i].errand is none { begun += 1 }
+    }
+  }
+
+  expect begun == day.lessons.size + day.adults.count(adult => adult.errand is not none)
+}
+
 test "each raid agrees with the log, and only a strike costs a pup" (
   tempers: [Temper; 6],
   food: Food,

@@ -69,7 +69,9 @@ fn chosen(crew: [Chooser], index: Int, before: Day) -> Chooser {
 
   if pupil is not none { open.push((:teach, me.temper.teaching)) }
 
-  kept = open.filter(((job, liking)) => job == me.job and me.belly >= steps_up_at(liking) - 200)
+  // A helper may run 20 points down at its work, but a teacher who is between errands may not.
+  slack = if me.job == :teach and me.pupil is none { 0 } else { 200 }
+  kept = open.filter(((job, liking)) => job == me.job and me.belly >= steps_up_at(liking) - slack)
   liked = open
     .filter(((_, liking)) => me.belly >= steps_up_at(liking))
     .sorted_by(((_, liking)) => -liking)

@@ -93,6 +93,18 @@ test "a game that the first release saved still opens" {
   expect tab.count(css(".stump")) == 1
 }
 
+test "an old save's earlier weeks stay as they were written, once its day has been lived again" {
+  tab = open_tab("/")
+  tab.store(:local, "somebody-has-to-watch", old_save)
+  tab.reload()
+  tab.click("Skip to dusk")
+  tab.click("On to week 8")
+  from_records = old_save.cut_text(`"records":`).1 else panic("it has records")
+  six_weeks = from_records.cut_text(`]},"plan"`).0
+  stored = tab.stored(:local, "somebody-has-to-watch") else ""
+  expect stored.contains(`"records":` + six_weeks + `,{"week":7,`)
+}
+
 test "a save in which an id is used twice, or is still to be given out, gives way to a new family" {
   damaged = old_save.replace(`"id":1,`, each(`"id":0,`, `"id":14,`))
   tab = open_tab("/")

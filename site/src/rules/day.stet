@@ -52,6 +52,11 @@ pub type Day {
   }
   claim every lesson in @lessons { day_terms.suits(lesson.prey, lesson.pup) }
 
+  // No lesson is given during a scare.
+  claim every lesson in @lessons {
+    lesson.minute < @log.size and not day_terms.is_in_scare(lesson.minute, @raids)
+  }
+
   // Each raid agrees with what the log has the adults doing in its minute.
   claim every raid in @raids {
     0 <= raid.minute < @log.size
@@ -157,6 +162,17 @@ pub fn Day.advance(edit self) {
     adult.follows_own_temper((old @adults)[i], day_terms.has_an_infant(old @pups))
   }
 
+  // An errand that goes on keeps its pup and its prey, and gets a minute nearer its lesson just
+  // when there's no scare.
+  claim every i, adult in @adults {
+    if (old @adults)[i].errand is some(before) and adult.errand is some(errand) {
+      errand.call == before.call
+        and errand.prey == before.prey
+        and errand.minutes_left
+          == before.minutes_left - if day_terms.is_in_scare(old @log.size, @raids) { 0 } else { 1 }
+    }
+  }
+
   // Only digging fills a belly, and nobody digs for 14 minutes after a predator comes.
   spec is_scared = (old @raids).last() is some(raid) and old @log.size <= raid.minute + 14
   claim every i, adult in old @adults {
@@ -191,8 +207,10 @@ pub fn Day.advance(edit self) {
   digest(edit @adults, @site.food, lookout, is_calm, edit @rng)
   crew.settle(edit @adults, needs)
   @log.push(Minute { jobs: @adults.map(adult => adult.job) })
-  @run_errands()
+
+  // The predator comes first, so that it holds up a lesson that was due in the same minute.
   if @raid_minutes.has(@minute()) { @meet_predator() }
+  if @scare() is none { @run_errands() }
 }
 
 // This can leave a helper hungry, so it isn't given the Day, whose rules hold again once the adults

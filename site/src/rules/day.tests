@@ -1,3 +1,4 @@
+import ./danger { Ending }
 import ./land { Burrow }
 import ./lessons { Prey }
 import ./meerkats { Voice, Weeks }
@@ -223,5 +224,101 @@ test "the family lies low for 14 minutes after a predator, and is then calm unti
   for minute in 0..720 {
     day.advance()
     expect day.scare() == day.raids.first_where(raid => raid.minute <= minute < raid.minute + 14)
+  }
+}
+
+// Two well-fed adults keep the posts, and the third is free to teach. Only Pip ever begs, from the
+// minute `begs_at` on.
+fn staged_day(seed: Int, begs_at: Int, raid_at: Int, until: Int) -> Day {
+  members = [
+    meerkat(0, 60, Temper { watching: 5, sitting: 1, teaching: 1 }),
+    meerkat(1, 60, Temper { watching: 1, sitting: 5, teaching: 1 }),
+    meerkat(2, 60, Temper { watching: 1, sitting: 1, teaching: 4 }),
+    meerkat(100, 1, keen[0]),
+    Meerkat { ..meerkat(101, 7, keen[0]), name: "Pip" },
+  ]
+
+  site = Site { food: 75, stumps: [1, 4] }
+  var day = Day(Morning { ground: :dunes, site, members, raids: 0, seed })
+  day.raid_minutes = [raid_at]
+  for minute in 0..until {
+    for edit adult in day.adults { adult.belly = 800 }
+    if minute <= begs_at {
+      day.pups[1].belly = if minute == begs_at { 400 } else { 1000 }
+    }
+
+    day.advance()
+  }
+
+  day
+}
+
+// The staged day at the end of the minute `at`, with the predator that's asked for.
+fn day_with(predator: Predator, raid_at: Int, begs_at: Int, at: Int) -> Day {
+  for seed in 0..1000 {
+    if staged_day(seed, begs_at, raid_at, raid_at + 1).raids[0].predator == predator {
+      return staged_day(seed, begs_at, raid_at, at + 1)
+    }
+  }
+
+  panic("none of a thousand days has this predator")
+}
+
+const nine_o_clock = 180
+
+test "an errand that begins at 09:00 waits out a scare, even one that comes in its last minute" {
+  (eagle, lesson) = each((10, 37), (23, 37), (24, 23), (0, 37), (-13, 24), (-14, 23), (60, 23))
+  day = day_with(:eagle, nine_o_clock + eagle, nine_o_clock, nine_o_clock + 60)
+  expect day.raids.map(raid => raid.ending) == [Ending.alarm]
+  expect timeline.shifts(day.log, 2, :teach)[0].start == nine_o_clock
+  given = day.lessons[0]
+  expect (given.minute, given.pup.id, given.prey) == (nine_o_clock + lesson, 101, :stingless)
+}
+
+test "an adult who volunteers during a scare is teaching from then, and sets out when it's over" {
+  day = day_with(:cobra, nine_o_clock + 10, nine_o_clock + 15, nine_o_clock + 47)
+  expect day.raids.map(raid => raid.ending) == [Ending.driven_off]
+  expect timeline.shifts(day.log, 2, :teach) == [timeline.Span { start: 195, end: 228 }]
+  expect timeline.minutes_helping(day.log, 2) == 33
+  expect day.lessons.map(lesson => lesson.minute) == [nine_o_clock + 47]
+}
+
+test "waiting costs a teacher's belly what teaching does, and it gives up if it gets too hungry" {
+  var day = day_with(:eagle, nine_o_clock + 10, nine_o_clock, nine_o_clock + 10)
+  day.adults[2].belly = 484
+  day.advance()
+  expect day.adults[2].belly == 480 and day.adults[2].is_teaching(101)
+  day.advance()
+  expect day.adults[2].job == :dig and day.adults[2].errand is none
+  day.run_until(nine_o_clock + 40)
+  expect day.lessons.is_empty()
+}
+
+test "a lesson comes just when its errand has had 24 minutes outside scares" (
+  tempers: [Temper; 6],
+  food: Food,
+  seed: u16,
+) {
+  var day = Day(morning_of(tempers, :riverbed, Site { food }, seed))
+
+  // Each adult's pupil, and the calm minutes that it has spent on that pup's errand.
+  var errands: List<(Int, Int)?> = List.filled(6, none)
+  for minute in 0..720 {
+    before = copy day
+    day.advance()
+    is_calm = not day.raids.any(raid => minute - raid.minute < 14)
+    choices = plain_choices.choices(before, day.adults.map(adult => Int(adult.belly)))
+    var due = List<(Text, Int)>()
+    for i, choice in choices {
+      so_far = errands[i].take().map(errand => errand.1) else 0
+      pupil = choice.pupil else continue
+      if not day.pups.any(pup => pup.meerkat.id == pupil) { continue }
+      spent = so_far + if is_calm { 1 } else { 0 }
+      if spent == 24 { due.push(("No. {i}", pupil)) } else { errands[i] = (pupil, spent) }
+    }
+
+    expect day.lessons[before.lessons.size..].map(lesson => (lesson.teacher, lesson.pup.id)) == due
+    expect day.adults.map(adult => adult.errand?.call.pup_id)
+      == errands.map(errand => errand.map(pair => pair.0))
   }
 }

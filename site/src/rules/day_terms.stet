@@ -32,6 +32,11 @@ spec fn is_among(meerkat: Meerkat, pups: [Pup]) -> Bool {
   }
 }
 
+// A scare is the minute that any predator comes and the next 13, whatever its ending.
+pub spec fn is_in_scare(minute: Int, raids: [Raid]) -> Bool {
+  any raid in raids { raid.minute <= minute <= raid.minute + 13 }
+}
+
 // Whether there's a stump on the patch that the family digs in at this minute, or next to it.
 pub spec fn has_stump_near(ground: Ground, site: Site, minute: Int) -> Bool {
   any stump in site.stumps { -1 <= stump - ground.route()[minute / 60] <= 1 }

@@ -17,5 +17,5 @@ pub data Raid {
 
 pub fn Raid.is_foiled(self) -> Bool { @ending is :alarm | :driven_off }
 
-// For this long after a predator comes, nobody gets any digging done.
+// A predator costs the family this many minutes of digging and of errands.
 pub const scare_minutes = 14

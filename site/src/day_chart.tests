@@ -85,7 +85,17 @@ test "a rewind shows each adult at the job that's in the log, and leaves the tim
   (tab, day) = (at_dusk_of(morning), whole_day(morning))
   for minute in 0..720 by 47 {
     tab.type("Rewind the day", "{minute}")
-    expect tab.texts(css(".roster .job")) == day.log[minute].jobs.map(job => Text(words.doing(job)))
+    is_scare = day.raids.any(raid => raid.minute <= minute < raid.minute + 14)
+    labels = tab.texts(css(".roster .job"))
+    expect labels.size == 6
+    for i, job in day.log[minute].jobs {
+      expect tab.count(css(".roster li.job-{job.name}:nth-child({i + 1})")) == 1
+      expect labels[i] == match job {
+        :dig | :rest if is_scare => "Cowering"
+        :teach if is_scare => "Waiting"
+        else => words.doing(job)
+      }
+    }
   }
 
   expect_timeline_of(tab, day)

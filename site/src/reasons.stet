@@ -1,11 +1,19 @@
-// Why each adult is doing what it's doing, in words.
+// What each adult is doing and why, in words.
 import ./rules/crew { Adult }
 import ./rules/day { Day }
 import ./rules/jobs { Job }
+import ./words
 
 const helping_jobs: List<(Job, Text)> = [
   (:watch, "watch"), (:babysit, "babysit"), (:teach, "teach"),
 ]
+
+// In a scare everyone keeps its job, but only the lookout and the babysitter can get on with it.
+pub fn doing(day: Day, index: Int) -> Text {
+  adult = day.adults[index]
+  if day.scare() is none or adult.job is :watch | :babysit { return words.doing(adult.job) }
+  if adult.errand is none { "Cowering" } else { "Waiting" }
+}
 
 pub fn why(day: Day, index: Int) -> Text {
   adult = day.adults[index]
@@ -20,10 +28,19 @@ pub fn why(day: Day, index: Int) -> Text {
 }
 
 fn lesson_plan(day: Day, teacher: Adult) -> Text {
-  errand = teacher.errand else return "Just finished a lesson"
+  is_calm = day.scare() is none
+
+  // No lesson is given during a scare, so only the predator can have ended that errand.
+  errand = teacher.errand
+    else return if is_calm { "Just finished a lesson" } else { "Its pup has been taken" }
   pup = day.pups.first_where(pup => pup.meerkat.id == errand.call.pup_id)
     else panic("an errand is called off when its pup is lost")
-  "A {errand.prey.label} for {pup.meerkat.name}, who sounds {errand.call.sounds_weeks} wk"
+  plan = "A {errand.prey.label} for {pup.meerkat.name}"
+  if is_calm {
+    "{plan}, who sounds {errand.call.sounds_weeks} wk"
+  } else {
+    "{plan}, once it's safe"
+  }
 }
 
 // A scare stops nobody from volunteering, so it's never the reason that a job is left undone.

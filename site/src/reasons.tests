@@ -1,5 +1,7 @@
+import ./playing { game_where }
 import ./rules/family { Family }
 import ./rules/land { Ground }
+import ./scene/staging
 
 test "what's said of each adult is true of its minute" (seed: u16) {
   family = Family(seed)
@@ -50,4 +52,46 @@ test "whenever a post is empty, each free adult says what its belly lacks for it
       }
     }
   }
+}
+
+test "an adult is said to be cowering or waiting just when it's drawn cowering" (
+  seed: u16,
+  ground: Ground,
+) {
+  family = Family(seed)
+  var day = family.wake(family.plan_for(ground))
+  while not day.is_over() {
+    day.advance()
+    cowering = staging.marks(day, false).filter(mark => mark.pose == :cower).map(mark => mark.id)
+    for i, adult in day.adults {
+      if cowering.has(adult.meerkat.id) {
+        expect doing(day, i) == if adult.errand is none { "Cowering" } else { "Waiting" }
+        expect why(day, i) != "Just finished a lesson"
+      } else {
+        expect doing(day, i) == words.doing(adult.job)
+      }
+    }
+  }
+}
+
+// The first teacher to be left with no errand in the minute of a raid, in the day as it then
+// stands.
+fn bereft_teacher(dawn: Day) -> (Day, Int)? {
+  var day = dawn
+  while not day.is_over() {
+    day.advance()
+    if day.raids.last()?.minute != day.minute() { continue }
+    if day.adults.find_where(adult => adult.job == :teach and adult.errand is none) is some(i) {
+      return (day, i)
+    }
+  }
+
+  none
+}
+
+test "a teacher whose pup is taken isn't said to be waiting, or to have given its lesson" {
+  morning = game_where(:riverbed, [], game => bereft_teacher(game.day()) is not none)
+  (day, teacher) = bereft_teacher(morning.day()) else panic("it was searched for")
+  expect day.scare()?.victim?.is_grown() == some(false)
+  expect (doing(day, teacher), why(day, teacher)) == ("Cowering", "Its pup has been taken")
 }

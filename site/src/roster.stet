@@ -11,7 +11,11 @@ pub view Roster() {
     <h3>"Who is doing what at {words.clock(game.shown.minute())}"</h3>
     <ul>
       for i, adult in game.shown.adults key adult.meerkat.id {
-        <AdultRow adult={adult} reason={reasons.why(game.shown, i)}/>
+        <AdultRow
+          adult={adult}
+          doing={reasons.doing(game.shown, i)}
+          reason={reasons.why(game.shown, i)}
+        />
       }
     </ul>
     <p class="muted">
@@ -20,12 +24,12 @@ pub view Roster() {
   </section>
 }
 
-view AdultRow(adult: Adult, reason: Str) {
+view AdultRow(adult: Adult, doing: Str, reason: Str) {
   <li class="job-{adult.job.name}">
     <Portrait/>
     <div class="about">
       <strong class="who">{adult.meerkat.name}</strong>
-      <span class="job"><span class="swatch"></span>{words.doing(adult.job)}</span>
+      <span class="job"><span class="swatch"></span>{doing}</span>
       <span
         class="belly"
         class.hungry={adult.belly < hungry_below}

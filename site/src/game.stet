@@ -38,6 +38,9 @@ pub var family = @saved.value.family
 pub var plan = @saved.value.plan
 pub var day = @saved.value.day()
 
+// This morning's plans for the grounds that were looked at and left. They're never saved or built.
+var set_aside = Map<Ground, Plan>()
+
 // An earlier minute of the same day, while the player is looking back at it.
 var replay: Day? = none
 
@@ -65,9 +68,11 @@ pub live season: List<Record> = if @phase == :dusk {
   @family.records
 }
 
-// Moving to another ground gives back whatever work was planned for the last one.
+// Each ground has its own plan, which starts from the whole of the morning's work.
 pub fn choose_ground(ground: Ground) {
-  if ground != @plan.ground { adopt(@family.plan_for(ground)) }
+  if @phase != :dawn or ground == @plan.ground { return }
+  @set_aside[@plan.ground] = @plan
+  adopt(@set_aside.swap_remove(ground) else @family.plan_for(ground))
 }
 
 pub fn undo_building() { adopt(@family.plan_for(@plan.ground)) }
@@ -144,6 +149,7 @@ fn load(take game: Save) {
   @day = game.day()
   @family = game.family
   @plan = game.plan
+  @set_aside.clear()
   @replay = none
   @is_playing = false
 }

@@ -1,6 +1,8 @@
-import test_tabs { css, open_tab, role }
+import json
+import test_tabs { BrowserTab, css, open_tab, role }
 import ./playing { game_where, open_game, play_day, whole_day }
 import ./rules/family { Family }
+import ./rules/land { Burrow, Patch }
 import ./saving { Save }
 
 with test_tabs
@@ -62,13 +64,137 @@ test "improvements show in the burrow, and stop at the top level and when the wo
   expect tab.count(css(".bolt-hole")) == 0 and tab.texts(css(".work")) == ["3 work left"]
 }
 
-test "another ground gives the work back, but picking the same one again doesn't undo it" {
+test "another ground has all the work to spend, and picking the same one again changes nothing" {
   tab = open_tab("/")
   tab.click("Improve the nursery")
   tab.click("Red Dunes")
   expect tab.texts(css(".work")) == ["2 work left"] and tab.is_visible("1 built")
   tab.click("Salt Pan")
   expect tab.texts(css(".work")) == ["3 work left"] and not tab.is_visible("1 built")
+}
+
+// Leaves three stumps planned at the Red Dunes, which are chosen, and a nursery at the Salt Pan.
+fn plan_two_grounds(tab: BrowserTab) {
+  for patch in [2, 5, 7] { tab.click("Stump on patch {patch}") }
+  expect tab.texts(css("#about-dunes .badge")) == ["3 built"]
+  tab.click("Salt Pan")
+  expect tab.texts(css(".work")) == ["3 work left"] and tab.count(css("#about-dunes .badge")) == 0
+  tab.click("Improve the nursery")
+  expect tab.texts(css(".work")) == ["2 work left"]
+  tab.click("Red Dunes")
+}
+
+fn nursery(tab: BrowserTab) -> Text {
+  tab.attribute(css("li:nth-child(3) .level"), "aria-label") else panic("it has a level")
+}
+
+test "a ground's building is back when it's chosen again" {
+  tab = open_tab("/")
+  plan_two_grounds(tab)
+  expect tab.count(css(".stump")) == 3
+  expect tab.texts(css(".work, b.overlooked")) == ["0 work left", "12 of 12 hours"]
+  expect tab.texts(css(".ground .badge")) == ["3 built"]
+}
+
+test "only the chosen ground's building is built and paid for" {
+  tab = open_tab("/")
+  plan_two_grounds(tab)
+  play_day(tab)
+  earned = if tab.has_text(css(".report"), "with one for a good watch") { 3 } else { 2 }
+  tab.click("On to week 2")
+  expect tab.count(css(".stump")) == 3 and tab.texts(css(".work")) == ["{earned} work left"]
+  tab.click("Salt Pan")
+  expect nursery(tab) == "Level 0 of 2" and tab.texts(css(".work")) == ["{earned} work left"]
+}
+
+test "undoing the morning's building leaves the other grounds' alone" {
+  tab = open_tab("/")
+  plan_two_grounds(tab)
+  tab.click("Undo this morning's building")
+  expect tab.count(css(".stump")) == 0 and tab.texts(css(".work")) == ["3 work left"]
+  tab.click("Salt Pan")
+  expect nursery(tab) == "Level 1 of 2" and tab.texts(css(".work")) == ["2 work left"]
+  tab.click("Red Dunes")
+  expect tab.count(css(".stump")) == 0
+}
+
+type Break = reload | new_family | other_tab
+
+test "the other grounds' plans are forgotten on a reload, with a new family and after another tab" {
+  cause = each(Break.all)
+  tab = open_tab("/")
+  plan_two_grounds(tab)
+  match cause {
+    :reload => tab.reload()
+    :new_family => {
+      tab.click("Start a new family")
+      tab.click("Start over")
+    }
+    :other_tab => open_tab("/").click("Stump on patch 7")
+  }
+
+  expect tab.count(css(".stump")) == [3, 0, 2][Int(cause)]
+  tab.click("Salt Pan")
+  expect nursery(tab) == "Level 0 of 2" and tab.texts(css(".work")) == ["3 work left"]
+}
+
+type Move = choose(Ground) | stump(Patch) | nursery | undo
+
+test "whatever is planned where, the week brings just the chosen ground's building" (
+  moves: [Move; 10],
+) {
+  set_time_limit(120s)
+  tab = open_tab("/")
+
+  // A plain model of each ground's plan, in which three pieces of work are all that there is.
+  var here = Ground.dunes, stumps = List.filled(4, Set<Int>()), nurseries = [0; 4]
+  for move in moves {
+    at = Int(here)
+    has_work = stumps[at].size + nurseries[at] < 3
+    match move {
+      :choose(ground) => {
+        tab.click(ground.label)
+        here = ground
+      }
+      :stump(patch) => if has_work or stumps[at].has(patch) {
+        tab.click("Stump on patch {patch + 1}")
+        if stumps[at].has(patch) {
+          _ = stumps[at].swap_remove(patch)
+        } else {
+          stumps[at].add(patch)
+        }
+      }
+      :nursery => if has_work and nurseries[at] < 2 {
+        tab.click("Improve the nursery")
+        nurseries[at] += 1
+      }
+      :undo => if stumps[at].size + nurseries[at] > 0 {
+        tab.click("Undo this morning's building")
+        stumps[at].clear()
+        nurseries[at] = 0
+      }
+    }
+
+    built = stumps[Int(here)].size + nurseries[Int(here)]
+    expect tab.texts(css(".work")) == ["{3 - built} work left"]
+    expect tab.count(css(".ground .badge")) == min(built, 1)
+  }
+
+  play_day(tab)
+  tab.click("On to week 2")
+  stored = tab.stored(:local, "somebody-has-to-watch") else ""
+  family = json.try_decode<Save>(stored)?.family else panic("the week was saved")
+  for ground in Ground.all {
+    site = family.site(ground)
+    if ground == here {
+      expect Set.of(site.stumps.map(patch => Int(patch))) == stumps[Int(here)]
+      expect site.burrow.nursery == nurseries[Int(here)]
+    } else {
+      expect site.stumps.is_empty() and site.burrow == Burrow {}
+    }
+  }
+
+  expect family.work + family.site(here).work_done() == 3 + family.records[0].work_earned()
 }
 
 test "nothing can be built once the day has started" {

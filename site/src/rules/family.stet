@@ -72,6 +72,7 @@ pub fn Family.raids_on(self, ground: Ground) -> Int {
 
 pub fn Family.plan_for(self, ground: Ground) -> Plan {
   claim result.ground == ground and result.site == @sites[Int(ground)] and result.work_left == @work
+  claim result.starts_from(@sites[Int(ground)], @work)
 
   Plan(ground, @site(ground), @work)
 }
@@ -97,6 +98,9 @@ pub fn Family.pass_week(edit self, plan: Plan, day: Day) {
   require day.adults.all(adult => adult.meerkat.id < @next_id)
   require day.pups.all(pup => pup.meerkat.id < @next_id)
 
+  // The plan has to be the one that the day was spent on.
+  require plan.ground == day.ground and plan.site == day.site
+
   // Each member is newborn and takes after its parents, or came through the day and is a week
   // older.
   claim every member in @members {
@@ -115,6 +119,17 @@ pub fn Family.pass_week(edit self, plan: Plan, day: Day) {
   }
 
   claim plan.work_left + 2 <= @work <= plan.work_left + 3
+
+  // Nothing is built or paid for on a ground where the family didn't spend the day.
+  claim every ground: Ground {
+    ground == day.ground
+      or @sites[Int(ground)] == Site { ..(old @sites)[Int(ground)], food: @sites[Int(ground)].food }
+  }
+
+  claim if plan.starts_from((old @sites)[Int(day.ground)], old @work) {
+    paid = day.site.work_done() - (old @sites)[Int(day.ground)].work_done()
+    old @work - paid + 2 <= @work <= old @work - paid + 3
+  }
 
   // The family never dies out.
   claim if not day.adults.is_empty() { @members.any(member => member.is_grown()) }

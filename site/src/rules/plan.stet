@@ -23,8 +23,14 @@ pub Plan is Json
 pub fn Plan.new(ground: Ground, site: Site, budget: Work) -> Plan {
   proved require land.are_apart(site.stumps)
   claim result.ground == ground and result.site == site and result.work_left == budget
+  claim result.starts_from(site, budget)
 
   Plan { ground, site, work_left: budget, as_found: site, budget }
+}
+
+// Whether this plan was begun on the site as it stood, with this much work.
+pub spec fn Plan.starts_from(self, site: Site, work: Int) -> Bool {
+  @as_found == site and @budget == work
 }
 
 pub fn Plan.is_changed(self) -> Bool { @site != @as_found }
@@ -35,6 +41,7 @@ pub fn Plan.can_improve(self, improvement: Improvement) -> Bool {
 
 pub fn Plan.improve(edit self, improvement: Improvement) {
   claim @work_left + @site.work_done() == old @work_left + (old @site).work_done()
+  claim @starts_from(old @as_found, old @budget)
 
   // The part that was chosen gains a level if there's work and room for one, and no other changes.
   claim @ground == old @ground and @site == Site { ..old @site, burrow: @site.burrow }
@@ -56,6 +63,7 @@ pub fn Plan.can_toggle_stump(self, patch: Patch) -> Bool {
 // Taking a stump away gives its work back, so a stump can always be moved.
 pub fn Plan.toggle_stump(edit self, patch: Patch) {
   claim @work_left + @site.work_done() == old @work_left + (old @site).work_done()
+  claim @starts_from(old @as_found, old @budget)
 
   // The patch that was chosen loses its stump, or gains one if there's work, and no other changes.
   claim @ground == old @ground and @site.burrow == old @site.burrow and @site.food == old @site.food

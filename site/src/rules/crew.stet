@@ -37,6 +37,11 @@ pub fn settle(edit adults: List<Adult>, needs: Needs) {
     }
   }
 
+  // Nobody swaps one errand for another.
+  claim every i, adult in adults {
+    adult.errand is none or (old adults)[i].errand is none or adult.errand == (old adults)[i].errand
+  }
+
   // A job that wants doing is left undone only if nobody who's free is full enough to take it.
   claim is_filled_if_possible(adults, :watch)
   claim if needs.has_infants { is_filled_if_possible(adults, :babysit) }

@@ -57,6 +57,9 @@ pub type Day {
     lesson.minute < @log.size and not day_terms.is_in_scare(lesson.minute, @raids)
   }
 
+  // No raid came later than the last in the list, so that one's scare is the last to end.
+  claim every raid in @raids { raid.minute <= @raids[@raids.size - 1].minute }
+
   // Each raid agrees with what the log has the adults doing in its minute.
   claim every raid in @raids {
     0 <= raid.minute < @log.size
@@ -127,6 +130,8 @@ pub fn Day.lookout(self) -> Lookout {
 
 // The raid that everyone is still running from, if any.
 pub fn Day.scare(self) -> Raid? {
+  claim (result is none) == not day_terms.is_in_scare(@minute(), @raids)
+
   raid = try @raids.last()
   if @minute() < raid.minute + events.scare_minutes { raid } else { none }
 }
@@ -165,12 +170,11 @@ pub fn Day.advance(edit self) {
   // An errand that goes on keeps its pup and its prey, and gets a minute nearer its lesson just
   // when there's no scare.
   claim every i, adult in @adults {
-    if (old @adults)[i].errand is some(before) and adult.errand is some(errand) {
-      errand.call == before.call
-        and errand.prey == before.prey
-        and errand.minutes_left
-          == before.minutes_left - if day_terms.is_in_scare(old @log.size, @raids) { 0 } else { 1 }
-    }
+    day_terms.has_gone_on(
+      (old @adults)[i].errand,
+      adult.errand,
+      if day_terms.is_in_scare(old @log.size, @raids) { 0 } else { 1 },
+    )
   }
 
   // Only digging fills a belly, and nobody digs for 14 minutes after a predator comes.
@@ -210,12 +214,22 @@ pub fn Day.advance(edit self) {
 
   // The predator comes first, so that it holds up a lesson that was due in the same minute.
   if @raid_minutes.has(@minute()) { @meet_predator() }
+  prove every i, adult in @adults {
+    day_terms.has_gone_on((old @adults)[i].errand, adult.errand, 0)
+  }
+
   if @scare() is none { @run_errands() }
 }
 
 // This can leave a helper hungry, so it isn't given the Day, whose rules hold again once the adults
 // have chosen their jobs.
 fn digest(edit adults: List<Adult>, food: Food, lookout: Lookout, is_calm: Bool, edit rng: Rng) {
+  claim adults.size == old adults.size
+  claim every i, adult in adults { adult == Adult { ..(old adults)[i], belly: adult.belly } }
+  claim every i, adult in old adults {
+    if not is_calm or adult.job != :dig { adults[i].belly <= adult.belly }
+  }
+
   // Each belly answers to the real ground, family and lookout.
   claim before foraging.luck(_, dug, sharers, guard) {
     dug == food and sharers == old adults.size and guard == lookout
@@ -231,9 +245,18 @@ fn digest(edit adults: List<Adult>, food: Food, lookout: Lookout, is_calm: Bool,
 }
 
 fn Day.run_errands(edit self) {
+  proved require not @log.is_empty() and @scare() is none
   claim @pups.size == old @pups.size
     and every i, pup in @pups { pup.meerkat.id == (old @pups)[i].meerkat.id }
   claim day_terms.are_among(@pups, old @pups)
+
+  // Each errand is a minute further on, or has ended, and nothing else about an adult changes.
+  claim @adults.size == old @adults.size
+  claim every i, adult in @adults {
+    adult == Adult { ..(old @adults)[i], errand: adult.errand }
+      and (adult.errand is none or (old @adults)[i].errand is not none)
+      and day_terms.has_gone_on((old @adults)[i].errand, adult.errand, 1)
+  }
 
   for i in 0..@adults.size {
     if edit @adults[i].errand is some(errand) { errand.minutes_left -= 1 }
@@ -246,6 +269,7 @@ fn Day.run_errands(edit self) {
 
 fn Day.give_lesson(edit self, take teacher: Text, errand: Errand) {
   proved require day_terms.is_for_one_of(errand, @pups)
+  proved require not @log.is_empty() and @scare() is none
 
   // The pup that called gets the prey, and the others get nothing from it.
   claim @lessons.size == old @lessons.size + 1 and @lessons[..old @lessons.size] == old @lessons
@@ -272,9 +296,16 @@ fn Day.give_lesson(edit self, take teacher: Text, errand: Errand) {
 
 fn Day.meet_predator(edit self) {
   proved require not @log.is_empty()
+  proved require every lesson in @lessons { lesson.minute < @minute() }
   claim every pup in @pups { (old @pups).has(pup) }
   claim @raids.size == old @raids.size + 1 and @raids[..old @raids.size] == old @raids
   claim @pups == (old @pups).filter(pup => not @has_just_caught(pup.meerkat))
+
+  // An errand may be called off, but none is changed.
+  claim @adults.size == old @adults.size
+  claim every i, adult in @adults {
+    adult.errand is none or adult.errand == (old @adults)[i].errand
+  }
 
   // The predator is one of this ground's, and meets the defenses that the family really has.
   claim before danger.pick_predator(haunt, _, _) { haunt == old @ground }
@@ -330,6 +361,7 @@ fn Day.harm(edit self, id: Int) {
   claim every i, adult in old @adults {
     @adults[i].job == adult.job
       and @adults[i].belly == adult.belly
+      and @adults[i].errand == if adult.is_teaching(id) { none } else { adult.errand }
       and @adults[i].meerkat
         == if adult.meerkat.id == id {
           Meerkat { ..adult.meerkat, condition: :limping }

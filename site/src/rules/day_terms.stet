@@ -21,6 +21,17 @@ pub spec fn is_for_one_of(errand: Errand, pups: [Pup]) -> Bool {
   }
 }
 
+// An errand that's still being run has the same pup and prey, and is this much nearer its lesson.
+pub spec fn has_gone_on(before: Errand?, now: Errand?, minutes: Int) -> Bool {
+  if before is some(was) and now is some(errand) {
+    errand.call == was.call
+      and errand.prey == was.prey
+      and errand.minutes_left == was.minutes_left - minutes
+  } else {
+    true
+  }
+}
+
 // Each pup was there before, and is as old as it was, with the same voice and temper.
 pub spec fn are_among(pups: [Pup], before: [Pup]) -> Bool {
   every pup in pups { is_among(pup.meerkat, before) }

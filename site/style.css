@@ -50,6 +50,11 @@ html, body { background: light-dark(#f8efe0, #1b1512); }
 
 @media (max-width: 64rem) {
   .page { grid-template-columns: minmax(0, 1fr); }
+
+  /* In one column, the button that starts the day comes after the morning's choices. */
+  .dawn .stage { display: contents; }
+  .dawn :is(.picture, .controls) { overflow: clip; border: 1px solid var(--border); border-radius: 14px; background: var(--card); }
+  .dawn :is(.controls, .notebook, .colophon) { order: 1; }
 }
 
 @media (max-width: 40rem) {

@@ -16,7 +16,7 @@ import ./scene/scene { Scene }
 import ./stump_sites { StumpSites }
 
 view Page() {
-  <main class="page">
+  <main class="page" class.dawn={game.phase == :dawn}>
     <header class="masthead">
       <hgroup>
         <h1>"Somebody Has to Watch"</h1>
@@ -91,7 +91,7 @@ view Tally() {
 }
 
 view Picture() {
-  <div class="picture">
+  <div class="picture" id="picture">
     <Scene
       key="{game.family.seed} {game.family.week}"
       day={game.shown}

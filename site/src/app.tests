@@ -1,4 +1,5 @@
 import test_tabs { css, open_tab, role, wait }
+import ./playing { is_in_view }
 
 with test_tabs
 
@@ -54,6 +55,21 @@ test "the page fits a phone at dawn and at dusk, on every tab" {
     tab.click(topic)
     expect not tab.overflows_horizontally(css("html"))
     expect not tab.overflows_horizontally(css(".notebook"))
+  }
+}
+
+test "on a phone, each morning's choices come before the button that starts the day" {
+  tab = open_tab("/")
+  tab.resize(390, 800)
+  for week in 1..=2 {
+    planner = tab.bounding_box(css(".planner"))
+    expect tab.bounding_box("Start the day").y > planner.y + planner.height
+    expect is_in_view(tab, ".caption", 800.0) and is_in_view(tab, ".ground:first-child", 800.0)
+    tab.click("Start the day")
+    expect is_in_view(tab, ".caption", 800.0) and is_in_view(tab, "#main-button", 800.0)
+    expect tab.is_focused("Pause")
+    tab.click("Skip to dusk")
+    tab.click("On to week {week + 1}")
   }
 }
 

@@ -31,11 +31,17 @@ view MainButton() {
   <button
     id="main-button"
     class.primary={not game.is_night}
-    on.click={if game.is_playing { game.pause() } else { game.play() }}
+    on.click={if game.is_playing { game.pause() } else { play() }}
   >
     <Icon name={if game.is_playing { icons.pause } else { icons.play }}/>
     {main_label()}
   </button>
+}
+
+// On a narrow screen at dawn, the planner lies between this button and the picture.
+fn play() {
+  if game.phase == :dawn { Window.scroll_into_view("picture") }
+  game.play()
 }
 
 fn main_label() -> Str {

@@ -77,6 +77,12 @@ pub fn at_dusk() -> BrowserTab {
   tab
 }
 
+// Whether all of something is between the top and the bottom of a window that's this high.
+pub fn is_in_view(tab: BrowserTab, selector: Str, height: F64) -> Bool {
+  box = tab.bounding_box(css(selector))
+  box.y >= 0.0 and box.y + box.height <= height
+}
+
 // Turns a time such as "07:30" into minutes since dawn.
 pub fn minute_of(clock: Str) -> Int {
   (hours, some(minutes)) = clock.cut(':') else panic("a time has a colon")

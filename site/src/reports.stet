@@ -90,9 +90,11 @@ pub view DuskReport() {
 }
 
 // The report goes away with its button, so the focus moves to the button that starts the next day.
+// On a narrow screen that's below the morning's choices, which mustn't be scrolled past.
 fn move_on() {
   game.next_week()
   Window.focus("main-button")
+  Window.scroll_into_view("picture")
 }
 
 fn gap_summary(record: Record) -> Text {

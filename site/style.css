@@ -43,6 +43,11 @@ html, body { background: light-dark(#f8efe0, #1b1512); }
 .notebook { grid-column: 1 / -1; display: grid; gap: 0.9rem; padding: 0.5rem 1rem 1.1rem; }
 .notebook > * { min-width: 0; margin: 0; }
 .picture { position: relative; container-type: inline-size; }
+
+/* At dawn each patch is at least a finger wide. A phone starts at the patches, and slides to the burrow. */
+.dawn .frame { overflow-x: auto; direction: rtl; }
+.dawn .panorama { position: relative; min-width: 28.5rem; direction: ltr; }
+
 .side { display: grid; align-content: start; gap: 1rem; padding: 0.9rem 1rem; }
 .page :where(p, h2, h3) { margin: 0; }
 .masthead h1 { font-size: 1.9rem; }

@@ -92,13 +92,17 @@ view Tally() {
 
 view Picture() {
   <div class="picture" id="picture">
-    <Scene
-      key="{game.family.seed} {game.family.week}"
-      day={game.shown}
-      is_night={game.is_night}
-      pace={70.0 * game.speed.minutes_a_second}
-    />
-    if game.phase == :dawn { <StumpSites/> }
+    <div class="frame">
+      <div class="panorama">
+        <Scene
+          key="{game.family.seed} {game.family.week}"
+          day={game.shown}
+          is_night={game.is_night}
+          pace={70.0 * game.speed.minutes_a_second}
+        />
+        if game.phase == :dawn { <StumpSites/> }
+      </div>
+    </div>
     <Caption/>
   </div>
 }

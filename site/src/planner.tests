@@ -197,6 +197,21 @@ test "whatever is planned where, the week brings just the chosen ground's buildi
   expect family.work + family.site(here).work_done() == 3 + family.records[0].work_earned()
 }
 
+test "each stump's button is big enough for a finger, and in view, with none over another" {
+  width = each(360, 390, 700, 1280)
+  tab = open_tab("/")
+  tab.resize(width, 800)
+  picture = tab.bounding_box(css(".picture"))
+  var left = picture.x
+  for patch in 1..=7 {
+    button = tab.bounding_box("Stump on patch {patch}")
+    expect button.width >= 44.0 and button.height >= 44.0 and button.x >= left
+    left = button.x + button.width
+  }
+
+  expect left <= picture.x + picture.width
+}
+
 test "nothing can be built once the day has started" {
   tab = open_tab("/")
   expect tab.is_visible("Stump on patch 1") and tab.is_visible("Salt Pan")

@@ -40,7 +40,7 @@ pub view RaidList() {
           <button
             class="link"
             aria-label="Rewind to {words.clock(raid.minute)}"
-            on.click={game.rewind_to(raid.minute)}
+            on.click={look_back_at(raid)}
           >
             {words.clock(raid.minute)}
           </button>
@@ -49,6 +49,12 @@ pub view RaidList() {
       }
     </ul>
   </section>
+}
+
+// Under a long roster, the list can be more than a window's height from the caption.
+fn look_back_at(raid: Raid) {
+  game.rewind_to(raid.minute)
+  Window.scroll_into_view("picture")
 }
 
 pub fn story(raid: Raid) -> Text {

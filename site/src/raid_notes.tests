@@ -1,6 +1,7 @@
 import test_tabs { css }
-import ./playing { at_dusk_of, morning_where }
+import ./playing { at_dusk_of, is_in_view, morning_where, whole_day }
 import ./rules/family { Family }
+import ./saving
 
 test "each way that a raid can go has its own story" {
   members = Family(1).members
@@ -55,4 +56,31 @@ test "the caption names the lookout, or says that there's none" with test_tabs {
   }
 
   expect captions.has("Nobody is on watch!") and captions.size > 1
+}
+
+fn family_of_nine() -> Family {
+  var family = Family(1)
+  for _ in 0..36 {
+    if family.members.count(member => member.is_grown()) == 9 { return family }
+    morning = saving.at_dawn(family)
+    family.pass_week(morning.plan, whole_day(morning))
+  }
+
+  panic("in three seasons, this family never has nine adults")
+}
+
+test "picking a predator shows its caption, however far down the list is" with test_tabs {
+  width = each(1280, 390)
+  family = family_of_nine()
+  tab = at_dusk_of(saving.Save { family, plan: family.plan_for(:riverbed), minutes: 0 })
+  tab.resize(width, 800)
+  (times, stories) = (tab.texts(css(".raids button")), tab.texts(css(".raids span")))
+  expect times.size >= 5
+  for i, time in times {
+    tab.scroll_by(css("html"), 0.0, 300.0)
+    expect not is_in_view(tab, ".caption", 800.0)
+    tab.click("Rewind to {time}")
+    expect tab.count(css(".roster li")) == 9 and tab.texts(css(".caption")) == [stories[i]]
+    expect is_in_view(tab, ".caption", 800.0)
+  }
 }

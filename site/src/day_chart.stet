@@ -156,8 +156,10 @@ view Legend() {
     for job in legend {
       <li class="job-{job.name}"><span class="swatch"></span>{words.doing(job)}</li>
     }
-    <li><i class="foiled"></i>"Foiled"</li>
-    <li><i></i>"Got through"</li>
+    <li class="raid-marks">
+      <span><i class="foiled"></i>"Foiled"</span>
+      <span><i></i>"Got through"</span>
+    </li>
   </ul>
 }
 

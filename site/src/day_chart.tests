@@ -185,6 +185,18 @@ test "the hours run from dawn to dusk, and each predator is marked over its own 
   }
 }
 
+test "the legend is one line at 1280 pixels, and its two marks share a line at any width" {
+  tab = at_dusk()
+  expect tab.texts(css(".raid-marks span")) == ["Foiled", "Got through"]
+  for width in [1280, 1200, 1100, 800, 390] {
+    tab.resize(width, 800)
+    first = tab.bounding_box(css(".legend li:first-child"))
+    last = tab.bounding_box(css(".raid-marks span:last-child"))
+    expect last.y == tab.bounding_box(css(".raid-marks span:first-child")).y
+    if width == 1280 { expect last.y == first.y }
+  }
+}
+
 fn phone_at_dusk() -> BrowserTab {
   tab = open_blank_tab()
   tab.add_touch_screen()

@@ -44,6 +44,22 @@ test "the field guide gives the game's own numbers" {
   }
 }
 
+test "the field guide has the owner's six decisions" {
+  tab = open_tab("/")
+  tab.click("Field guide")
+  for fact in [
+    "errand of 24 minutes. A teacher has to be full enough to volunteer for each new one",
+    "more than 20 points below",
+    "a scare of 14 minutes",
+    "Only the ground where the family spends the day is built on and paid for",
+    "Any grown female can be a mother",
+    "Taking a stump away gives its work back",
+    "on watch from the minute that it volunteers",
+  ] {
+    expect tab.has_text(css(".guide"), fact)
+  }
+}
+
 test "the page fits a phone at dawn and at dusk, on every tab" {
   tab = open_tab("/")
   tab.resize(360, 740)

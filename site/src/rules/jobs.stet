@@ -54,7 +54,9 @@ pub fn volunteers_at(temper: Temper, job: Job) -> Belly {
 }
 
 // Having stepped up, it carries on until it has gone without a fifth of a bellyful.
-fn gives_up_below(temper: Temper, job: Job) -> Belly { volunteers_at(temper, job) - 200 }
+pub const staying_power = 200
+
+fn gives_up_below(temper: Temper, job: Job) -> Belly { volunteers_at(temper, job) - staying_power }
 
 pub fn choose(belly: Belly, temper: Temper, current: Job, openings: Openings) -> Job {
   // A hungry adult digs, whatever its temper and however badly it's needed.

@@ -14,7 +14,8 @@ It's written in Stet, whose pages are experimental. It has only been tried in Ch
 
 You watch one day in each week, and a season is twelve weeks.
 
-1. **At dawn,** choose a foraging ground, and spend your work on lookout stumps and on its burrow.
+1. **At dawn,** choose a foraging ground, and spend your work on lookout stumps and on its burrow. On
+   a phone, slide the picture sideways to see the burrow.
 2. **Start the day,** and see who steps up. The panel beside the picture says why each adult is
    doing what it's doing.
 3. **Read the timeline.** Red marks the minutes when nobody was on watch, and a red name is an
@@ -69,7 +70,8 @@ An adult has a single `job`, so two at once can't be written. These are proved o
 - Nobody takes up a helping job until it's full enough for its own temper. That's 60% for the
   keenest, and 8 points more for each step less keen, up to 92%.
 - A helper stays at work that's still wanted until it's more than 20 points below that, and no longer.
-  That a teacher keeps its pupil, and goes on to the next one after a lesson, is only tested.
+- No errand is begun by an adult who isn't full enough to volunteer to teach, even straight after a
+  lesson. That a teacher who is full enough does go on to the next pup is only tested.
 - The watch, the nursery and each pup have one helper at most.
 - The watch is left empty only if no free adult is full enough for it. The same goes for the nursery,
   while it has infants.
@@ -87,8 +89,13 @@ hungriest pup is answered first, and when an adult naps.
 **Teachers choose prey by the age that a pup sounds.** It's proved that each errand and each lesson
 has the prey for its own pup's voice: dead for one who sounds under 6 weeks, live from 9 weeks and
 stingless in between. It's proved too that the prey goes to the pup that called, and never to an
-infant. An errand ends in a lesson after 24 minutes, unless its teacher gets too hungry, its pup is
-taken or the day ends. That, and what the pup gains from it, are only tested.
+infant.
+
+**A scare holds up lessons.** It's proved that no lesson is given in the minute that a predator comes
+or in the next 13. It's proved too that an errand that goes on from one minute to the next keeps its
+pup and its prey, stands still in a scare, and otherwise gets a minute nearer its lesson. An errand ends
+in a lesson after 24 minutes outside scares, unless its teacher gets too hungry, its pup is taken or
+the day ends. That, what the pup gains from it and what the roster says are only tested.
 
 **The timeline marks exactly the minutes when nobody was on watch.** It's proved that each minute
 adds just the adults' jobs to the day's log and leaves the past alone. It's proved that a minute is in
@@ -123,11 +130,15 @@ The odds, and that the promised number of predators come, are only tested.
 - Building changes just the stump or the part of the burrow that was chosen, whenever there's work
   and room for it, and never changes the sum of what's built and the work that's left. Both carry over
   to the next week, with 2 or 3 more work. Which of the two is earned is only tested.
+- Nothing is built on a ground where the family didn't spend the day. If the plan began from the
+  family's own ground and work, just what was built where it did spend the day is paid for. That the
+  page passes on the chosen ground's plan, and remembers and forgets the others, is only tested.
 
 **Checked as the page runs.** A save is refused, and a new family begins, if its ids clash, its
 plan's work doesn't add up, a patch has two stumps, or a week, gap, age, temper, skill or level is out
 of its range. Its plan isn't checked against its family, so an edited save can give itself more work.
-A week is passed only with a day whose meerkats have ids that this family has given out.
+A week is passed only with a day whose meerkats have ids that this family has given out, and with the
+plan that the day was spent on.
 
 Everything else is only tested, including foraging, the weather, growing up, the percentages,
 rewinding, saving and two tabs at once. The tests check that the pups' calls play without an error,
@@ -141,6 +152,8 @@ A test that needs a certain kind of day, such as one with an overworked adult, s
 - A pup can sound up to two weeks older or younger than it is, and keeps that voice as it grows.
 - An adult is overworked after more than five and a half hours of helping in a day.
 - A predator can take a pup, but only hurts an adult, so the family never dies out.
+- In a scare the roster calls a teacher with an errand "Waiting", and anyone else who isn't at a post
+  "Cowering". The timeline shows the jobs that they've chosen.
 - If the game is open in two tabs, each stops and follows whichever saved last.
 
 ## The code

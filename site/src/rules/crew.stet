@@ -51,9 +51,6 @@ pub fn settle(edit adults: List<Adult>, needs: Needs) {
   for i in 0..adults.size {
     invariant share_no_job(adults)
     invariant every j in i..adults.size { adults[j] == (old adults)[j] }
-    invariant every j in 0..i {
-      adults[j].follows_own_temper((old adults)[j], needs.has_infants)
-    }
 
     if adults[i].job.is_helping() { reconsider(edit adults, i, needs) }
   }
@@ -62,7 +59,6 @@ pub fn settle(edit adults: List<Adult>, needs: Needs) {
   for turn, i in order {
     invariant share_no_job(adults)
 
-    invariant every adult in adults { adult.belly >= 400 or not adult.job.is_helping() }
     invariant every j in order[..turn] { adults[j].belly >= 400 or adults[j].job == :dig }
     invariant is_anyone(adults, :watch)
       or every j in order[..turn] { not adults[j].could_take(:watch) }

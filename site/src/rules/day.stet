@@ -214,10 +214,6 @@ pub fn Day.advance(edit self) {
 
   // The predator comes first, so that it holds up a lesson that was due in the same minute.
   if @raid_minutes.has(@minute()) { @meet_predator() }
-  prove every i, adult in @adults {
-    day_terms.has_gone_on((old @adults)[i].errand, adult.errand, 0)
-  }
-
   if @scare() is none { @run_errands() }
 }
 

@@ -14,17 +14,35 @@ It's written in Stet, whose pages are experimental. It has only been tried in Ch
 
 You watch one day in each week, and a season is twelve weeks.
 
-1. **At dawn,** choose a foraging ground, and spend your work on lookout stumps and on its burrow. On
-   a phone, slide the picture sideways to see the burrow.
+1. **At dawn,** choose a foraging ground, and spend your work on lookout stumps, on its burrow and on
+   recordings for the pups. On a phone, slide the picture sideways to see the burrow.
 2. **Start the day,** and see who steps up. The panel beside the picture says why each adult is
    doing what it's doing.
 3. **Read the timeline.** Red marks the minutes when nobody was on watch, and a red name is an
-   overworked adult. Pick a gap, or drag along the timeline, to rewind to that minute.
+   overworked adult. Each pup that's out has a lane too, with its recording, its unanswered calls
+   and its lessons. Pick a gap, or drag along the timeline, to rewind to that minute.
 4. **At dusk,** read the report and go on to the next week. Pups grow into helpers, litters are born,
    and the grounds wear out and recover.
 
 The tabs under the game have the pups' voices, the family's tempers, the season so far and a field
 guide. The game is saved in the browser, and the foot of the page says so if it isn't.
+
+## Recordings
+
+A recorded call, played beside a pup, fools the teachers about its age.
+
+- **At dawn,** each pup of 3 to 11 weeks can be given one recording, with an age from 1 to 13 weeks and
+  a start on the hour from 06:00 to 14:00. It plays for four hours, on that day alone.
+- **It costs 1 work,** which is used up and never counts as "built". Until the day starts, changing it
+  is free and removing it gives the work back. It belongs to the chosen ground's plan, and is
+  remembered, undone, paid for and forgotten with that ground's building.
+- **While it plays,** the pup calls however full it is, and sounds the recording's age. Calls are still
+  answered hungriest first, by the pup's real belly, and adults volunteer as they always do.
+- **The prey is settled in the minute that an errand begins,** even if the recording starts or stops
+  before the lesson. A lesson counts for a recording at dusk if its errand began while that played.
+- **Fumbles, learning and meals go by the real pup,** whose own voice never changes.
+- **The four hours run on through scares.** If the pup is taken, its recording stops, and no work comes
+  back.
 
 ## What the owner has decided
 
@@ -52,9 +70,14 @@ These must always hold:
 - No errand is begun by an adult who isn't full enough to volunteer to teach.
 - No lesson is given during a scare.
 - Nothing is built or paid for on a ground where the family didn't spend the day.
+- Prey always suits the age that the pup sounded when the errand began: its recording's if that was
+  playing, and otherwise its own voice's.
+- A recording is paid for exactly once, and is heard only for its own pup, in its own four hours.
+- A day with no recordings goes exactly as it did before there were any.
 
-An old save still opens with its earlier weeks' records unchanged, and a day that it had begun is lived
-again by these rules. A save that was edited by hand gets no more defense than is listed below.
+An old save still opens, with no recordings and with its earlier weeks' records unchanged, and a day
+that it had begun is lived again by these rules. A save that was edited by hand gets no more
+defense than is listed below.
 
 ## The rules, and how each is checked
 

@@ -218,3 +218,24 @@ test "a save with two stumps on one patch is refused, even if they were paid for
   damaged = old_save.replace(`"stumps":[1]},"work_left":12`, `"stumps":[1,1]},"work_left":11`)
   expect json.try_decode<Save>(damaged) is none
 }
+
+// The last release before recordings wrote this, and ended its day as the test below says.
+const noon_save: Str = embed "samples/noon.json"
+
+test "a day that was paused at noon before there were recordings ends as it did then" {
+  tab = open_tab("/")
+  tab.store(:local, "somebody-has-to-watch", noon_save)
+  tab.reload()
+  expect tab.texts(css(".clock")) == ["12:00"]
+  tab.click("Skip to dusk")
+  expect tab.texts(css(".gap-list button")).join(" ")
+    == "12:11–12:41 13:26–13:30 14:12–14:18 14:59–15:00 15:52–15:56 17:42–17:59"
+  expect tab.texts(css(".pupil .results"))
+    == ["Today: 5 too easy", "Today: 6 handled", "Today: 3 handled, 4 stung back"]
+  expect tab.texts(css(".raids li")) == [
+    "07:51 Kito spots an eagle and barks the alarm.",
+    "10:00 Kito spots an eagle and barks the alarm.",
+    "12:18 Nobody is watching for a jackal. Tandi is hurt.",
+    "17:36 Boru, with no stump, misses an eagle. It's a narrow escape.",
+  ]
+}

@@ -166,3 +166,40 @@ test "each week has its own luck" {
   )
   expect bellies[0] != bellies[1]
 }
+
+// Boils down all that happened in a day: each minute's jobs, each lesson and raid, and the bellies.
+fn fingerprint(day: Day) -> Int {
+  var story = day.log.flat_map(minute => minute.jobs.map(job => Int(job)))
+  for lesson in day.lessons {
+    story.extend([lesson.minute, lesson.pup.id, Int(lesson.prey), Int(lesson.outcome)])
+  }
+
+  for raid in day.raids {
+    story.extend([raid.minute, Int(raid.predator), Int(raid.ending), raid.victim?.id else 99])
+  }
+
+  for adult in day.adults { story.push(adult.belly) }
+  for pup in day.pups { story.extend([pup.belly, pup.meerkat.skill]) }
+  var print = 0
+  for number in story { print = (print * 1009 + number) % 1_000_000_007 }
+  print
+}
+
+// Two seasons, on the ground that a careful player picks or on each in turn.
+fn fingerprint_of_seasons(seed: u32) -> Int {
+  var family = Family(seed), print = 0
+  for week in 0..24 {
+    plan = if seed % 2 == 0 { careful_plan(family) } else { family.plan_for(Ground.all[week % 4]) }
+    print = (print * 1009 + fingerprint(play(edit family, plan)) + family.work) % 1_000_000_007
+  }
+
+  print
+}
+
+// The last release before recordings gave these, and they must never be written from newer code.
+test "days with no recordings go exactly as they did before there were any" {
+  expect List.filled_by(10, seed => fingerprint_of_seasons(u32(seed))) == [
+    677742180, 729875855, 624475807, 815952430, 183395570, 55848035, 491726652, 355179439, 69202980,
+    543290584,
+  ]
+}

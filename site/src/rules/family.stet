@@ -72,7 +72,7 @@ pub fn Family.raids_on(self, ground: Ground) -> Int {
 
 pub fn Family.plan_for(self, ground: Ground) -> Plan {
   claim result.ground == ground and result.site == @sites[Int(ground)] and result.work_left == @work
-  claim result.starts_from(@sites[Int(ground)], @work)
+  claim result.starts_from(@sites[Int(ground)], @work) and result.recordings.is_empty()
 
   Plan(ground, @site(ground), @work)
 }
@@ -127,7 +127,8 @@ pub fn Family.pass_week(edit self, plan: Plan, day: Day) {
   }
 
   claim if plan.starts_from((old @sites)[Int(day.ground)], old @work) {
-    paid = day.site.work_done() - (old @sites)[Int(day.ground)].work_done()
+    built = day.site.work_done() - (old @sites)[Int(day.ground)].work_done()
+    paid = built + plan.recordings.size
     old @work - paid + 2 <= @work <= old @work - paid + 3
   }
 

@@ -68,6 +68,13 @@ pub fn Meerkat.is_in_nursery(self) -> Bool {
   @age_weeks < weeks_in_nursery
 }
 
+// A pup that's out with the family, and so can be taught.
+pub fn Meerkat.is_pupil(self) -> Bool {
+  claim result == (3 <= @age_weeks <= 11)
+
+  not @is_in_nursery() and not @is_grown()
+}
+
 pub fn Meerkat.sounds_weeks(self) -> Int {
   claim if not @is_in_nursery() { result == @age_weeks + @voice }
 

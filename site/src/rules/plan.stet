@@ -1,9 +1,11 @@
-// What the player decides at dawn: where the family goes, and what's built there. Nothing is final
-// until the day starts.
+// What the player decides at dawn: where the family goes, what's built there and which recordings
+// are played. Nothing is final until the day starts.
 import json { Json }
 import ./land { Ground, Improvement, Patch, Site }
+import ./meerkats { Meerkat }
+import ./recordings { RecordedAge, Recording, StartHour, are_one_to_a_pup }
 
-// Each stump and each level of a burrow takes one piece of work.
+// Each stump, each level of a burrow and each recording takes one piece of work.
 pub type Work = Int where 0 <= it <= 1_000_000
 
 pub type Plan {
@@ -12,9 +14,12 @@ pub type Plan {
   pub readonly work_left: Work,
   as_found: Site,
   budget: Work,
+  pub readonly recordings: List<Recording> = [],
 }
-  // Nothing is built for free, and no work goes missing.
-  claim @work_left + @site.work_done() == @budget + @as_found.work_done()
+  // Nothing is built or played for free, and no work goes missing.
+  claim @work_left + @site.work_done() + @recordings.size == @budget + @as_found.work_done()
+  // allow(slow-guard): a family has six pups out at most.
+  claim are_one_to_a_pup(@recordings)
   // allow(slow-guard): a ground has seven patches.
   claim land.are_apart(@site.stumps)
 
@@ -23,7 +28,7 @@ pub Plan is Json
 pub fn Plan.new(ground: Ground, site: Site, budget: Work) -> Plan {
   proved require land.are_apart(site.stumps)
   claim result.ground == ground and result.site == site and result.work_left == budget
-  claim result.starts_from(site, budget)
+  claim result.starts_from(site, budget) and result.recordings.is_empty()
 
   Plan { ground, site, work_left: budget, as_found: site, budget }
 }
@@ -33,7 +38,7 @@ pub spec fn Plan.starts_from(self, site: Site, work: Int) -> Bool {
   @as_found == site and @budget == work
 }
 
-pub fn Plan.is_changed(self) -> Bool { @site != @as_found }
+pub fn Plan.is_changed(self) -> Bool { @site != @as_found or not @recordings.is_empty() }
 
 pub fn Plan.can_improve(self, improvement: Improvement) -> Bool {
   @work_left > 0 and @site.burrow.level(improvement) < land.top_level
@@ -41,7 +46,7 @@ pub fn Plan.can_improve(self, improvement: Improvement) -> Bool {
 
 pub fn Plan.improve(edit self, improvement: Improvement) {
   claim @work_left + @site.work_done() == old @work_left + (old @site).work_done()
-  claim @starts_from(old @as_found, old @budget)
+  claim @starts_from(old @as_found, old @budget) and @recordings == old @recordings
 
   // The part that was chosen gains a level if there's work and room for one, and no other changes.
   claim @ground == old @ground and @site == Site { ..old @site, burrow: @site.burrow }
@@ -63,7 +68,7 @@ pub fn Plan.can_toggle_stump(self, patch: Patch) -> Bool {
 // Taking a stump away gives its work back, so a stump can always be moved.
 pub fn Plan.toggle_stump(edit self, patch: Patch) {
   claim @work_left + @site.work_done() == old @work_left + (old @site).work_done()
-  claim @starts_from(old @as_found, old @budget)
+  claim @starts_from(old @as_found, old @budget) and @recordings == old @recordings
 
   // The patch that was chosen loses its stump, or gains one if there's work, and no other changes.
   claim @ground == old @ground and @site.burrow == old @site.burrow and @site.food == old @site.food
@@ -79,4 +84,51 @@ pub fn Plan.toggle_stump(edit self, patch: Patch) {
     @site.stumps.push(patch)
     @work_left -= 1
   }
+}
+
+pub fn Plan.recording_for(self, pup_id: Int) -> Recording? {
+  @recordings.first_where(recording => recording.pup_id == pup_id)
+}
+
+pub fn Plan.can_set_recording(self, pup: Meerkat) -> Bool {
+  pup.is_pupil() and (@work_left > 0 or @recording_for(pup.id) is not none)
+}
+
+// Gives a pup a recording, or changes the one that it has.
+pub fn Plan.set_recording(edit self, pup: Meerkat, weeks: RecordedAge, start_hour: StartHour) {
+  spec had_one = (old @recordings).any(recording => recording.pup_id == pup.id)
+  spec is_allowed = 3 <= pup.age_weeks <= 11 and (had_one or old @work_left > 0)
+  claim if is_allowed {
+    @recordings.has(Recording { pup_id: pup.id, weeks, start_hour })
+  } else {
+    identical(self, old self)
+  }
+
+  // A new one costs a piece of work and a change is free. Nothing else in the plan is touched.
+  claim @work_left == old @work_left - if is_allowed and not had_one { 1 } else { 0 }
+  claim @ground == old @ground and @site == old @site and @starts_from(old @as_found, old @budget)
+  claim every other in old @recordings { other.pup_id == pup.id or @recordings.has(other) }
+
+  if not @can_set_recording(pup) { return }
+  recording = Recording { pup_id: pup.id, weeks, start_hour }
+  if @recordings.find_where(other => other.pup_id == pup.id) is some(index) {
+    @recordings[index] = recording
+  } else {
+    @recordings.push(recording)
+    @work_left -= 1
+  }
+}
+
+pub fn Plan.remove_recording(edit self, pup_id: Int) {
+  spec had_one = (old @recordings).any(recording => recording.pup_id == pup_id)
+  claim every recording in @recordings { recording.pup_id != pup_id }
+
+  // Its work comes back, and nothing else in the plan is touched.
+  claim @work_left == old @work_left + if had_one { 1 } else { 0 }
+  claim @ground == old @ground and @site == old @site and @starts_from(old @as_found, old @budget)
+  claim every other in old @recordings { other.pup_id == pup_id or @recordings.has(other) }
+
+  index = @recordings.find_where(recording => recording.pup_id == pup_id) else return
+  _ = @recordings.remove(index)
+  @work_left += 1
 }

@@ -1,0 +1,20 @@
+// The recorded calls that the player can play beside a pup, to fool its teachers.
+import json { Json }
+
+pub const oldest_recording = 13
+pub type RecordedAge = Int where 1 <= it <= oldest_recording
+
+// A recording starts on the hour, counted from dawn, and early enough to be over by dusk.
+pub const hours_played = 4
+pub const latest_start = 8
+pub type StartHour = Int where 0 <= it <= latest_start
+
+pub data Recording { key pup_id: Int, weeks: RecordedAge, start_hour: StartHour }
+pub Recording is Json
+
+// No pup has more than one recording.
+pub spec fn are_one_to_a_pup(recordings: [Recording]) -> Bool {
+  every i, one in recordings {
+    every j, other in recordings { i == j or one.pup_id != other.pup_id }
+  }
+}

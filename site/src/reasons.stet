@@ -46,7 +46,7 @@ fn lesson_plan(day: Day, teacher: Adult) -> Text {
 // A scare stops nobody from volunteering, so it's never the reason that a job is left undone.
 fn holding_back(day: Day, index: Int) -> Text {
   adult = day.adults[index]
-  openings = crew.openings_for(day.adults, index, day.needs())
+  openings = crew.openings_for(day.adults, index, day.needs(day.minute()))
   for (job, verb) in helping_jobs {
     if not openings.has(job) { continue }
     needed = jobs.volunteers_at(adult.meerkat.temper, job)

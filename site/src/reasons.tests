@@ -47,7 +47,8 @@ test "whenever a post is empty, each free adult says what its belly lacks for it
       } else if why(day, i) is "Lying low until the danger passes" | "Every other job is covered" {
         expect why(day, i).starts_with("Lying low") == (day.scare() is not none)
         expect day.pups.all(
-          pup => not pup.is_begging() or day.adults.any(other => other.is_teaching(pup.meerkat.id))
+          pup => not day.is_calling(pup, minute)
+            or day.adults.any(other => other.is_teaching(pup.meerkat.id))
         )
       }
     }

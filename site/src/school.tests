@@ -75,7 +75,7 @@ test "every age of recording is described rightly" with test_tabs {
 
 test "a day's lessons are counted by how they went" {
   pup = Family(1).members[6]
-  lesson = Lesson { minute: 0, teacher: "Sabi", pup, prey: :live, outcome: :stung }
+  lesson = Lesson { minute: 23, called_at: 0, teacher: "Sabi", pup, prey: :live, outcome: :stung }
   expect results([lesson, Lesson { ..lesson, outcome: :learned }, lesson])
     == "Today: 1 handled, 2 stung back"
 }

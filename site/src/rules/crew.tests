@@ -34,7 +34,10 @@ test "the nursery gets one sitter, and only if there are infants in it" {
 }
 
 test "each begging pup gets one teacher, who brings prey to suit its voice" {
-  calls = [Call { pup_id: 7, sounds_weeks: 4 }, Call { pup_id: 8, sounds_weeks: 10 }]
+  calls = [
+    Call { pup_id: 7, sounds_weeks: 4, minute: 0 },
+    Call { pup_id: 8, sounds_weeks: 10, minute: 0 },
+  ]
   var crew = [adult(900), adult(850), adult(800), adult(750)].list()
   settle(edit crew, Needs { has_infants: false, calls })
   expect crew.map(adult => adult.job) == [Job.watch, Job.teach, Job.teach, Job.dig]
@@ -43,7 +46,7 @@ test "each begging pup gets one teacher, who brings prey to suit its voice" {
 }
 
 test "a teacher who gets hungry drops the lesson, and another picks it up" {
-  call = Call { pup_id: 7, sounds_weeks: 4 }
+  call = Call { pup_id: 7, sounds_weeks: 4, minute: 0 }
   teacher = Adult { ..adult(399, job: :teach), errand: call.answer() }
   var crew = [teacher, adult(500, job: :watch), adult(700)].list()
   settle(edit crew, Needs { has_infants: false, calls: [call] })
@@ -58,7 +61,7 @@ fn tandi(belly: Belly) -> Adult {
   teacher
 }
 
-const next_call = Call { pup_id: 8, sounds_weeks: 7 }
+const next_call = Call { pup_id: 8, sounds_weeks: 7, minute: 0 }
 const one_calling = Needs { has_infants: true, calls: [next_call] }
 
 fn with_posts_covered(teacher: Adult) -> Adult {

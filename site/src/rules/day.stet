@@ -8,8 +8,9 @@ import ./events { Lesson, Raid }
 import ./foraging
 import ./jobs { Belly, Job }
 import ./land { Food, Ground, Patch, Site }
-import ./lessons { Errand }
+import ./lessons { Call, Errand }
 import ./meerkats { Meerkat, have_own_ids }
+import ./recordings { Recording }
 import ./timeline { Minute, minutes_in_day }
 
 const begs_below = 500
@@ -17,13 +18,19 @@ const pup_meal = 250
 
 pub data Pup { meerkat: Meerkat, belly: Belly }
 
-pub fn Pup.is_begging(self) -> Bool { not @meerkat.is_in_nursery() and @belly < begs_below }
-
-pub data Morning { ground: Ground, site: Site, members: List<Meerkat>, raids: Int, seed: Int }
+pub data Morning {
+  ground: Ground,
+  site: Site,
+  members: List<Meerkat>,
+  raids: Int,
+  seed: Int,
+  recordings: List<Recording> = [],
+}
 
 pub type Day {
   pub readonly ground: Ground,
   pub readonly site: Site,
+  pub readonly recordings: List<Recording>,
   pub readonly adults: List<Adult>,
   pub readonly pups: List<Pup>,
   pub readonly log: List<Minute> = [],
@@ -46,11 +53,13 @@ pub type Day {
     crew.is_filled_if_possible(@adults, :babysit)
   }
 
-  // Prey suits the voice of the pup that it's being fetched for, and of the pup that got it.
+  // Prey suits the age that its pup sounded when the errand began, both on its way and once given.
   claim every adult in @adults {
-    if adult.errand is some(errand) { day_terms.is_for_one_of(errand, @pups) }
+    if adult.errand is some(errand) { day_terms.is_for_one_of(errand, @pups, @recordings) }
   }
-  claim every lesson in @lessons { day_terms.suits(lesson.prey, lesson.pup) }
+  claim every lesson in @lessons {
+    day_terms.suits(lesson.prey, lesson.pup, lesson.called_at, @recordings)
+  }
 
   // No lesson is given during a scare.
   claim every lesson in @lessons {
@@ -81,6 +90,7 @@ pub fn Day.new(morning: Morning) -> Day {
   proved require have_own_ids(morning.members)
   claim result.log.is_empty() and every adult in result.adults { adult.job == :dig }
   claim result.ground == morning.ground and result.site == morning.site
+  claim result.recordings == morning.recordings
   claim result.adults.map(adult => adult.meerkat)
     == morning.members.filter(member => member.is_grown())
   claim result.pups.map(pup => pup.meerkat)
@@ -97,7 +107,15 @@ pub fn Day.new(morning: Morning) -> Day {
   }
 
   raid_minutes = spread_over_day(morning.raids, edit rng)
-  Day { ground: morning.ground, site: morning.site, adults, pups, raid_minutes, rng }
+  Day {
+    ground: morning.ground,
+    site: morning.site,
+    recordings: morning.recordings,
+    adults,
+    pups,
+    raid_minutes,
+    rng,
+  }
 }
 
 // Each raid falls in its own part of the day, so that one scare is over before the next.
@@ -136,16 +154,39 @@ pub fn Day.scare(self) -> Raid? {
   if @minute() < raid.minute + events.scare_minutes { raid } else { none }
 }
 
-pub fn Day.needs(self) -> Needs {
+// The recording that's set to play for a pup at this minute, if any.
+pub fn Day.recording_for(self, pup_id: Int, minute: Int) -> Recording? {
+  claim result == @recordings.first_where(recording => day_terms.plays(recording, pup_id, minute))
+
+  @recordings.first_where(recording => recording.is_heard(pup_id, minute))
+}
+
+pub fn Day.is_calling(self, pup: Pup, minute: Int) -> Bool {
+  claim result == day_terms.calls(pup, minute, @recordings)
+
+  not pup.meerkat.is_in_nursery()
+    and (pup.belly < begs_below or @recording_for(pup.meerkat.id, minute) is not none)
+}
+
+fn Day.call_of(self, pup: Meerkat, minute: Int) -> Call {
+  recording = @recording_for(pup.id, minute) else return pup.call(minute)
+  Call { pup_id: pup.id, sounds_weeks: recording.weeks, minute }
+}
+
+pub fn Day.needs(self, minute: Int) -> Needs {
   claim result.has_infants == day_terms.has_an_infant(@pups)
   claim every call in result.calls {
-    any pup in @pups { pup.meerkat.age_weeks >= 3 and call == pup.meerkat.call() }
+    call.minute == minute and any pup in @pups {
+      call.pup_id == pup.meerkat.id
+        and day_terms.calls(pup, minute, @recordings)
+        and call.sounds_weeks == day_terms.sounds(pup.meerkat, minute, @recordings)
+    }
   }
 
-  begging = @pups.filter(pup => pup.is_begging()).sorted_by(pup => pup.belly)
+  calling = @pups.filter(pup => @is_calling(pup, minute)).sorted_by(pup => pup.belly)
   Needs {
     has_infants: @pups.any(pup => pup.meerkat.is_in_nursery()),
-    calls: begging.map(pup => pup.meerkat.call()),
+    calls: calling.map(pup => @call_of(pup.meerkat, minute)),
   }
 }
 
@@ -207,7 +248,7 @@ pub fn Day.advance(edit self) {
   }
 
   for edit pup in @pups { pup.belly = max(0, pup.belly - 2) }
-  (needs, lookout, is_calm) = (@needs(), @lookout(), @scare() is none)
+  (needs, lookout, is_calm) = (@needs(@log.size), @lookout(), @scare() is none)
   digest(edit @adults, @site.food, lookout, is_calm, edit @rng)
   crew.settle(edit @adults, needs)
   @log.push(Minute { jobs: @adults.map(adult => adult.job) })
@@ -264,7 +305,7 @@ fn Day.run_errands(edit self) {
 }
 
 fn Day.give_lesson(edit self, take teacher: Text, errand: Errand) {
-  proved require day_terms.is_for_one_of(errand, @pups)
+  proved require day_terms.is_for_one_of(errand, @pups, @recordings)
   proved require not @log.is_empty() and @scare() is none
 
   // The pup that called gets the prey, and the others get nothing from it.
@@ -274,6 +315,7 @@ fn Day.give_lesson(edit self, take teacher: Text, errand: Errand) {
     if pup.meerkat.id == errand.call.pup_id {
       @lessons[old @lessons.size].pup == pup.meerkat
         and @lessons[old @lessons.size].prey == errand.prey
+        and @lessons[old @lessons.size].called_at == errand.call.minute
     } else {
       @pups[i] == pup
     }
@@ -283,7 +325,15 @@ fn Day.give_lesson(edit self, take teacher: Text, errand: Errand) {
   minute = @minute()
   edit pup = @pups[index]
   outcome = lessons.attempt(errand.prey, pup.meerkat.skill, edit @rng)
-  @lessons.push(Lesson { minute, teacher, pup: pup.meerkat, prey: errand.prey, outcome })
+  @lessons.push(Lesson {
+    minute,
+    called_at: errand.call.minute,
+    teacher,
+    pup: pup.meerkat,
+    prey: errand.prey,
+    outcome,
+  })
+
   pup.meerkat.skill = lessons.skill_after(outcome, errand.prey, pup.meerkat.skill)
 
   // A pup that fumbles its prey still gets some scraps.
@@ -309,7 +359,7 @@ fn Day.meet_predator(edit self) {
     defenses.lookout == (old self).lookout() and defenses.burrow == old @site.burrow
   }
 
-  has_infants = @needs().has_infants
+  has_infants = @needs(@minute()).has_infants
   predator = danger.pick_predator(@ground, has_infants, edit @rng)
   has_sitter = crew.is_anyone(@adults, :babysit)
   defenses = Defenses { lookout: @lookout(), has_sitter, burrow: @site.burrow }

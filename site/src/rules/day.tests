@@ -3,6 +3,7 @@ import ./land { Burrow }
 import ./lessons { Prey }
 import ./meerkats { Voice, Weeks }
 import ./plain_choices
+import ./recordings { RecordedAge, StartHour }
 import ./temper { Temper }
 
 fn meerkat(id: Int, age_weeks: Weeks, temper: Temper, voice: Voice = 0) -> Meerkat {
@@ -26,6 +27,20 @@ fn whole_day(morning: Morning) -> Day {
   var day = Day(morning)
   day.run_until(minutes_in_day)
   day
+}
+
+// A recording's age and start, or none, for each of the pups that `morning_of` has.
+type Settings = [(RecordedAge, StartHour)?; 4]
+
+fn recordings_of(settings: Settings) -> List<Recording> {
+  var made = List<Recording>()
+  for i, setting in settings {
+    if setting is some((weeks, start_hour)) {
+      made.push(Recording { pup_id: 100 + i, weeks, start_hour })
+    }
+  }
+
+  made
 }
 
 const keen = [Temper { watching: 5, sitting: 4, teaching: 4 }; 6]
@@ -52,9 +67,11 @@ test "each minute's jobs and pupils are those that a plain model chooses" (
   ground: Ground,
   food: Food,
   burrow: Burrow,
+  settings: Settings,
   seed: u16,
 ) {
   var morning = morning_of(tempers, ground, Site { food, burrow, stumps: [4] }, seed)
+  morning.recordings = recordings_of(settings)
   morning.members[0].condition = :limping
   morning.members[1].condition = :worn_out
   var day = Day(morning)
@@ -320,5 +337,116 @@ test "a lesson comes just when its errand has had 24 minutes outside scares" (
     expect day.lessons[before.lessons.size..].map(lesson => (lesson.teacher, lesson.pup.id)) == due
     expect day.adults.map(adult => adult.errand?.call.pup_id)
       == errands.map(errand => errand.map(pair => pair.0))
+  }
+}
+
+test "each lesson's prey suits what was heard in the minute that its teacher set out" (
+  tempers: [Temper; 6],
+  settings: Settings,
+  seed: u16,
+) {
+  morning = morning_of(tempers, :riverbed, Site { food: 100 }, seed)
+  var day = Day(Morning { ..morning, recordings: recordings_of(settings) })
+  var set_out = Map<Text, Int>()
+  for minute in 0..720 {
+    before = copy day.adults
+    day.advance()
+    for i, adult in day.adults {
+      if adult.errand is not none and before[i].errand is none {
+        set_out[adult.meerkat.name] = minute
+      }
+    }
+
+    for lesson in day.lessons.filter(lesson => lesson.minute == minute) {
+      expect set_out.get(lesson.teacher) == lesson.called_at
+      own = [5, 7, 9][lesson.pup.id - 101]
+      heard = plain_choices.recorded_age(day, lesson.pup.id, lesson.called_at) else own
+      expect lesson.prey == if heard <= 5 { :dead } else if heard <= 8 { :stingless } else { :live }
+      expect lesson.pup.sounds_weeks() == own
+    }
+  }
+}
+
+const bongos_recording = Recording { pup_id: 103, weeks: 7, start_hour: 4 }
+
+fn at(hour: Int, minute: Int) -> Int { (hour - 6) * 60 + minute }
+
+// Pip, Fig and Bongo sound 5, 7 and 9, and Bongo has a 7-week recording from 10:00. One adult keeps
+// the watch from a stump. Until the day has reached `minute`, the pups are full and the other two
+// adults are too hungry to teach.
+fn recorded_day(seed: Int, raid_minutes: List<Int>, minute: Int) -> Day {
+  tempers = [5, 1, 1].map(watching => Temper { watching, sitting: 1, teaching: 4 })
+  var morning = morning_of(tempers, :dunes, Site { food: 75, stumps: [1, 4, 6] }, seed)
+  morning.members.retain(member => not member.is_in_nursery())
+  var day = Day(Morning { ..morning, recordings: [bongos_recording] })
+  day.raid_minutes = raid_minutes
+  while day.log.size < minute { stage_minute(edit day, 0, [1000, 1000, 1000]) }
+  day
+}
+
+// Lives a minute that begins with this many adults full enough to teach, and with these pups'
+// bellies.
+fn stage_minute(edit day: Day, teachers: Int, bellies: [Belly]) {
+  for i in 0..3 {
+    day.adults[i].belly = if i <= teachers { 800 } else { 500 }
+  }
+
+  for edit pup in day.pups { pup.belly = bellies[pup.meerkat.id - 101] }
+  day.advance()
+}
+
+// Has one adult set out for a hungry Bongo at this minute, and lives on until its lesson.
+fn day_with_errand(begins: Int, raid_minutes: List<Int> = []) -> Day {
+  var day = recorded_day(1, raid_minutes, begins)
+  while day.lessons.is_empty() { stage_minute(edit day, 1, [1000, 1000, 400]) }
+  day
+}
+
+test "the prey is settled when the errand begins, though the recording starts or stops meanwhile" {
+  (begins, ends, prey) = each(
+    (at(9, 59), at(10, 22), Prey.live),
+    (at(10, 0), at(10, 23), Prey.stingless),
+    (at(13, 59), at(14, 22), Prey.stingless),
+    (at(14, 0), at(14, 23), Prey.live),
+  )
+
+  lesson = day_with_errand(begins).lessons[0]
+  expect (lesson.pup.id, lesson.called_at, lesson.minute, lesson.prey) == (103, begins, ends, prey)
+}
+
+test "a hungry pup is answered before a full one's recording, which calls again after its meal" {
+  var handled = 0
+  for seed in 0..10 {
+    var day = recorded_day(seed, [], at(11, 0))
+    stage_minute(edit day, 1, [300, 1000, 900])
+    expect day.adults.map(adult => adult.errand?.call.pup_id) == [none, some(101), none]
+    stage_minute(edit day, 2, [300, 1000, 900])
+    expect day.adults.map(adult => adult.errand?.call.pup_id) == [none, some(101), some(103)]
+    while day.lessons.size < 2 { stage_minute(edit day, 2, [day.pups[0].belly, 1000, 900]) }
+    if day.lessons[1].outcome != :learned { continue }
+    handled += 1
+    expect day.pups[2].belly == 1000 and day.pups[2].meerkat.skill == 52
+    stage_minute(edit day, 2, [1000, 1000, 1000])
+    expect day.adults.any(adult => adult.is_teaching(103))
+  }
+
+  expect handled > 0
+}
+
+test "a recording's four hours run on through a scare" {
+  day = day_with_errand(at(13, 55), raid_minutes: [at(13, 50)])
+  expect day.raids.map(raid => raid.ending) == [Ending.alarm]
+  expect (day.lessons[0].minute, day.lessons[0].prey) == (at(14, 27), :stingless)
+  expect day_with_errand(at(14, 0), raid_minutes: [at(13, 50)]).lessons[0].prey == :live
+}
+
+test "no errand is begun for a pup that has been taken, though its recording had hours to run" {
+  var day = recorded_day(1, [], at(11, 30))
+  stage_minute(edit day, 2, [1000, 1000, 1000])
+  expect day.adults.any(adult => adult.is_teaching(103))
+  day.harm(103)
+  while not day.is_over() {
+    stage_minute(edit day, 2, [1000, 1000, 1000])
+    expect day.adults.all(adult => adult.errand is none)
   }
 }

@@ -7,17 +7,43 @@ import ./jobs { Job }
 import ./land { Ground, Site }
 import ./lessons { Errand, Prey }
 import ./meerkats { Meerkat }
+import ./recordings { Recording }
 import ./timeline { Minute }
 
-// Infants get no prey, and older pups get what their voices ask for, whatever their age or skill.
-pub spec fn suits(prey: Prey, pup: Meerkat) -> Bool {
-  sounds = pup.age_weeks + pup.voice
-  pup.age_weeks >= 3 and (prey == :dead) == (sounds < 6) and (prey == :live) == (sounds >= 9)
+// A recording is heard only for its own pup, in its own four hours.
+pub spec fn plays(recording: Recording, pup_id: Int, minute: Int) -> Bool {
+  recording.pup_id == pup_id and 0 <= minute - 60 * recording.start_hour < 240
 }
 
-pub spec fn is_for_one_of(errand: Errand, pups: [Pup]) -> Bool {
+pub spec fn is_played_for(pup_id: Int, minute: Int, recordings: [Recording]) -> Bool {
+  any recording in recordings { plays(recording, pup_id, minute) }
+}
+
+// A pup sounds the age of its recording while that plays, and otherwise that of its own voice.
+pub spec fn sounds(pup: Meerkat, minute: Int, recordings: [Recording]) -> Int {
+  recording = recordings.first_where(recording => plays(recording, pup.id, minute))
+    else return pup.age_weeks + pup.voice
+  recording.weeks
+}
+
+// A pup that's out calls when it's under half full, and however full it is while its recording
+// plays.
+pub spec fn calls(pup: Pup, minute: Int, recordings: [Recording]) -> Bool {
+  pup.meerkat.age_weeks >= 3
+    and (pup.belly < 500 or is_played_for(pup.meerkat.id, minute, recordings))
+}
+
+// Infants get no prey, and older pups get what they sounded ready for in the minute that they
+// called, whatever their age or skill.
+pub spec fn suits(prey: Prey, pup: Meerkat, called_at: Int, recordings: [Recording]) -> Bool {
+  weeks = sounds(pup, called_at, recordings)
+  pup.age_weeks >= 3 and (prey == :dead) == (weeks < 6) and (prey == :live) == (weeks >= 9)
+}
+
+pub spec fn is_for_one_of(errand: Errand, pups: [Pup], recordings: [Recording]) -> Bool {
   any pup in pups {
-    pup.meerkat.id == errand.call.pup_id and suits(errand.prey, pup.meerkat)
+    pup.meerkat.id == errand.call.pup_id
+      and suits(errand.prey, pup.meerkat, errand.call.minute, recordings)
   }
 }
 

@@ -3,8 +3,15 @@ import ./danger { Ending, Predator }
 import ./lessons { Outcome, Prey }
 import ./meerkats { Meerkat }
 
-// `pup` is as it was when the lesson began.
-pub data Lesson { minute: Int, teacher: Text, pup: Meerkat, prey: Prey, outcome: Outcome }
+// `pup` is as it was when the lesson began, and `called_at` is the minute that its errand began.
+pub data Lesson {
+  minute: Int,
+  called_at: Int,
+  teacher: Text,
+  pup: Meerkat,
+  prey: Prey,
+  outcome: Outcome,
+}
 
 // `defender` is the lookout, or the babysitter if the predator is a cobra.
 pub data Raid {

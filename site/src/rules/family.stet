@@ -80,6 +80,7 @@ pub fn Family.plan_for(self, ground: Ground) -> Plan {
 pub fn Family.wake(self, plan: Plan) -> Day {
   // The day is spent where the plan says, by the whole family and nobody else.
   claim result.log.is_empty() and result.ground == plan.ground and result.site == plan.site
+  claim result.recordings == plan.recordings
   claim result.adults.map(adult => adult.meerkat) == @members.filter(member => member.is_grown())
   claim result.pups.map(pup => pup.meerkat) == @members.filter(member => not member.is_grown())
 
@@ -89,6 +90,7 @@ pub fn Family.wake(self, plan: Plan) -> Day {
     members: @members,
     raids: @raids_on(plan.ground),
     seed: Int(@seed) * 1_000_003 + @week,
+    recordings: plan.recordings,
   })
 }
 
@@ -99,7 +101,7 @@ pub fn Family.pass_week(edit self, plan: Plan, day: Day) {
   require day.pups.all(pup => pup.meerkat.id < @next_id)
 
   // The plan has to be the one that the day was spent on.
-  require plan.ground == day.ground and plan.site == day.site
+  require plan.ground == day.ground and plan.site == day.site and plan.recordings == day.recordings
 
   // Each member is newborn and takes after its parents, or came through the day and is a week
   // older.
@@ -128,7 +130,7 @@ pub fn Family.pass_week(edit self, plan: Plan, day: Day) {
 
   claim if plan.starts_from((old @sites)[Int(day.ground)], old @work) {
     built = day.site.work_done() - (old @sites)[Int(day.ground)].work_done()
-    paid = built + plan.recordings.size
+    paid = built + day.recordings.size
     old @work - paid + 2 <= @work <= old @work - paid + 3
   }
 

@@ -203,3 +203,25 @@ test "days with no recordings go exactly as they did before there were any" {
     543290584,
   ]
 }
+
+// The family has a warm burrow, since hungry pups call most of the time anyway.
+test "while they play, recordings draw adults from digging and the watch, and can overwork them" {
+  var dug = [0, 0], watched = [0, 0], has_overworked = false
+  for seed in 0..100 {
+    var overworked = List<List<Text>>()
+    for i, ids in [List<Int>(), [6, 7, 8]] {
+      var family = Family { ..Family(u32(seed)), work: 12 }
+      var plan = careful_plan(family)
+      for id in ids { plan.set_recording(family.members[id], 7, 4) }
+      day = play(edit family, plan)
+      dug[i] += day.log[240..480].sum(minute => minute.jobs.count(job => job == :dig))
+      watched[i] += day.log[240..480].count(minute => minute.jobs.has(:watch))
+      overworked.push(family.records[0].overworked)
+      expect family.work == 3 - ids.size + family.records[0].work_earned()
+    }
+
+    if overworked[0].is_empty() and not overworked[1].is_empty() { has_overworked = true }
+  }
+
+  expect dug[1] < dug[0] and watched[1] < watched[0] and has_overworked
+}

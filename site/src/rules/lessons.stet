@@ -23,12 +23,13 @@ pub fn prey_for(sounds_weeks: Int) -> Prey {
   if sounds_weeks >= stingless_from { :stingless } else { :dead }
 }
 
-// All that a teacher knows of a pup. The pup's true age and skill aren't in it.
-pub data Call { pup_id: Int, sounds_weeks: Int }
+// All that a teacher knows of a pup, as it's heard in one minute. The pup's true age and skill
+// aren't in it.
+pub data Call { pup_id: Int, sounds_weeks: Int, minute: Int }
 
 pub const errand_minutes = 24
 
-// A teacher's trip to fetch prey for a pup and see it eaten.
+// A teacher's trip to fetch prey for a pup and see it eaten. It began in the minute of its call.
 pub type Errand { pub readonly call: Call, pub readonly prey: Prey, pub minutes_left: Int }
   claim @prey == prey_for(@call.sounds_weeks)
 

@@ -84,10 +84,10 @@ pub fn Meerkat.sounds_weeks(self) -> Int {
   max(1, @age_weeks + @voice)
 }
 
-pub fn Meerkat.call(self) -> Call {
-  claim result.pup_id == @id and result.sounds_weeks == @sounds_weeks()
+pub fn Meerkat.call(self, minute: Int) -> Call {
+  claim result.pup_id == @id and result.sounds_weeks == @sounds_weeks() and result.minute == minute
 
-  Call { pup_id: @id, sounds_weeks: @sounds_weeks() }
+  Call { pup_id: @id, sounds_weeks: @sounds_weeks(), minute }
 }
 
 pub fn Meerkat.as_parent(self) -> Parent { Parent { name: @name, temper: @temper } }

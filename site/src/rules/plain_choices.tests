@@ -44,11 +44,26 @@ table steps_up_at(liking: Int) -> Int {
   else => 920
 }
 
+// The age of the recording that's set for a pup in this minute, which is in one of four hours.
+pub fn recorded_age(day: Day, pup_id: Int, minute: Int) -> Int? {
+  for recording in day.recordings {
+    if recording.pup_id == pup_id and minute / 60 - recording.start_hour is 0..=3 {
+      return recording.weeks
+    }
+  }
+
+  none
+}
+
 // The ids of the pups that beg in the coming minute, which takes 2 from a belly. The hungriest is
 // first.
-fn begging(before: Day) -> List<Int> {
+pub fn begging(before: Day) -> List<Int> {
   before.pups
-    .filter(pup => pup.meerkat.age_weeks >= 3 and pup.belly - 2 < 500)
+    .filter(pup => pup.meerkat.age_weeks >= 3)
+    .filter(
+      pup => pup.belly - 2 < 500
+        or recorded_age(before, pup.meerkat.id, before.log.size) is not none
+    )
     .sorted_by(pup => max(0, pup.belly - 2))
     .map(pup => pup.meerkat.id)
 }

@@ -18,3 +18,10 @@ pub spec fn are_one_to_a_pup(recordings: [Recording]) -> Bool {
     every j, other in recordings { i == j or one.pup_id != other.pup_id }
   }
 }
+
+pub fn Recording.starts_at(self) -> Int { 60 * @start_hour }
+pub fn Recording.ends_at(self) -> Int { 60 * (@start_hour + hours_played) }
+
+pub fn Recording.is_heard(self, pup_id: Int, minute: Int) -> Bool {
+  @pup_id == pup_id and @starts_at() <= minute < @ends_at()
+}

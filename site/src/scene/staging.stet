@@ -120,8 +120,9 @@ fn tagging_along(day: Day, place: Int, pupils: [Pup]) -> Mark {
   pup = pupils[place]
   at = pupil_spot(day, place, pupils.size)
   if day.scare() is not none { return mark(pup.meerkat, at, :cower) }
-  pose = if pup.is_begging() { Pose.walk } else { Pose.dig }
-  Mark { ..mark(pup.meerkat, at, pose), faces_left: true, is_begging: pup.is_begging() }
+  is_begging = day.is_calling(pup, day.minute())
+  pose = if is_begging { Pose.walk } else { Pose.dig }
+  Mark { ..mark(pup.meerkat, at, pose), faces_left: true, is_begging }
 }
 
 // A meerkat on its way to its mark.

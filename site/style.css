@@ -48,6 +48,9 @@ html, body { background: light-dark(#f8efe0, #1b1512); }
 .dawn .frame { overflow-x: auto; direction: rtl; }
 .dawn .panorama { position: relative; min-width: 28.5rem; direction: ltr; }
 
+/* The morning's choices are longer than the stage, which stays in view beside them. */
+.dawn .stage { position: sticky; top: 0.9rem; align-self: start; }
+
 .side { display: grid; align-content: start; gap: 1rem; padding: 0.9rem 1rem; }
 .page :where(p, h2, h3) { margin: 0; }
 .masthead h1 { font-size: 1.9rem; }

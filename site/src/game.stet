@@ -3,7 +3,9 @@ import storage
 import ./rules/day { Day }
 import ./rules/family { Family }
 import ./rules/land { Ground, Improvement, Patch }
+import ./rules/meerkats { Meerkat }
 import ./rules/plan { Plan }
+import ./rules/recordings { RecordedAge, StartHour }
 import ./rules/records { Record }
 import ./rules/timeline { minutes_in_day }
 import ./saving { Save }
@@ -37,6 +39,9 @@ pub live keeping: Keeping = if @saved.has_failed {
 pub var family = @saved.value.family
 pub var plan = @saved.value.plan
 pub var day = @saved.value.day()
+
+// The pups that are out today, as they were at dawn. That includes any that has since been taken.
+pub live pupils = @family.members.filter(member => member.is_pupil())
 
 // This morning's plans for the grounds that were looked at and left. They're never saved or built.
 var set_aside = Map<Ground, Plan>()
@@ -86,6 +91,18 @@ pub fn improve(improvement: Improvement) {
 pub fn toggle_stump(patch: Patch) {
   var changed = @plan
   changed.toggle_stump(patch)
+  adopt(changed)
+}
+
+pub fn set_recording(pup: Meerkat, weeks: RecordedAge, start_hour: StartHour) {
+  var changed = @plan
+  changed.set_recording(pup, weeks, start_hour)
+  adopt(changed)
+}
+
+pub fn remove_recording(pup_id: Int) {
+  var changed = @plan
+  changed.remove_recording(pup_id)
   adopt(changed)
 }
 

@@ -1,6 +1,7 @@
 // The choices that the player makes at dawn.
 import icons { Icon }
 import ./game
+import ./recording_choices { RecordingChoices }
 import ./rules/danger
 import ./rules/land { Ground, Improvement, Level, hours_in_day, top_level }
 import ./scene/scene { Thumbnail }
@@ -32,6 +33,7 @@ pub view Planner() {
       </li>
       for improvement in Improvement.all { <ImprovementRow improvement={improvement}/> }
     </ul>
+    <RecordingChoices/>
     <button
       class="ghost small"
       disabled={not game.plan.is_changed()}

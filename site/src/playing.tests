@@ -70,6 +70,13 @@ pub fn build_stumps(tab: BrowserTab) {
   }
 }
 
+// `hour` is by the clock, from 6 to 14.
+pub fn give_recording(tab: BrowserTab, pup: Str, weeks: Int, hour: Int) {
+  tab.click("Add a recording for {pup}")
+  tab.type("Age of {pup}'s recording", "{weeks} weeks")
+  tab.type("Hours of {pup}'s recording", "{hour.zero_pad(2)}:00–{hour + 4}:00")
+}
+
 // A new family at the end of its first day, for a test that holds however the day went.
 pub fn at_dusk() -> BrowserTab {
   tab = open_tab("/")

@@ -31,7 +31,6 @@ pub view School() {
     if @pupils.is_empty() {
       <p class="muted">"No pups are out with the family this week."</p>
     }
-    <Playback/>
   </div>
 }
 
@@ -92,28 +91,4 @@ table describe(outcome: Outcome) -> Str {
   :too_easy => "too easy"
   :escaped  => "got away"
   :stung    => "stung back"
-}
-
-// This is the experiment that showed the rule in wild meerkats, with a loudspeaker in the sand.
-view Playback() {
-  var weeks = 4
-  live article = if @weeks is 8 | 11 { "An" } else { "A" }
-
-  <div class="line playback">
-    <div class="who">
-      <button class="icon" aria-label="Play the recording" on.click={voices.play_call(@weeks)}>
-        <Icon name={icons.speaker}/>
-      </button>
-      <p><strong>"Try a recording"</strong><small>"No pup, just a call"</small></p>
-    </div>
-    <input
-      type="range"
-      aria-label="Age of the recorded call"
-      min="1"
-      max={oldest_voice}
-      value={edit @weeks}
-      on.change={voices.play_call(@weeks)}
-    />
-    <p role="status">"{@article} {@weeks}-week call would fetch a {prey_for(@weeks).label}."</p>
-  </div>
 }

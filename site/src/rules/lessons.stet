@@ -43,16 +43,27 @@ pub type Outcome = learned | too_easy | escaped | stung
 
 pub fn Outcome.is_meal(self) -> Bool { self is :learned | :too_easy }
 
+// A pup that's this far short of the skill that its prey needs fumbles it every time.
+const hopeless_shortfall = 60
+
+// The chance that `attempt` ends in a fumble, to the nearest percent.
+pub fn Prey.fumble_percent(self, skill: Skill) -> Int {
+  shortfall = (@needs - skill).clamp(0, hopeless_shortfall)
+  (100 * shortfall + hopeless_shortfall / 2) / hopeless_shortfall
+}
+
+pub fn Prey.is_too_easy(self, skill: Skill) -> Bool { skill >= @teaches_up_to }
+
 pub fn attempt(prey: Prey, skill: Skill, edit rng: Rng) -> Outcome {
   claim if result == :stung { prey == :live }
   claim if prey == :dead { result.is_meal() }
 
   shortfall = prey.needs - skill
-  if shortfall > 0 and rng.below(60) < shortfall {
+  if shortfall > 0 and rng.below(hopeless_shortfall) < shortfall {
     return if prey == :live { :stung } else { :escaped }
   }
 
-  if skill < prey.teaches_up_to { :learned } else { :too_easy }
+  if prey.is_too_easy(skill) { :too_easy } else { :learned }
 }
 
 // A pup learns a little even from prey that gets away, but nothing from a sting.

@@ -48,8 +48,8 @@ html, body { background: light-dark(#f8efe0, #1b1512); }
 .dawn .frame { overflow-x: auto; direction: rtl; }
 .dawn .panorama { position: relative; min-width: 28.5rem; direction: ltr; }
 
-/* The morning's choices are longer than the stage, which stays in view beside them. */
-.dawn .stage { position: sticky; top: 0.9rem; align-self: start; }
+/* The morning's choices are longer than the stage, whose contents stay in view beside them. */
+.dawn .pinned { position: sticky; top: 0; }
 
 .side { display: grid; align-content: start; gap: 1rem; padding: 0.9rem 1rem; }
 .page :where(p, h2, h3) { margin: 0; }
@@ -60,7 +60,7 @@ html, body { background: light-dark(#f8efe0, #1b1512); }
   .page { grid-template-columns: minmax(0, 1fr); }
 
   /* In one column, the button that starts the day comes after the morning's choices. */
-  .dawn .stage { display: contents; }
+  .dawn :is(.stage, .pinned) { display: contents; }
   .dawn :is(.picture, .controls) { overflow: clip; border: 1px solid var(--border); border-radius: 14px; background: var(--card); }
   .dawn :is(.controls, .notebook, .colophon) { order: 1; }
 }

@@ -27,9 +27,11 @@ view Page() {
       <Tally/>
     </header>
     <section class="sheet stage" aria-label="The day">
-      <Picture/>
-      <Controls/>
-      <DayChart/>
+      <div class="pinned">
+        <Picture/>
+        <Controls/>
+        <DayChart/>
+      </div>
     </section>
     <aside class="sheet side">
       if game.phase == :dawn {

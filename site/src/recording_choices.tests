@@ -147,3 +147,11 @@ test "on a wide screen, the button that starts the day stays in view beside the 
   tab.focus("Listen to Bongo's recording")
   expect is_in_view(tab, "#main-button", 800.0)
 }
+
+test "the stage never slides over the notebook" {
+  tab = open_tab("/")
+  tab.resize(1280, 800)
+  tab.focus("Start a new family")
+  chart = tab.bounding_box(css(".chart"))
+  expect chart.y + chart.height <= tab.bounding_box(css(".notebook")).y
+}

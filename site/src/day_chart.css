@@ -3,7 +3,7 @@
 .lane { display: grid; grid-template-columns: var(--names) minmax(0, 1fr) var(--totals); align-items: center; }
 .lane > :last-child { padding-left: 0.7rem; white-space: nowrap; font-variant-numeric: tabular-nums; }
 
-.hours { color: var(--muted-foreground); font-size: 0.75rem; }
+.hours, .pups-heading { color: var(--muted-foreground); font-size: 0.75rem; }
 .hours div { display: flex; justify-content: space-between; }
 .hours div span { display: flex; justify-content: center; width: 0; }
 .hours div span:first-child { justify-content: start; }
@@ -15,6 +15,7 @@
 .track .gap { fill: var(--gap-color); stroke: var(--gap-color); stroke-width: 0.8px; vector-effect: non-scaling-stroke; }
 .watch-lane { margin-bottom: 5px; }
 .watch-lane .track { height: 24px; }
+.pups-heading { margin-top: 5px; }
 .overworked :is(.who, .helped) { color: var(--destructive); font-weight: 700; }
 
 i { width: 9px; height: 9px; border: 1.5px solid #fff; outline: 1px solid #2b1d16; rotate: 45deg; background: #2b1d16; }

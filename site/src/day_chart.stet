@@ -1,7 +1,9 @@
-// The timeline of the day: a lane for the watch, and one for each adult. Each lane is a picture in
-// which one unit across is one minute.
+// The timeline of the day: a lane for the watch, and one for each adult and each pup that's out.
+// Each lane is a picture in which one unit across is one minute.
 import ./game
+import ./pup_track { PupKey, PupTrack }
 import ./rules/jobs { Job }
+import ./rules/meerkats { Meerkat }
 import ./rules/timeline { Minute, Span, minutes_in_day }
 import ./words
 
@@ -30,9 +32,14 @@ pub view DayChart() {
       for i, adult in game.day.adults key adult.meerkat.id {
         <Lane log={game.day.log} adult={i} name={adult.meerkat.name}/>
       }
+      if not game.pupils.is_empty() {
+        <div class="lane pups-heading"><span>"Pups"</span><span></span><span>"Lessons"</span></div>
+      }
+      for pup in game.pupils { <PupLane pup={pup}/> }
       if game.phase != :dawn { <Scrubber/> }
     </div>
     <Legend/>
+    if not game.pupils.is_empty() { <PupKey/> }
     <GapList gaps={@gaps}/>
   </section>
 }
@@ -88,6 +95,16 @@ view Lane(log: List<Minute>, adult: Int, name: Str) {
       {words.duration(timeline.minutes_helping(log, adult))}
       if @is_overworked { <small>" overworked"</small> }
     </span>
+  </div>
+}
+
+view PupLane(pup: Meerkat) {
+  live lessons = game.day.lessons.filter(lesson => lesson.pup.id == pup.id)
+
+  <div class="lane pup-lane">
+    <span class="pup">{pup.name}</span>
+    <PupTrack log={game.day.log} lessons={@lessons} pup_id={pup.id}/>
+    <span class="taught">{@lessons.size}</span>
   </div>
 }
 

@@ -39,6 +39,27 @@ pub fn game_where(
   panic("none of a thousand families has the kind of day that this test needs")
 }
 
+// A first morning at the Red Dunes on which Bongo, who sounds 9, has a 7-week recording from 10:00.
+pub fn recorded_morning_where(is_wanted: fn(Day) -> Bool) -> Save {
+  for seed in 0..10_000 {
+    family = Family(u32(seed))
+    var plan = family.plan_for(:dunes)
+    plan.set_recording(family.members[8], 7, 4)
+    game = Save { family, plan, minutes: 0 }
+    if is_wanted(whole_day(game)) { return game }
+  }
+
+  panic("none of ten thousand families has the kind of day that this test needs")
+}
+
+// Bongo is taken at 11:30, when its recording has already fetched a lesson.
+pub fn morning_when_bongo_is_taken() -> Save {
+  recorded_morning_where(day => {
+    day.raids.any(raid => raid.minute == 330 and raid.victim?.name == "Bongo")
+      and day.lessons.any(lesson => lesson.pup.name == "Bongo" and lesson.called_at >= 240)
+  })
+}
+
 pub fn whole_day(game: Save) -> Day { Save { ..game, minutes: 720 }.day() }
 
 pub fn open_game(game: Save) -> BrowserTab {

@@ -80,15 +80,8 @@ fn results(lessons: [Lesson]) -> Text {
   if lessons.is_empty() { return "No lessons yet today" }
   counts = Outcome.all.filter_map(outcome => {
     count = lessons.count(lesson => lesson.outcome == outcome)
-    if count == 0 { none } else { "{count} {describe(outcome)}" }
+    if count == 0 { none } else { "{count} {words.outcome(outcome)}" }
   })
 
   "Today: {counts.join(", ")}"
-}
-
-table describe(outcome: Outcome) -> Str {
-  :learned  => "handled"
-  :too_easy => "too easy"
-  :escaped  => "got away"
-  :stung    => "stung back"
 }

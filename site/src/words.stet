@@ -1,5 +1,6 @@
 // How the page puts things.
 import ./rules/jobs { Job }
+import ./rules/lessons { Outcome }
 import ./rules/timeline { Span }
 
 // The day runs from six in the morning to six in the evening.
@@ -30,6 +31,13 @@ pub table doing(job: Job) -> Str {
   :watch   => "On watch"
   :babysit => "Babysitting"
   :teach   => "Teaching"
+}
+
+pub table outcome(ending: Outcome) -> Str {
+  :learned  => "handled"
+  :too_easy => "too easy"
+  :escaped  => "got away"
+  :stung    => "stung back"
 }
 
 expect sentence([], "is", "are") == "Nobody is." and sentence(["Pip"], "is", "are") == "Pip is."

@@ -251,11 +251,22 @@ pub fn Day.advance(edit self) {
   (needs, lookout, is_calm) = (@needs(@log.size), @lookout(), @scare() is none)
   digest(edit @adults, @site.food, lookout, is_calm, edit @rng)
   crew.settle(edit @adults, needs)
-  @log.push(Minute { jobs: @adults.map(adult => adult.job) })
+  @log.push(log_entry(@adults, needs.calls, @recordings))
 
   // The predator comes first, so that it holds up a lesson that was due in the same minute.
   if @raid_minutes.has(@minute()) { @meet_predator() }
   if @scare() is none { @run_errands() }
+}
+
+// What's written down of a minute, once the adults have heard these calls and chosen their jobs.
+fn log_entry(adults: [Adult], calls: [Call], recordings: [Recording]) -> Minute {
+  played = calls.filter(call => recordings.any(it => it.is_heard(call.pup_id, call.minute)))
+  unanswered = calls.filter(call => not adults.any(adult => adult.is_teaching(call.pup_id)))
+  Minute {
+    jobs: adults.map(adult => adult.job),
+    played: played.map(call => call.pup_id),
+    unanswered: unanswered.map(call => call.pup_id),
+  }
 }
 
 // This can leave a helper hungry, so it isn't given the Day, whose rules hold again once the adults

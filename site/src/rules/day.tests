@@ -83,6 +83,13 @@ test "each minute's jobs and pupils are those that a plain model chooses" (
     for i, adult in day.adults {
       if adult.errand is some(errand) { expect errand.call.pup_id == expected[i].pupil }
     }
+
+    minute = before.log.size
+    calling = plain_choices.begging(before)
+    expect day.log[minute].unanswered
+      == calling.filter(id => not expected.any(choice => choice.pupil == id))
+    expect day.log[minute].played
+      == calling.filter(id => plain_choices.recorded_age(day, id, minute) is not none)
   }
 }
 
@@ -420,8 +427,10 @@ test "a hungry pup is answered before a full one's recording, which calls again 
     var day = recorded_day(seed, [], at(11, 0))
     stage_minute(edit day, 1, [300, 1000, 900])
     expect day.adults.map(adult => adult.errand?.call.pup_id) == [none, some(101), none]
+    expect day.log[at(11, 0)].unanswered == [103]
     stage_minute(edit day, 2, [300, 1000, 900])
     expect day.adults.map(adult => adult.errand?.call.pup_id) == [none, some(101), some(103)]
+    expect day.log[at(11, 1)].unanswered.is_empty()
     while day.lessons.size < 2 { stage_minute(edit day, 2, [day.pups[0].belly, 1000, 900]) }
     if day.lessons[1].outcome != :learned { continue }
     handled += 1
@@ -437,6 +446,7 @@ test "a recording's four hours run on through a scare" {
   day = day_with_errand(at(13, 55), raid_minutes: [at(13, 50)])
   expect day.raids.map(raid => raid.ending) == [Ending.alarm]
   expect (day.lessons[0].minute, day.lessons[0].prey) == (at(14, 27), :stingless)
+  expect timeline.played(day.log, 103) == [timeline.Span { start: 240, end: 480 }]
   expect day_with_errand(at(14, 0), raid_minutes: [at(13, 50)]).lessons[0].prey == :live
 }
 

@@ -7,8 +7,10 @@ pub const minutes_in_day = 720
 // An adult who helps for longer than this in a day is overworked.
 pub const overwork_minutes = 330
 
-// One minute of the day, with each adult's job in the order of the day's adults.
-pub data Minute { jobs: List<Job> }
+// One minute of the day, with each adult's job in the order of the day's adults. `played` has the
+// ids of the pups whose recordings played, and `unanswered` of those who called with no adult on an
+// errand for them.
+pub data Minute { jobs: List<Job>, played: List<Int> = [], unanswered: List<Int> = [] }
 
 // The minutes from `start` up to, but not including, `end`.
 pub data Span { key start: u16, end: u16 }
@@ -42,6 +44,30 @@ pub fn shifts(log: [Minute], adult: Int, job: Job) -> List<Span> {
   }
 
   spans_of(log.map(minute => minute.jobs.get(adult) == job))
+}
+
+// The stretch in which a pup's recording played.
+pub fn played(log: [Minute], pup_id: Int) -> List<Span> {
+  require log.size <= minutes_in_day
+  claim every minute in 0..log.size {
+    result.any(span => span.start <= minute < span.end) == log[minute].played.has(pup_id)
+  }
+
+  claim every span in result { span.start < span.end <= log.size }
+
+  spans_of(log.map(minute => minute.played.has(pup_id)))
+}
+
+// The stretches in which a pup called, and no adult had an errand for it.
+pub fn unanswered(log: [Minute], pup_id: Int) -> List<Span> {
+  require log.size <= minutes_in_day
+  claim every minute in 0..log.size {
+    result.any(span => span.start <= minute < span.end) == log[minute].unanswered.has(pup_id)
+  }
+
+  claim every span in result { span.start < span.end <= log.size }
+
+  spans_of(log.map(minute => minute.unanswered.has(pup_id)))
 }
 
 fn spans_of(marks: [Bool]) -> List<Span> {

@@ -1,0 +1,97 @@
+import test_tabs { BrowserTab, css, open_tab }
+import ./playing {
+  at_dusk_of, covered, minute_of, morning_when_bongo_is_taken, open_game, recorded_morning_where,
+  unwatched, whole_day,
+}
+import ./rules/plain_choices
+import ./saving { Save }
+
+with test_tabs
+
+// The pups' lanes come after the hours, the predators, the watch, six adults and a heading.
+fn lane(pup: Int) -> Text { ".pup-lane:nth-child({pup + 11})" }
+
+fn minutes_from(start: Int, end: Int) -> Set<Int> {
+  Set.of(List.filled_by(end - start, i => start + i))
+}
+
+// The minutes in which a plain model has the pup calling with no teacher, found without the log.
+fn left_calling(morning: Save, pup_id: Int, minutes: Int) -> Set<Int> {
+  var day = morning.day(), found = Set<Int>()
+  for minute in 0..minutes {
+    before = copy day
+    day.advance()
+    choices = plain_choices.choices(before, day.adults.map(adult => Int(adult.belly)))
+    if plain_choices.begging(before).has(pup_id) and choices.all(choice => choice.pupil != pup_id) {
+      found.add(minute)
+    }
+  }
+
+  found
+}
+
+fn marks(tab: BrowserTab, pup: Int) -> List<Text> {
+  List.filled_by(tab.count(css("{lane(pup)} i")), i => {
+    tab.attribute(css("{lane(pup)} i:nth-of-type({i + 1})"), "aria-label")
+      else panic("it has a label")
+  })
+}
+
+fn varied_morning() -> Save {
+  recorded_morning_where(day => {
+    day.pups.size == 5 and Outcome.all.all(outcome => day.lessons.any(it => it.outcome == outcome))
+  })
+}
+
+test "each pup that's out has a lane, which is empty at dawn" {
+  tab = open_tab("/")
+  expect tab.texts(css(".pup-lane .pup")) == ["Pip", "Fig", "Bongo"]
+  expect tab.count(css(".pup-lane rect, .pup-lane i")) == 0
+  expect tab.texts(css(".pup-key li"))
+    == ["Recording", "Calling, unanswered", "handled", "too easy", "got away", "stung back"]
+}
+
+test "a lane shows the recording, the unanswered minutes and the lessons, up to the clock" {
+  minutes = each(300, 720)
+  morning = varied_morning()
+  game = Save { ..morning, minutes }
+  (tab, day) = (open_game(game), game.day())
+  for pup in 0..3 {
+    expect covered(tab, lane(pup), ".played")
+      == minutes_from(240, if pup == 2 { min(minutes, 480) } else { 240 })
+    expected = left_calling(morning, pup + 6, minutes)
+    expect covered(tab, lane(pup), ".unanswered") == expected and expected.size > 0
+    lessons = day.lessons.filter(lesson => lesson.pup.id == pup + 6)
+    expect marks(tab, pup)
+      == lessons.map(it => "{words.clock(it.minute)} {words.outcome(it.outcome)}")
+    expect tab.texts(css("{lane(pup)} .taught")) == ["{lessons.size}"]
+    for outcome in Outcome.all {
+      expect tab.count(css("{lane(pup)} .{outcome.name}"))
+        == lessons.count(it => it.outcome == outcome)
+    }
+  }
+
+  // Only the watch has gaps.
+  expect tab.count(css(".pup-lane .gap")) == 0
+    and covered(tab, ".watch-lane", ".gap") == unwatched(day)
+}
+
+test "each lesson is marked over its own minute, even on a phone" {
+  tab = at_dusk_of(varied_morning())
+  tab.resize(each(390, 1280), 800)
+  track = tab.bounding_box(css(".watch-lane svg"))
+  for i, label in marks(tab, 2) {
+    mark = tab.bounding_box(css("{lane(2)} i:nth-of-type({i + 1})"))
+    drawn_at = (mark.x + mark.width / 2.0 - track.x) / track.width * 720.0
+    expect drawn_at.round() == F64(minute_of(label[..5]))
+  }
+}
+
+test "a pup that's taken at 11:30 keeps its lane, with nothing after that minute" {
+  morning = morning_when_bongo_is_taken()
+  tab = at_dusk_of(morning)
+  expect tab.texts(css(".pup-lane .pup")) == ["Pip", "Fig", "Bongo"]
+  expect covered(tab, lane(2), ".played") == minutes_from(240, 331)
+  expect covered(tab, lane(2), ".unanswered") == left_calling(morning, 8, 331)
+  expect not marks(tab, 2).is_empty() and marks(tab, 2).all(label => label[..5] < "11:30")
+}

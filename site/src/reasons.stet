@@ -36,10 +36,13 @@ fn lesson_plan(day: Day, teacher: Adult) -> Text {
   pup = day.pups.first_where(pup => pup.meerkat.id == errand.call.pup_id)
     else panic("an errand is called off when its pup is lost")
   plan = "A {errand.prey.label} for {pup.meerkat.name}"
-  if is_calm {
-    "{plan}, who sounds {errand.call.sounds_weeks} wk"
-  } else {
-    "{plan}, once it's safe"
+  weeks = errand.call.sounds_weeks
+  is_recording = day.recording_for(errand.call.pup_id, errand.call.minute) is not none
+  match (is_recording, is_calm) {
+    (false, true) => "{plan}, who sounds {weeks} wk"
+    (false, false) => "{plan}, once it's safe"
+    (true, true) => "{plan}, answering a recording of {weeks} wk"
+    (true, false) => "{plan}, answering a recording, once it's safe"
   }
 }
 

@@ -96,3 +96,29 @@ test "a teacher whose pup is taken isn't said to be waiting, or to have given it
   expect day.scare()?.victim?.is_grown() == some(false)
   expect (doing(day, teacher), why(day, teacher)) == ("Cowering", "Its pup has been taken")
 }
+
+test "a teacher is said to answer a recording just if it set out while that played" (seed: u16) {
+  family = Family(seed)
+  var plan = family.plan_for(:riverbed)
+  plan.set_recording(family.members[8], 7, 4)
+  var day = family.wake(plan), set_out = [0; 6]
+  for minute in 0..720 {
+    was_free = day.adults.map(adult => adult.errand is none)
+    day.advance()
+    for i, adult in day.adults {
+      if was_free[i] { set_out[i] = minute }
+      is_fooled = adult.is_teaching(8) and 240 <= set_out[i] < 480
+      expect why(day, i).contains("recording") == is_fooled
+      if is_fooled {
+        ending = if day.scare() is none { " of 7 wk" } else { ", once it's safe" }
+        expect why(day, i) == "A stingless scorpion for Bongo, answering a recording{ending}"
+      }
+    }
+
+    // The loudspeaker plays on through scares, and its pup is drawn calling between them.
+    for mark in staging.marks(day, false) {
+      expect mark.has_loudspeaker == (mark.name == "Bongo" and 240 <= minute < 480)
+      if mark.has_loudspeaker { expect mark.is_begging == (day.scare() is none) }
+    }
+  }
+}

@@ -3,6 +3,7 @@
 .line { display: grid; grid-template-columns: 12.5rem minmax(0, 1fr) 21rem; align-items: center; gap: 0.3rem 1.2rem; }
 .who { display: flex; align-items: center; gap: 0.6rem; }
 small { display: block; color: var(--muted-foreground); }
+.playback { margin-left: 0.4rem; background: light-dark(#b4e6df, #1f5a54); color: var(--foreground); }
 
 .scale { display: grid; grid-template-columns: repeat(13, minmax(0, 1fr)); }
 .band { display: flex; flex-wrap: wrap; align-items: center; justify-content: center; column-gap: 0.4rem; padding: 0.3rem 0; background: #f8e9cd; color: #45290f; line-height: 1.2; text-align: center; }

@@ -3,6 +3,7 @@ import icons { Icon }
 import ./game
 import ./rules/events { Lesson }
 import ./rules/lessons { Outcome, Prey, live_from, prey_for, stingless_from }
+import ./rules/jobs { Belly }
 import ./rules/meerkats { Meerkat }
 import ./scene/cast { Scorpion }
 import ./voices
@@ -11,11 +12,11 @@ import ./words
 const oldest_voice = 13
 
 pub view School() {
-  live pupils = game.shown.pups.map(pup => pup.meerkat).filter(pup => not pup.is_in_nursery())
+  live pupils = game.shown.pups.filter(pup => pup.meerkat.is_pupil())
 
   <div class="school">
     <p>
-      "A teacher can't tell how old a pup is, only how old it sounds. So a squeaky pup is kept on dead prey long after it's ready, and a gruff one gets stung."
+      "A teacher can't tell how old a pup is, only how old it sounds. So a squeaky pup is kept on dead prey long after it's ready, and a gruff one gets stung. A recording, set at dawn, can fool it."
     </p>
     <div class="line">
       <p class="key"><span><i class="voice"></i>"Sounds"</span><span><i></i>"True age"</span></p>
@@ -25,8 +26,12 @@ pub view School() {
         <Band prey={:live} from={live_from} to={oldest_voice}/>
       </div>
     </div>
-    for pup in @pupils {
-      <Pupil pup={pup} lessons={game.shown.lessons.filter(lesson => lesson.pup.id == pup.id)}/>
+    for pup in @pupils key pup.meerkat.id {
+      <Pupil
+        pup={pup.meerkat}
+        belly={pup.belly}
+        lessons={game.shown.lessons.filter(lesson => lesson.pup.id == pup.meerkat.id)}
+      />
     }
     if @pupils.is_empty() {
       <p class="muted">"No pups are out with the family this week."</p>
@@ -41,28 +46,40 @@ view Band(prey: Prey, from: Int, to: Int) {
   </div>
 }
 
-view Pupil(pup: Meerkat, lessons: List<Lesson>) {
+view Pupil(pup: Meerkat, belly: Belly, lessons: List<Lesson>) {
+  // Nothing plays before the day has started, or once the family is asleep.
+  live recording = if game.phase == :dawn or game.is_night {
+    none
+  } else {
+    game.shown.recording_for(pup.id, game.shown.minute())
+  }
+
+  live sounds: Int = if @recording is some(recording) {
+    recording.weeks
+  } else {
+    pup.sounds_weeks()
+  }
+
   <div class="line pupil">
     <div class="who">
-      <button
-        class="icon"
-        aria-label="Listen to {pup.name}"
-        on.click={voices.play_call(pup.sounds_weeks())}
-      >
+      <button class="icon" aria-label="Listen to {pup.name}" on.click={voices.play_call(@sounds)}>
         <Icon name={icons.volume_2}/>
       </button>
       <p>
         <strong>{pup.name}</strong>
-        <small class="ages">"{pup.age_weeks} weeks old, sounds {pup.sounds_weeks()}"</small>
+        if @recording is not none { <span class="badge playback">"Recording"</span> }
+        <small class="ages">"{pup.age_weeks} weeks old, sounds {@sounds}"</small>
       </p>
     </div>
     <div class="scale ladder" aria-hidden="true">
       <i class="age" style.grid-column="{pup.age_weeks}"></i>
-      <i class="voice" style.grid-column="{pup.sounds_weeks()}"></i>
+      <i class="voice" style.grid-column="{@sounds}"></i>
     </div>
     <p>
-      <span class="diet">{diet(pup, lessons)}</span>
+      <span class="diet">{diet(@sounds, lessons)}</span>
       <small>
+        <span class="fullness">"Belly {belly / 10}%"</span>
+        " · "
         <span class="skill">"Skill {pup.skill}%"</span>
         " · "
         <span class="results">{results(lessons)}</span>
@@ -71,8 +88,8 @@ view Pupil(pup: Meerkat, lessons: List<Lesson>) {
   </div>
 }
 
-fn diet(pup: Meerkat, lessons: [Lesson]) -> Text {
-  latest = lessons.last() else return "Calls for a {prey_for(pup.sounds_weeks()).label}."
+fn diet(sounds_weeks: Int, lessons: [Lesson]) -> Text {
+  latest = lessons.last() else return "Calls for a {prey_for(sounds_weeks).label}."
   "{latest.teacher} brought a {latest.prey.label} at {words.clock(latest.minute)}."
 }
 

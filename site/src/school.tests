@@ -1,6 +1,9 @@
-import test_tabs { css, open_tab }
-import ./playing { at_dusk_of, morning_where, three_stumps }
+import test_tabs { BrowserTab, css, open_tab }
+import ./playing {
+  at_dusk_of, morning_when_bongo_is_taken, morning_where, open_game, play_day, three_stumps,
+}
 import ./rules/family { Family }
+import ./saving { Save }
 
 test "three pups of one age get three kinds of prey, by their voices" with test_tabs {
   tab = open_tab("/")
@@ -63,4 +66,49 @@ test "a day's lessons are counted by how they went" {
   lesson = Lesson { minute: 23, called_at: 0, teacher: "Sabi", pup, prey: :live, outcome: :stung }
   expect results([lesson, Lesson { ..lesson, outcome: :learned }, lesson])
     == "Today: 1 handled, 2 stung back"
+}
+
+// How old Bongo sounds, and whether the tab and the picture both have that as a recording.
+fn bongo(tab: BrowserTab) -> (Text, Bool) {
+  playing = tab.count(css(".pupil .playback"))
+  expect tab.count(css(".loudspeaker")) == playing
+  expect tab.count(css(".pupil:last-child .playback")) == playing
+  expect tab.texts(css(".loudspeaker ~ .name")) == List.filled(playing, Text("Bongo"))
+  (tab.texts(css(".pupil .ages"))[2].replace("7 weeks old, ", ""), playing == 1)
+}
+
+test "a recording is shown in just its four hours, and neither at dawn nor after dusk"
+    with test_tabs {
+  hour = each(0, 4, 8)
+  var morning = saving.at_dawn(Family(1))
+  morning.plan.set_recording(morning.family.members[8], 3, hour)
+  morning.plan.toggle_stump(1)
+  morning.plan.toggle_stump(4)
+  tab = open_game(morning)
+  expect bongo(tab) == ("sounds 9", false)
+  play_day(tab)
+  expect bongo(tab) == ("sounds 9", false)
+  for later in [-1, 0, 239, 240] {
+    minute = 60 * hour + later
+    if minute is not 0..=719 { continue }
+    tab.type("Rewind the day", "{minute}")
+    expect bongo(tab) == if later is 0 | 239 { ("sounds 3", true) } else { ("sounds 9", false) }
+    if minute == 0 {
+      expect tab.texts(css(".pupil .diet"))[2] == "Calls for a dead scorpion."
+    }
+
+    pups = Save { ..morning, minutes: minute + 1 }.day().pups[..3].list()
+    expect tab.texts(css(".pupil .fullness")) == pups.map(pup => "Belly {pup.belly / 10}%")
+  }
+}
+
+test "a pup that's taken leaves no loudspeaker, but has one again in a rewind" with test_tabs {
+  tab = at_dusk_of(morning_when_bongo_is_taken())
+  tab.type("Rewind the day", "330")
+  expect tab.count(css(".loudspeaker, .playback")) == 0 and tab.count(css(".pupil")) == 2
+  tab.type("Rewind the day", "300")
+  expect bongo(tab) == ("sounds 7", true)
+    and tab.count(css(`.pupil:last-child .voice[style*="7"]`)) == 1
+  tab.type("Rewind the day", "180")
+  expect bongo(tab) == ("sounds 9", false)
 }

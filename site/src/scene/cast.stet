@@ -39,6 +39,7 @@ view Actor(mark: Mark, walker: Walker) {
     transform="translate({walker.at.x} {walker.at.y})"
     style.--offbeat="{mark.id % 7 * -710}ms"
   >
+    if mark.has_loudspeaker { <Loudspeaker/> }
     <g transform="scale({if @faces_left { -1 } else { 1 }} 1)">
       <Figure pose={if @has_arrived { mark.pose } else { Pose.run }} is_pup={mark.is_pup}/>
       if mark.prey is some(prey) {
@@ -59,6 +60,16 @@ fn name_y(mark: Mark) -> Int {
     some(:babysit) => -64
     else => 16
   }
+}
+
+// It stands in the sand just behind its pup, clear of the teacher in front.
+view Loudspeaker() {
+  <g class="loudspeaker" transform="translate(30 -4)">
+    <rect x="-9" y="-27" width="18" height="27" rx="3"/>
+    <circle cy="-9" r="5.5"/>
+    <circle cy="-21" r="2.5"/>
+    <path d="M-6-32q6-5 12 0M-10-37q10-8 20 0"/>
+  </g>
 }
 
 // A dead scorpion is gray and belly up, and only a live one has its sting.

@@ -16,6 +16,7 @@ pub data Mark {
   job: Job? = none,
   prey: Prey? = none,
   is_begging: Bool = false,
+  has_loudspeaker: Bool = false,
 }
 
 fn mark(meerkat: Meerkat, at: Point, pose: Pose) -> Mark {
@@ -119,10 +120,14 @@ fn pupil_spot(day: Day, place: Int, count: Int) -> Point {
 fn tagging_along(day: Day, place: Int, pupils: [Pup]) -> Mark {
   pup = pupils[place]
   at = pupil_spot(day, place, pupils.size)
-  if day.scare() is not none { return mark(pup.meerkat, at, :cower) }
+  has_loudspeaker = day.recording_for(pup.meerkat.id, day.minute()) is not none
+  if day.scare() is not none {
+    return Mark { ..mark(pup.meerkat, at, :cower), has_loudspeaker }
+  }
+
   is_begging = day.is_calling(pup, day.minute())
   pose = if is_begging { Pose.walk } else { Pose.dig }
-  Mark { ..mark(pup.meerkat, at, pose), faces_left: true, is_begging }
+  Mark { ..mark(pup.meerkat, at, pose), faces_left: true, is_begging, has_loudspeaker }
 }
 
 // A meerkat on its way to its mark.

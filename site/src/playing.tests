@@ -52,11 +52,12 @@ pub fn recorded_morning_where(is_wanted: fn(Day) -> Bool) -> Save {
   panic("none of ten thousand families has the kind of day that this test needs")
 }
 
-// Bongo is taken at 11:30, when its recording has already fetched a lesson.
+// Bongo is taken at 11:30, having handled the one prey that its recording fetched.
 pub fn morning_when_bongo_is_taken() -> Save {
   recorded_morning_where(day => {
+    fetched = day.lessons.filter(lesson => lesson.pup.name == "Bongo" and lesson.called_at >= 240)
     day.raids.any(raid => raid.minute == 330 and raid.victim?.name == "Bongo")
-      and day.lessons.any(lesson => lesson.pup.name == "Bongo" and lesson.called_at >= 240)
+      and fetched.map(lesson => lesson.outcome.name) == ["learned"]
   })
 }
 

@@ -3,6 +3,7 @@ import icons { Icon }
 import ./game
 import ./rules/family { News, first_dry_week }
 import ./rules/meerkats { Condition }
+import ./rules/recordings { Recording }
 import ./rules/records { Record, good_watch_percent }
 import ./words
 
@@ -62,6 +63,10 @@ pub view DuskReport() {
         {words.sentence(@record.overworked, "was overworked", "were overworked")}
       </li>
       <li>"The pups had {@record.lessons.with_noun("lesson", "lessons")}."</li>
+      for pup in game.pupils {
+        recording = game.plan.recording_for(pup.id) else continue
+        <li class="fetched">{what_it_fetched(recording, pup.name)}</li>
+      }
       if not @record.hurt.is_empty() {
         <li class="danger">{words.sentence(@record.hurt, "was hurt", "were hurt")}</li>
       }
@@ -102,6 +107,12 @@ fn gap_summary(record: Record) -> Text {
   length = words.duration(longest.length())
   if record.gaps.size == 1 { return "There was one gap, of {length}." }
   "There were {record.gaps.size} gaps, and the longest was {length}."
+}
+
+fn what_it_fetched(recording: Recording, pup: Str) -> Text {
+  fetched = records.fetched_by(recording, game.day)
+  gained = fetched.sum(lesson => lesson.skill_gained()).with_noun("point", "points")
+  "{pup}'s recording fetched {fetched.size.with_noun("lesson", "lessons")}, for {gained} of skill."
 }
 
 view SeasonVerdict() {

@@ -1,8 +1,11 @@
 import test_tabs { BrowserTab, css, open_tab }
 import ./playing {
-  at_dusk_of, build_stumps, minute_of, morning_where, open_game, play_day, three_stumps, whole_day,
+  at_dusk_of, build_stumps, minute_of, give_recording, morning_when_bongo_is_taken, morning_where,
+  open_game, play_day, recorded_morning_where, three_stumps, whole_day,
 }
+import ./rules/family { Family }
 import ./rules/timeline
+import ./saving
 
 with test_tabs
 
@@ -126,4 +129,51 @@ test "a season's title needs both its watch and its pups" {
   expect [title(89, 0), title(100, 1), title(80, 2)].all(it => it == "A family to be proud of")
   expect [title(79, 0), title(100, 3), title(60, 9)].all(it => it == "They muddled through")
   expect title(59, 0) == "Somebody had to watch"
+}
+
+// The skill that the Lessons tab gives Bongo at a minute.
+fn bongos_skill(tab: BrowserTab, minute: Int) -> Int {
+  tab.type("Rewind the day", "{minute}")
+  tab.texts(css(".pupil .skill"))[2][6..8].to_int() else panic("a skill has two digits")
+}
+
+test "the report gives a recording the lessons that began while it played, and their skill" {
+  // One errand runs over the recording's start and another over its end. Only the second counts,
+  // and those that count are the ones with stingless prey.
+  morning = recorded_morning_where(day => {
+    bongos = day.lessons.filter(lesson => lesson.pup.name == "Bongo")
+    day.pups.size == 5
+      and [240, 480].all(
+        edge => bongos.any(it => it.called_at < edge <= it.minute and it.outcome == :learned)
+      )
+      and bongos.any(lesson => lesson.outcome == :escaped)
+  })
+
+  fetched =
+    whole_day(morning).lessons.filter(it => it.pup.name == "Bongo" and it.prey == :stingless)
+  tab = at_dusk_of(morning)
+  reported = tab.texts(css(".fetched"))
+  gained =
+    bongos_skill(tab, fetched[fetched.size - 1].minute) - bongos_skill(tab, fetched[0].minute - 1)
+  expect reported
+    == ["Bongo's recording fetched {fetched.size} lessons, for {gained} points of skill."]
+}
+
+test "each recording has its own line, even if it taught nothing" {
+  tab = open_game(saving.at_dawn(Family(1)))
+  give_recording(tab, "Bongo", 2, 12)
+  give_recording(tab, "Pip", 2, 12)
+  play_day(tab)
+  lines = tab.texts(css(".fetched"))
+  expect lines.map(line => line.cut('\'').0) == ["Pip", "Bongo"]
+  expect lines.all(line => line.ends_with("for 0 points of skill."))
+}
+
+test "a recording whose pup was taken is still reported, and its work doesn't come back" {
+  tab = at_dusk_of(morning_when_bongo_is_taken())
+  expect tab.texts(css(".fetched"))
+    == ["Bongo's recording fetched 1 lesson, for 2 points of skill."]
+  earned = if tab.has_text(css(".report"), "with one for a good watch") { 3 } else { 2 }
+  tab.click("On to week 2")
+  expect tab.texts(css(".work")) == ["{2 + earned} work left"]
 }

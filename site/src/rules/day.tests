@@ -4,6 +4,7 @@ import ./lessons { Prey }
 import ./meerkats { Voice, Weeks }
 import ./plain_choices
 import ./recordings { RecordedAge, StartHour }
+import ./records
 import ./temper { Temper }
 
 fn meerkat(id: Int, age_weeks: Weeks, temper: Temper, voice: Voice = 0) -> Meerkat {
@@ -417,7 +418,9 @@ test "the prey is settled when the errand begins, though the recording starts or
     (at(14, 0), at(14, 23), Prey.live),
   )
 
-  lesson = day_with_errand(begins).lessons[0]
+  day = day_with_errand(begins)
+  lesson = day.lessons[0]
+  expect records.fetched_by(bongos_recording, day).size == if prey == :stingless { 1 } else { 0 }
   expect (lesson.pup.id, lesson.called_at, lesson.minute, lesson.prey) == (103, begins, ends, prey)
 }
 
@@ -446,6 +449,7 @@ test "a recording's four hours run on through a scare" {
   day = day_with_errand(at(13, 55), raid_minutes: [at(13, 50)])
   expect day.raids.map(raid => raid.ending) == [Ending.alarm]
   expect (day.lessons[0].minute, day.lessons[0].prey) == (at(14, 27), :stingless)
+  expect records.fetched_by(bongos_recording, day) == day.lessons
   expect timeline.played(day.log, 103) == [timeline.Span { start: 240, end: 480 }]
   expect day_with_errand(at(14, 0), raid_minutes: [at(13, 50)]).lessons[0].prey == :live
 }

@@ -13,6 +13,10 @@ pub data Lesson {
   outcome: Outcome,
 }
 
+pub fn Lesson.skill_gained(self) -> Int {
+  lessons.skill_after(@outcome, @prey, @pup.skill) - @pup.skill
+}
+
 // `defender` is the lookout, or the babysitter if the predator is a cobra.
 pub data Raid {
   key minute: Int,

@@ -1,8 +1,11 @@
 // What a day adds up to.
 import json { Json }
 import ./day { Day }
+import ./day_terms
+import ./events { Lesson }
 import ./land { Ground }
 import ./meerkats { Condition }
+import ./recordings { Recording }
 import ./timeline { Span, minutes_in_day }
 
 const weekly_work = 2
@@ -70,6 +73,14 @@ pub fn of_day(week: Int, day: Day) -> Record {
     lost: victims.filter(victim => not victim.is_grown()).map(victim => victim.name),
     lessons: day.lessons.size,
   }
+}
+
+// A lesson counts for a recording if its errand began while that played.
+pub fn fetched_by(recording: Recording, day: Day) -> List<Lesson> {
+  claim result
+    == day.lessons.filter(lesson => day_terms.plays(recording, lesson.pup.id, lesson.called_at))
+
+  day.lessons.filter(lesson => recording.is_heard(lesson.pup.id, lesson.called_at))
 }
 
 fn was_hurt(day: Day, adult: Int) -> Bool {

@@ -1,5 +1,5 @@
 import test_tabs { css, open_tab, wait }
-import ./playing { at_dusk, minute_of, play_day }
+import ./playing { at_dusk, at_dusk_of, minute_of, open_game, play_day, recorded_morning_where }
 
 with test_tabs
 
@@ -228,6 +228,7 @@ test "a day that was paused at noon before there were recordings ends as it did 
   tab.reload()
   expect tab.texts(css(".clock")) == ["12:00"]
   tab.click("Skip to dusk")
+  expect tab.count(css(".fetched, rect.played")) == 0
   expect tab.texts(css(".gap-list button")).join(" ")
     == "12:11–12:41 13:26–13:30 14:12–14:18 14:59–15:00 15:52–15:56 17:42–17:59"
   expect tab.texts(css(".pupil .results"))
@@ -238,4 +239,45 @@ test "a day that was paused at noon before there were recordings ends as it did 
     "12:18 Nobody is watching for a jackal. Tandi is hurt.",
     "17:36 Boru, with no stump, misses an eagle. It's a narrow escape.",
   ]
+}
+
+test "a reload at noon, while a recording plays, changes nothing in the timeline or the report" {
+  morning = recorded_morning_where(day => day.pups.size == 5)
+  tab = at_dusk_of(morning)
+  unbroken = tab.screen()
+  expect unbroken.contains("Bongo's recording fetched")
+    and unbroken.contains("recording 10:00–14:00")
+  tab.close()
+
+  again = open_game(Save { ..morning, minutes: 355 })
+  again.click("Play")
+  wait(1100ms)
+  again.click("Pause")
+  again.reload()
+  expect again.texts(css(".clock")) == ["12:00"] and again.count(css(".loudspeaker")) == 1
+  again.click("Skip to dusk")
+  expect again.screen() == unbroken
+}
+
+test "a save is refused if a recording is out of range, unpaid for or its pup's second" {
+  pips = `{"pup_id":6,"weeks":7,"start_hour":4}`
+  (recordings, budget, is_sound) = each(
+    (Text(pips), 4, true),
+    (Text(pips), 3, false),
+    ("{pips},{pips}", 5, false),
+    (pips.replace(":7", ":0"), 4, false),
+    (pips.replace(":7", ":14"), 4, false),
+    (pips.replace(":4", ":-1"), 4, false),
+    (pips.replace(":4", ":9"), 4, false),
+  )
+
+  edited = noon_save.replace(`"budget":3`, "\"budget\":{budget},\"recordings\":[{recordings}]")
+  expect (json.try_decode<Save>(edited) is not none) == is_sound
+}
+
+test "a recording that was edited onto an adult, an infant or nobody is never heard" {
+  id = each(0, 9, 99)
+  added = "\"budget\":4,\"recordings\":[\{\"pup_id\":{id},\"weeks\":7,\"start_hour\":4\}]"
+  tab = at_dusk_of(Save { ..json.decode<Save>(noon_save.replace(`"budget":3`, added)), minutes: 0 })
+  expect tab.is_visible("The pups had 18 lessons.") and tab.count(css(".fetched, rect.played")) == 0
 }

@@ -4,12 +4,15 @@ header { display: flex; align-items: center; justify-content: space-between; mar
 h3 { font-size: 1.05rem; }
 
 .grounds { display: grid; grid-template-columns: 1fr 1fr; gap: 0.55rem; }
-.ground { position: relative; display: grid; gap: 0; overflow: clip; padding: 0 0 0.45rem; border: 1px solid var(--border); border-radius: 10px; text-align: left; font-size: 0.8rem; }
+.ground { display: grid; grid-template: 1fr / minmax(0, 1fr); align-items: stretch; gap: 0; overflow: clip; padding: 0 0 0.45rem; border: 1px solid var(--border); border-radius: 10px; text-align: left; font-size: 0.8rem; }
 .ground:hover { border-color: var(--primary); }
 .ground[aria-pressed="true"] { border-color: var(--primary); background: var(--selected); box-shadow: 0 0 0 2px var(--primary); }
 .ground strong { padding: 0.35rem 0.55rem 0; font-size: 0.875rem; }
-.facts { display: grid; padding: 0 0.55rem; color: var(--muted-foreground); }
-.flags { position: absolute; inset: 0.25rem 0.25rem auto; display: flex; flex-wrap: wrap; gap: 0.2rem; }
+.facts { display: contents; color: var(--muted-foreground); }
+.facts > span { padding: 0 0.55rem; }
+/* The badges share the thumbnail's cell, so it grows to hold them when they wrap. */
+.facts > .flags { grid-area: 1 / 1; display: flex; flex-wrap: wrap; align-content: start; gap: 0.2rem; padding: 0.25rem; }
+.view { grid-area: 1 / 1; }
 .food { display: flex; align-items: center; gap: 0.4rem; white-space: nowrap; --job: var(--success-mark); }
 
 ul { display: grid; margin: 0; padding: 0; list-style: none; }

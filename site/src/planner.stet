@@ -54,7 +54,7 @@ view GroundCard(ground: Ground) {
     aria-pressed={game.plan.ground == ground}
     on.click={game.choose_ground(ground)}
   >
-    <Thumbnail ground={ground}/>
+    <span class="view"><Thumbnail ground={ground}/></span>
     <strong>{ground.label}</strong>
     <span class="facts" id="about-{ground.name}">
       <span class="flags">

@@ -40,6 +40,33 @@ test "fresh tracks are shown on their own ground, which promises the predators t
   expect tab.count(css(".raids li")) == 4
 }
 
+test "each thumbnail fills its card, and holds all three badges" {
+  first_week = game_where(:dunes, [4], morning => {
+    family = week_after(morning)
+    family.prowled == some(:dunes) and family.rained_on == some(:dunes)
+  })
+
+  tab = open_game(saving.at_dawn(week_after(first_week)))
+  expect tab.texts(css(".ground .badge")) == ["Rain", "Fresh tracks", "1 built"]
+  for width in [320, 390, 800, 1000, 1280] {
+    tab.resize(width, 800)
+    for i in 1..=4 {
+      card = tab.bounding_box(css(".ground:nth-child({i})"))
+      thumbnail = tab.bounding_box(css(".ground:nth-child({i}) svg"))
+
+      // A card has a border of one pixel.
+      expect (thumbnail.width - (card.width - 2.0)).abs() < 0.1 and thumbnail.y == card.y + 1.0
+    }
+
+    picture = tab.bounding_box(css(".ground:first-child svg"))
+    for i in 1..=3 {
+      badge = tab.bounding_box(css(".ground .badge:nth-child({i})"))
+      expect badge.x + badge.width <= picture.x + picture.width
+      expect badge.y + badge.height <= picture.y + picture.height
+    }
+  }
+}
+
 test "a stump costs work, overlooks three patches and can be taken back" {
   tab = open_tab("/")
   tab.click("Stump on patch 5")

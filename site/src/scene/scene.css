@@ -1,4 +1,5 @@
 .scene { display: block; width: 100%; }
+.thumbnail { min-height: 100%; }
 
 .moonlight { fill: #8d86cf; mix-blend-mode: multiply; opacity: 0; transition: opacity 1.2s; }
 .moonlight.shining { opacity: 1; }

@@ -34,7 +34,12 @@ pub view Scene(day: Day, is_night: Bool, pace: F64) {
 
 // A glimpse of a ground's skyline.
 pub view Thumbnail(ground: Ground) {
-  <svg class="scene ground-{ground.name}" viewBox="0 70 800 215" aria-hidden="true">
+  <svg
+    class="scene thumbnail ground-{ground.name}"
+    viewBox="0 70 800 215"
+    preserveAspectRatio="xMinYMid slice"
+    aria-hidden="true"
+  >
     <rect width={width} height={height} fill="#c4dfe6"/>
     <Landscape ground={ground} food={0}/>
   </svg>

@@ -86,6 +86,17 @@ spec fn Day.has_just_caught(self, meerkat: Meerkat) -> Bool {
   @raids.last() is some(raid) and raid.minute == @log.size - 1 and raid.victim?.id == meerkat.id
 }
 
+// Whether an adult had an errand for this pup in the latest minute.
+spec fn Day.is_or_was_just_taught(self, pup_id: Int) -> Bool {
+  (any adult in @adults { adult.is_teaching(pup_id) })
+    or any lesson in @lessons { lesson.minute == @log.size - 1 and lesson.pup.id == pup_id }
+}
+
+// Whether this pup calls in the coming minute, which takes 2 from its belly.
+spec fn Day.is_about_to_call(self, pup: Pup) -> Bool {
+  day_terms.calls(pup.meerkat, pup.belly - 2, @log.size, @recordings)
+}
+
 pub fn Day.new(morning: Morning) -> Day {
   proved require have_own_ids(morning.members)
   claim result.log.is_empty() and every adult in result.adults { adult.job == :dig }
@@ -162,7 +173,7 @@ pub fn Day.recording_for(self, pup_id: Int, minute: Int) -> Recording? {
 }
 
 pub fn Day.is_calling(self, pup: Pup, minute: Int) -> Bool {
-  claim result == day_terms.calls(pup, minute, @recordings)
+  claim result == day_terms.calls(pup.meerkat, pup.belly, minute, @recordings)
 
   not pup.meerkat.is_in_nursery()
     and (pup.belly < begs_below or @recording_for(pup.meerkat.id, minute) is not none)
@@ -178,8 +189,14 @@ pub fn Day.needs(self, minute: Int) -> Needs {
   claim every call in result.calls {
     call.minute == minute and any pup in @pups {
       call.pup_id == pup.meerkat.id
-        and day_terms.calls(pup, minute, @recordings)
+        and day_terms.calls(pup.meerkat, pup.belly, minute, @recordings)
         and call.sounds_weeks == day_terms.sounds(pup.meerkat, minute, @recordings)
+    }
+  }
+
+  claim every pup in @pups {
+    if day_terms.calls(pup.meerkat, pup.belly, minute, @recordings) {
+      any call in result.calls { call.pup_id == pup.meerkat.id }
     }
   }
 
@@ -192,6 +209,7 @@ pub fn Day.needs(self, minute: Int) -> Needs {
 
 pub fn Day.run_until(edit self, minutes: Int) {
   claim @log.size == max(old @log.size, min(minutes, 720)) and @log[..old @log.size] == old @log
+  claim @recordings == old @recordings
 
   for _ in @log.size..min(minutes, minutes_in_day) { @advance() }
 }
@@ -216,6 +234,38 @@ pub fn Day.advance(edit self) {
       adult.errand,
       if day_terms.is_in_scare(old @log.size, @raids) { 0 } else { 1 },
     )
+  }
+
+  // A new errand dates from this minute, and is for a pup that's calling in it.
+  claim @recordings == old @recordings
+  claim every i, adult in @adults {
+    if (old @adults)[i].errand is none and adult.errand is some(errand) {
+      errand.call.minute == old @log.size and any pup in old @pups {
+        pup.meerkat.id == errand.call.pup_id and (old self).is_about_to_call(pup)
+      }
+    }
+  }
+
+  // The log has a recording as played just in its own four hours, while its own pup is out.
+  claim every id: Int {
+    @log[old @log.size].played.has(id) == any pup in old @pups {
+      pup.meerkat.id == id
+        and pup.meerkat.age_weeks >= 3
+        and day_terms.is_played_for(id, old @log.size, @recordings)
+    }
+  }
+
+  // It has a pup as unanswered only if that called and no adult has an errand for it. A pup that
+  // called and isn't down as unanswered has a teacher, has just had its lesson or has been taken.
+  claim every id in @log[old @log.size].unanswered {
+    (any pup in old @pups { pup.meerkat.id == id and (old self).is_about_to_call(pup) })
+      and every adult in @adults { not adult.is_teaching(id) }
+  }
+
+  claim every pup in old @pups {
+    if (old self).is_about_to_call(pup) and not @has_just_caught(pup.meerkat) {
+      @log[old @log.size].unanswered.has(pup.meerkat.id) or @is_or_was_just_taught(pup.meerkat.id)
+    }
   }
 
   // Only digging fills a belly, and nobody digs for 14 minutes after a predator comes.
@@ -252,14 +302,39 @@ pub fn Day.advance(edit self) {
   digest(edit @adults, @site.food, lookout, is_calm, edit @rng)
   crew.settle(edit @adults, needs)
   @log.push(log_entry(@adults, needs.calls, @recordings))
+  prove every pup in old @pups {
+    not (old self).is_about_to_call(pup)
+      or @log[old @log.size].unanswered.has(pup.meerkat.id)
+      or any adult in @adults { adult.is_teaching(pup.meerkat.id) }
+  }
 
   // The predator comes first, so that it holds up a lesson that was due in the same minute.
   if @raid_minutes.has(@minute()) { @meet_predator() }
+  prove every pup in old @pups {
+    not (old self).is_about_to_call(pup)
+      or @has_just_caught(pup.meerkat)
+      or @log[old @log.size].unanswered.has(pup.meerkat.id)
+      or any adult in @adults { adult.is_teaching(pup.meerkat.id) }
+  }
+
   if @scare() is none { @run_errands() }
 }
 
 // What's written down of a minute, once the adults have heard these calls and chosen their jobs.
 fn log_entry(adults: [Adult], calls: [Call], recordings: [Recording]) -> Minute {
+  claim every id: Int {
+    result.played.has(id) == any call in calls {
+      call.pup_id == id and day_terms.is_played_for(id, call.minute, recordings)
+    }
+  }
+
+  // A pup is unanswered just when it calls and no adult has an errand for it.
+  claim every id: Int {
+    result.unanswered.has(id)
+      == ((any call in calls { call.pup_id == id })
+        and every adult in adults { adult.errand?.call.pup_id != id })
+  }
+
   played = calls.filter(call => recordings.any(it => it.is_heard(call.pup_id, call.minute)))
   unanswered = calls.filter(call => not adults.any(adult => adult.is_teaching(call.pup_id)))
   Minute {
@@ -297,6 +372,22 @@ fn Day.run_errands(edit self) {
   claim @pups.size == old @pups.size
     and every i, pup in @pups { pup.meerkat.id == (old @pups)[i].meerkat.id }
   claim day_terms.are_among(@pups, old @pups)
+
+  // An errand ends only in its lesson, which has the errand's pup, prey and first minute.
+  claim old @lessons.size <= @lessons.size and @lessons[..old @lessons.size] == old @lessons
+  claim every i, adult in old @adults {
+    if adult.errand is some(errand) and @adults[i].errand is none {
+      any lesson in @lessons {
+        lesson.minute == @log.size - 1 and day_terms.ends(lesson, errand)
+      }
+    }
+  }
+
+  claim every k in old @lessons.size..@lessons.size {
+    any adult in old @adults {
+      adult.errand is some(errand) and day_terms.ends(@lessons[k], errand)
+    }
+  }
 
   // Each errand is a minute further on, or has ended, and nothing else about an adult changes.
   claim @adults.size == old @adults.size
@@ -358,10 +449,15 @@ fn Day.meet_predator(edit self) {
   claim @raids.size == old @raids.size + 1 and @raids[..old @raids.size] == old @raids
   claim @pups == (old @pups).filter(pup => not @has_just_caught(pup.meerkat))
 
-  // An errand may be called off, but none is changed.
+  // An errand is called off only if its pup is taken, and none is changed.
   claim @adults.size == old @adults.size
   claim every i, adult in @adults {
     adult.errand is none or adult.errand == (old @adults)[i].errand
+  }
+
+  claim every i, adult in old @adults {
+    @adults[i].errand == adult.errand
+      or @raids[old @raids.size].victim?.id == adult.errand?.call.pup_id
   }
 
   // The predator is one of this ground's, and meets the defenses that the family really has.

@@ -2,7 +2,7 @@
 // numbers, so that a slip in the rules can't change the claims along with it.
 import ./crew { Adult }
 import ./day { Pup }
-import ./events { Raid }
+import ./events { Lesson, Raid }
 import ./jobs { Job }
 import ./land { Ground, Site }
 import ./lessons { Errand, Prey }
@@ -28,9 +28,8 @@ pub spec fn sounds(pup: Meerkat, minute: Int, recordings: [Recording]) -> Int {
 
 // A pup that's out calls when it's under half full, and however full it is while its recording
 // plays.
-pub spec fn calls(pup: Pup, minute: Int, recordings: [Recording]) -> Bool {
-  pup.meerkat.age_weeks >= 3
-    and (pup.belly < 500 or is_played_for(pup.meerkat.id, minute, recordings))
+pub spec fn calls(pup: Meerkat, belly: Int, minute: Int, recordings: [Recording]) -> Bool {
+  pup.age_weeks >= 3 and (belly < 500 or is_played_for(pup.id, minute, recordings))
 }
 
 // Infants get no prey, and older pups get what they sounded ready for in the minute that they
@@ -45,6 +44,12 @@ pub spec fn is_for_one_of(errand: Errand, pups: [Pup], recordings: [Recording]) 
     pup.meerkat.id == errand.call.pup_id
       and suits(errand.prey, pup.meerkat, errand.call.minute, recordings)
   }
+}
+
+pub spec fn ends(lesson: Lesson, errand: Errand) -> Bool {
+  lesson.pup.id == errand.call.pup_id
+    and lesson.prey == errand.prey
+    and lesson.called_at == errand.call.minute
 }
 
 // An errand that's still being run has the same pup and prey, and is this much nearer its lesson.

@@ -48,6 +48,10 @@ const hopeless_shortfall = 60
 
 // The chance that `attempt` ends in a fumble, to the nearest percent.
 pub fn Prey.fumble_percent(self, skill: Skill) -> Int {
+  // Each point of skill that's lacking adds one chance in 60.
+  spec chances = min(60, max(0, @needs - skill))
+  claim -30 <= 60 * result - 100 * chances <= 30
+
   shortfall = (@needs - skill).clamp(0, hopeless_shortfall)
   (100 * shortfall + hopeless_shortfall / 2) / hopeless_shortfall
 }

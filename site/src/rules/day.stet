@@ -255,11 +255,11 @@ pub fn Day.advance(edit self) {
     }
   }
 
-  // It has a pup as unanswered only if that called and no adult has an errand for it. A pup that
-  // called and isn't down as unanswered has a teacher, has just had its lesson or has been taken.
+  // It has a pup as unanswered just when that called and no adult had an errand for it. The second
+  // claim leaves out a pup that has just been taken, since its errand is called off with no trace.
   claim every id in @log[old @log.size].unanswered {
     (any pup in old @pups { pup.meerkat.id == id and (old self).is_about_to_call(pup) })
-      and every adult in @adults { not adult.is_teaching(id) }
+      and not @is_or_was_just_taught(id)
   }
 
   claim every pup in old @pups {
@@ -299,6 +299,12 @@ pub fn Day.advance(edit self) {
 
   for edit pup in @pups { pup.belly = max(0, pup.belly - 2) }
   (needs, lookout, is_calm) = (@needs(@log.size), @lookout(), @scare() is none)
+  prove every call in needs.calls {
+    any pup in old @pups {
+      pup.meerkat.id == call.pup_id and (old self).is_about_to_call(pup)
+    }
+  }
+
   digest(edit @adults, @site.food, lookout, is_calm, edit @rng)
   crew.settle(edit @adults, needs)
   @log.push(log_entry(@adults, needs.calls, @recordings))

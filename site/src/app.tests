@@ -60,6 +60,18 @@ test "the field guide has the owner's six decisions" {
   }
 }
 
+test "the field guide has the rules of recordings" {
+  tab = open_tab("/")
+  tab.click("Field guide")
+  for fact in [
+    "each pup of 3 to 11 weeks can be given a recorded call of 1 to 13 weeks",
+    "from 06:00 to 14:00. It plays for 4 hours, on that day alone, and uses up 1 work",
+    "The prey is settled when an errand begins",
+  ] {
+    expect tab.has_text(css(".guide"), fact)
+  }
+}
+
 test "the page fits a phone at dawn and at dusk, on every tab" {
   tab = open_tab("/")
   tab.resize(360, 740)

@@ -6,6 +6,7 @@ import ./rules/jobs { hungry_below, staying_power, well_fed }
 import ./rules/kin { most_adults }
 import ./rules/lessons { errand_minutes }
 import ./rules/meerkats { weeks_in_nursery, weeks_to_grow_up }
+import ./rules/recordings { hours_played, latest_start, oldest_recording }
 import ./rules/records { good_watch_percent }
 import ./rules/timeline { overwork_minutes }
 import ./words
@@ -21,6 +22,12 @@ pub view FieldGuide() {
     <Entry title="Lessons">
       "Each lesson takes an errand of {errand_minutes} minutes. A teacher has to be full enough to volunteer for each new one, or it leaves off. Once it has set out, it carries on until it's more than {staying_power / 10} points below that."
     </Entry>
+    <Entry title="Recordings">
+      "At dawn, each pup of {weeks_in_nursery} to {weeks_to_grow_up - 1} weeks can be given a recorded call of 1 to {oldest_recording} weeks, starting on the hour from {words.clock(0)} to {words.clock(60 * latest_start)}. It plays for {hours_played} hours, on that day alone, and uses up 1 work. It runs on through scares. If the pup is taken it stops, and no work comes back."
+    </Entry>
+    <Entry title="Fooling a teacher">
+      "While its recording plays, a pup calls however full it is, and sounds the recording's age. That draws adults from digging and the watch, though the hungriest pup is still answered first. The prey is settled when an errand begins. Fumbles, learning and meals go by the real pup."
+    </Entry>
     <Entry title="Scares">
       "Any predator brings a scare of {scare_minutes} minutes, even if it's foiled. Diggers cower, errands stand still and no lesson is given. A waiting teacher keeps its pup and its prey, and the wait counts as teaching. Adults still take up and leave jobs."
     </Entry>
@@ -28,7 +35,7 @@ pub view FieldGuide() {
       "Digging wears a ground out, while rest and rain bring it back, until the dry weeks begin in week {first_dry_week}. Fresh tracks mean more predators. Jackals favor the riverbed and cobras the grove. Each ground has its own burrow and stumps, which stay where you built them."
     </Entry>
     <Entry title="Building">
-      "At dawn you can plan each ground with all of your work, and look at another without losing anything. Only the ground where the family spends the day is built on and paid for. Taking a stump away gives its work back, however old it is."
+      "At dawn you can plan each ground with all of your work, and look at another without losing anything. Only the ground where the family spends the day is built on and paid for. Taking a stump away gives its work back, however old it is. Recordings are planned, undone and paid for along with the building."
     </Entry>
     <Entry title="Work and overwork">
       "You earn work each week, and extra for a watch of {good_watch_percent}% or better. Work that you don't spend is kept. An adult who helps for more than {words.duration(overwork_minutes)} in a day is overworked, and digs slowly the next week unless it sleeps in the best of chambers."

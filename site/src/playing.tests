@@ -61,6 +61,25 @@ pub fn morning_when_bongo_is_taken() -> Save {
   })
 }
 
+// The first morning of a well-sheltered family on which this many pups are out.
+pub fn morning_with_pupils(count: Int) -> Save {
+  var family = Family(1)
+  for _ in 0..200 {
+    var plan = family.plan_for(Ground.all[family.week % 4])
+    if family.members.count(member => member.is_pupil()) == count and family.work >= count {
+      return Save { family, plan, minutes: 0 }
+    }
+
+    for patch in three_stumps {
+      if not plan.site.stumps.has(patch) { plan.toggle_stump(patch) }
+    }
+
+    family.pass_week(plan, whole_day(Save { family, plan, minutes: 0 }))
+  }
+
+  panic("in two hundred weeks, this many pups are never out")
+}
+
 pub fn whole_day(game: Save) -> Day { Save { ..game, minutes: 720 }.day() }
 
 pub fn open_game(game: Save) -> BrowserTab {

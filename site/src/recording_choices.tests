@@ -1,6 +1,6 @@
 import json
 import test_tabs { BrowserTab, css, open_tab }
-import ./playing { give_recording, is_in_view, open_game, play_day }
+import ./playing { give_recording, is_in_view, morning_with_pupils, open_game, play_day }
 import ./rules/family { Family }
 import ./saving { Save }
 
@@ -154,4 +154,40 @@ test "the stage never slides over the notebook" {
   tab.focus("Start a new family")
   chart = tab.bounding_box(css(".chart"))
   expect chart.y + chart.height <= tab.bounding_box(css(".notebook")).y
+}
+
+test "two whole litters can all have recordings, and their day fits a phone" {
+  tab = open_game(morning_with_pupils(6))
+  tab.resize(390, 800)
+  for pup in tab.texts(css(".recordings strong")) { give_recording(tab, pup, 13, 6) }
+  expect tab.count(css(".recorded")) == 6 and not tab.overflows_horizontally(css(".side"))
+  play_day(tab)
+  expect tab.count(css(".fetched")) == 6 and tab.count(css(".pup-lane .played")) == 6
+  tab.type("Rewind the day", "0")
+  expect tab.count(css(".loudspeaker")) == 6 and tab.count(css(".pupil .playback")) == 6
+  expect ["html", ".chart", ".notebook"].all(part => not tab.overflows_horizontally(css(part)))
+}
+
+test "with no pups out, there's nothing to choose and no lane" {
+  tab = open_game(morning_with_pupils(0))
+  expect tab.texts(css(".recordings p")) == ["No pups are out with the family this week."]
+  play_day(tab)
+  expect tab.count(css(".pups-heading, .pup-lane, .pup-key")) == 0
+}
+
+test "one pup's settings follow the chosen ground, and another tab" {
+  first = open_tab("/")
+  give_recording(first, "Pip", 8, 6)
+  first.click("Salt Pan")
+  give_recording(first, "Pip", 2, 9)
+  first.click("Red Dunes")
+  settings = ["Age of Pip's recording", "Hours of Pip's recording"]
+  expect settings.map(setting => first.value(setting)) == ["8", "0"]
+  second = open_tab("/")
+  second.type("Age of Pip's recording", "11 weeks")
+  first.type("Hours of Pip's recording", "12:00–16:00")
+  for tab in [first, second] {
+    expect settings.map(setting => tab.value(setting)) == ["11", "6"]
+    expect tab.texts(css(".work")) == ["2 work left"]
+  }
 }

@@ -105,14 +105,36 @@ Two more are proved only of the choosing (`jobs.stet` and `crew.stet`), given th
   In a tie the watch comes first, then the nursery, then teaching.
 - A call goes unanswered only if no free adult is full enough to teach.
 
-That the day passes in the right openings and every begging pup's call is only tested, by comparing
-each minute with a plain model (`plain_choices.tests`). So is who gets to a job first, that the
-hungriest pup is answered first, and when an adult naps.
+That the day passes in the right openings and calls is only tested, by comparing each minute with a
+plain model (`plain_choices.tests`), with and without recordings. So is who gets to a job first, that
+the hungriest pup is answered first, and when an adult naps.
 
 **Teachers choose prey by the age that a pup sounds.** It's proved that each errand and each lesson
-has the prey for its own pup's voice: dead for one who sounds under 6 weeks, live from 9 weeks and
-stingless in between. It's proved too that the prey goes to the pup that called, and never to an
-infant.
+has the prey for the age that its pup sounded in the minute that the errand began: its recording's if
+that was playing, and otherwise its own voice's. That's dead prey for one who sounds under 6 weeks, live
+from 9 weeks and stingless in between. It's proved too that the prey goes to the pup that called, and
+never to an infant.
+
+**A recording is paid for once, and heard only for its own pup, in its own four hours.** These are
+proved (`plan.stet`, `family.stet`, `day.stet` and `records.stet`):
+
+- A pup is given a recording just when it's 3 to 11 weeks old and there's work for one, or it has one
+  to change. It never has two. A new one costs 1 work, a change is free, and removing it gives the work
+  back. None of these touches what's built, or another pup's recording.
+- The day has just its plan's recordings. If the plan began from the family's own ground and work, each
+  costs the next week exactly 1 work. A new plan has none.
+- An errand is begun only for a pup that's out and calling, because it's under half full or its own
+  recording is playing.
+- The log has a recording as played just in its own four hours, scares included, while its pup is out.
+- The log has a pup as unanswered just when it called and no adult had an errand for it. That the
+  minute in which a pup is taken isn't left out is only tested.
+- A pup's bars cover just those minutes of the log, and a recording's lessons are just those whose
+  errands began while it played.
+
+These are only tested: that a day with no recordings goes as it did before, by comparing 240 days and
+a save with what the last release made of them; the skill in the dusk report; that the chance of a
+fumble that's shown is the real one; and all that the page draws of recordings. Which age "Listen"
+plays isn't checked.
 
 **A scare holds up lessons.** It's proved that no lesson is given in the minute that a predator comes
 or in the next 13. It's proved too that an errand that goes on from one minute to the next keeps its
@@ -154,12 +176,14 @@ The odds, and that the promised number of predators come, are only tested.
   and room for it, and never changes the sum of what's built and the work that's left. Both carry over
   to the next week, with 2 or 3 more work. Which of the two is earned is only tested.
 - Nothing is built on a ground where the family didn't spend the day. If the plan began from the
-  family's own ground and work, just what was built where it did spend the day is paid for. That the
-  page passes on the chosen ground's plan, and remembers and forgets the others, is only tested.
+  family's own ground and work, just the building and the recordings where it did spend the day are
+  paid for. That the page passes on the chosen ground's plan, and remembers and forgets the others, is
+  only tested.
 
 **Checked as the page runs.** A save is refused, and a new family begins, if its ids clash, its
-plan's work doesn't add up, a patch has two stumps, or a week, gap, age, temper, skill or level is out
-of its range. Its plan isn't checked against its family, so an edited save can give itself more work.
+plan's work doesn't add up, a patch has two stumps, a pup has two recordings, or a week, gap, age,
+start, temper, skill or level is out of its range. Its plan isn't checked against its family, so an
+edited save can give itself more work, or pay for a recording that no pup is out to play beside.
 A week is passed only with a day whose meerkats have ids that this family has given out, and with the
 plan that the day was spent on.
 
@@ -177,6 +201,11 @@ A test that needs a certain kind of day, such as one with an overworked adult, s
 - A predator can take a pup, but only hurts an adult, so the family never dies out.
 - In a scare the roster calls a teacher with an errand "Waiting", and anyone else who isn't at a post
   "Cowering". The timeline shows the jobs that they've chosen.
+- A new recording begins as the pup's true age, from 08:00.
+- A pup's calls go on through a scare, so its lane can show them as unanswered while it cowers.
+- A predator comes after a minute's calls, so the minute in which a pup is taken is the last in its lane.
+- No recording plays before the day starts or once the family is asleep, even one from 06:00 or 14:00.
+- The roster says that a teacher is answering a recording for the whole of an errand that began in one.
 - If the game is open in two tabs, each stops and follows whichever saved last.
 
 ## The code
@@ -191,4 +220,5 @@ The page uses Stet's look, data table, tabs, dialog, tooltips and icons. It leav
 - extra/zoomable, since on a phone the picture pans by itself to follow the family.
 - extra/tree_view, since a pup has two parents, which the family's table shows beside its temper.
 - widgets/toasts, since the caption over the picture belongs to a minute, and has to rewind with it.
+- widgets/combobox, since a recording has 13 ages and 9 starts, which plain selects give with no typing.
 - widgets/shortcuts, since there are only a few commands, and each is a button in the tab order.

@@ -88,7 +88,7 @@ spec fn Day.has_just_caught(self, meerkat: Meerkat) -> Bool {
 
 // Whether an adult had an errand for this pup in the latest minute.
 spec fn Day.is_or_was_just_taught(self, pup_id: Int) -> Bool {
-  (any adult in @adults { adult.is_teaching(pup_id) })
+  day_terms.has_teacher(pup_id, @adults)
     or any lesson in @lessons { lesson.minute == @log.size - 1 and lesson.pup.id == pup_id }
 }
 
@@ -299,28 +299,31 @@ pub fn Day.advance(edit self) {
 
   for edit pup in @pups { pup.belly = max(0, pup.belly - 2) }
   (needs, lookout, is_calm) = (@needs(@log.size), @lookout(), @scare() is none)
-  prove every call in needs.calls {
-    any pup in old @pups {
-      pup.meerkat.id == call.pup_id and (old self).is_about_to_call(pup)
-    }
-  }
-
   digest(edit @adults, @site.food, lookout, is_calm, edit @rng)
   crew.settle(edit @adults, needs)
   @log.push(log_entry(@adults, needs.calls, @recordings))
+  prove every id in @log[old @log.size].unanswered {
+    any pup in old @pups { pup.meerkat.id == id and (old self).is_about_to_call(pup) }
+  }
+
   prove every pup in old @pups {
     not (old self).is_about_to_call(pup)
       or @log[old @log.size].unanswered.has(pup.meerkat.id)
-      or any adult in @adults { adult.is_teaching(pup.meerkat.id) }
+      or day_terms.has_teacher(pup.meerkat.id, @adults)
   }
 
   // The predator comes first, so that it holds up a lesson that was due in the same minute.
+  spec settled = @adults
   if @raid_minutes.has(@minute()) { @meet_predator() }
   prove every pup in old @pups {
-    not (old self).is_about_to_call(pup)
-      or @has_just_caught(pup.meerkat)
-      or @log[old @log.size].unanswered.has(pup.meerkat.id)
-      or any adult in @adults { adult.is_teaching(pup.meerkat.id) }
+    if day_terms.has_teacher(pup.meerkat.id, settled) {
+      day_terms.has_teacher(pup.meerkat.id, @adults) or @has_just_caught(pup.meerkat)
+    }
+  }
+
+  prove every i, adult in old @adults {
+    @adults[i].meerkat.condition
+      == if @has_just_caught(adult.meerkat) { :limping } else { adult.meerkat.condition }
   }
 
   if @scare() is none { @run_errands() }
@@ -461,9 +464,11 @@ fn Day.meet_predator(edit self) {
     adult.errand is none or adult.errand == (old @adults)[i].errand
   }
 
-  claim every i, adult in old @adults {
-    @adults[i].errand == adult.errand
-      or @raids[old @raids.size].victim?.id == adult.errand?.call.pup_id
+  claim every id: Int {
+    if day_terms.has_teacher(id, old @adults) {
+      day_terms.has_teacher(id, @adults)
+        or (@raids.last() is some(raid) and raid.minute == @log.size - 1 and raid.victim?.id == id)
+    }
   }
 
   // The predator is one of this ground's, and meets the defenses that the family really has.

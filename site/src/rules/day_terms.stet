@@ -46,6 +46,11 @@ pub spec fn is_for_one_of(errand: Errand, pups: [Pup], recordings: [Recording]) 
   }
 }
 
+pub spec fn has_teacher(pup_id: Int, adults: [Adult]) -> Bool {
+  any adult in adults { adult.is_teaching(pup_id) }
+}
+
+// Whether this is the lesson that the errand was for.
 pub spec fn ends(lesson: Lesson, errand: Errand) -> Bool {
   lesson.pup.id == errand.call.pup_id
     and lesson.prey == errand.prey

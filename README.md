@@ -10,6 +10,13 @@ babysit or bring a pup some prey, and the hungry keep their heads down and dig.
 
 It's written in Stet, whose pages are experimental. It has only been tried in Chromium.
 
+## A question for the owner
+
+**What should "Same as last week" do when there isn't work for all of last week's recordings?** Three
+recordings and a poor watch leave only 2 work, so this comes up often. For now it gives as many as the
+work pays for, in the order that the pups are listed, and a line under the button names those that it
+leaves out. The other way would be to give none until there's work for all.
+
 ## How to play
 
 You watch one day in each week, and a season is twelve weeks.
@@ -44,9 +51,22 @@ A recorded call, played beside a pup, fools the teachers about its age.
 - **The four hours run on through scares.** If the pup is taken, its recording stops, and no work comes
   back.
 
+Each dawn begins with no recordings. **"Same as last week"** gives each pup the one that it had last
+week, with the same age and the same hours.
+
+- **Last week's recordings** are those that the family's latest day started with, on whichever ground.
+  Neither a new season nor a reload forgets them.
+- **It fills in the chosen ground's plan.** Last week's recording takes the place of one that the pup
+  already has, for free, and any other costs the usual 1 work. Other pups' recordings and the building
+  stay as they are. Afterward they're ordinary recordings, to change, remove or undo.
+- **A pup that has grown up or been taken gets none,** and no work is spent on it.
+- **It's disabled when it has nothing to give:** for a new family, after a week with no recordings, if
+  none of those pups is still out, or if there's no work for any of them. In a save from before the
+  button, it's disabled until the next week begins.
+
 ## What the owner has decided
 
-The brief settles none of these, so they were put to its owner. No question is open.
+The brief settles none of these, so they were put to its owner.
 
 - **A teacher has to be well fed for each new lesson.** It answers another call only if it's at or
   above the level at which its temper volunteers to teach. Otherwise it leaves off, and may take any
@@ -74,6 +94,9 @@ These must always hold:
   playing, and otherwise its own voice's.
 - A recording is paid for exactly once, and is heard only for its own pup, in its own four hours.
 - A day with no recordings goes exactly as it did before there were any.
+- A recording that "Same as last week" sets has just the age and the hours that the same pup's had last
+  week.
+- "Same as last week" never changes the chosen ground or anything that's built.
 
 An old save still opens, with no recordings and with its earlier weeks' records unchanged, and a day
 that it had begun is lived again by these rules. A save that was edited by hand gets no more
@@ -195,6 +218,8 @@ A test that needs a certain kind of day, such as one with an overworked adult, s
 `morning_where` in `playing.tests`. Don't rely on what the test browser's fixed seed happens to give.
 
 ## Where the brief is silent
+
+The owner has seen the choices here that are about recordings, and they all stand.
 
 - A pup can sound up to two weeks older or younger than it is, and keeps that voice as it grows.
 - An adult is overworked after more than five and a half hours of helping in a day.

@@ -281,3 +281,33 @@ test "a recording that was edited onto an adult, an infant or nobody is never he
   tab = at_dusk_of(Save { ..json.decode<Save>(noon_save.replace(`"budget":3`, added)), minutes: 0 })
   expect tab.is_visible("The pups had 18 lessons.") and tab.count(css(".fetched, rect.played")) == 0
 }
+
+// The last release before "Same as last week" wrote these two, at noon on a day when Bongo had a
+// 7-week recording from 10:00 and at the next dawn. They must never be written from newer code.
+const recorded_noon_save: Str = embed "samples/recorded_noon.json"
+const week_2_save: Str = embed "samples/week_2.json"
+
+test "an old save that was paused while a recording played ends its day as it did then" {
+  tab = open_tab("/")
+  tab.store(:local, "somebody-has-to-watch", recorded_noon_save)
+  tab.reload()
+  expect tab.texts(css(".clock")) == ["12:00"]
+  tab.click("Skip to dusk")
+  expect tab.texts(css(".gap-list button")).join(" ")
+    == "06:00–06:14 08:38–09:04 09:47–09:50 10:31–10:38"
+  expect tab.texts(css(".report li")) == [
+    "There were 4 gaps, and the longest was 26 min.",
+    "Tandi and Sabi were overworked.",
+    "The pups had 18 lessons.",
+    "Bongo's recording fetched 4 lessons, for 7 points of skill.",
+    "Sabi was hurt.",
+    "You earn 3 work, with one for a good watch.",
+  ]
+}
+
+test "an old save from the dawn after a recording opens with none" {
+  tab = open_tab("/")
+  tab.store(:local, "somebody-has-to-watch", week_2_save)
+  tab.reload()
+  expect tab.is_visible("Week 2 of 12") and tab.texts(css(".work, .recorded")) == ["5 work left"]
+}

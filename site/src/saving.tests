@@ -311,3 +311,16 @@ test "an old save from the dawn after a recording opens with none" {
   tab.reload()
   expect tab.is_visible("Week 2 of 12") and tab.texts(css(".work, .recorded")) == ["5 work left"]
 }
+
+test "a save is refused if one of last week's recordings is out of range or its pup's second" {
+  pips = `{"pup_id":6,"weeks":7,"start_hour":4}`
+  (recordings, is_sound) = each(
+    (Text(pips), true),
+    ("{pips},{pips}", false),
+    (pips.replace(":7", ":14"), false),
+    (pips.replace(":4", ":9"), false),
+  )
+
+  edited = week_2_save.replace(`"next_id"`, "\"last_recordings\":[{recordings}],\"next_id\"")
+  expect (json.try_decode<Save>(edited) is not none) == is_sound
+}

@@ -6,6 +6,7 @@ import ./kin
 import ./land { Ground, Site }
 import ./meerkats { Meerkat, Weeks, have_own_ids }
 import ./plan { Plan, Work }
+import ./recordings { Recording, are_one_to_a_pup }
 import ./records { Record }
 
 pub const weeks_in_season = 12
@@ -34,11 +35,15 @@ pub type Family {
   pub readonly news: List<News> = [],
   // The earlier weeks of this season.
   pub readonly records: List<Record> = [],
+  // What the latest day started with, even for a pup that has since grown up or been taken.
+  pub readonly last_recordings: List<Recording> = [],
 }
   // allow(slow-guard): a family has some fifteen members.
   claim have_own_ids(@members)
   claim every member in @members { member.id < @next_id }
   claim every site in @sites { land.are_apart(site.stumps) }
+  // allow(slow-guard): a family has six pups out at most.
+  claim are_one_to_a_pup(@last_recordings)
 
   // The records are of weeks that this season has already had, in order.
   claim @week >= 1 and every record in @records { 1 <= record.week <= (@week - 1) % 12 }
@@ -52,6 +57,8 @@ pub type Family {
 pub Family is Json
 
 pub fn Family.new(seed: u32) -> Family {
+  claim result.last_recordings.is_empty()
+
   var rng = random.new(seed)
   members = kin.founders(edit rng)
   sites = [Site { food: 75 }, Site { food: 80 }, Site { food: 70 }, Site { food: 55 }]
@@ -134,6 +141,9 @@ pub fn Family.pass_week(edit self, plan: Plan, day: Day) {
     old @work - paid + 2 <= @work <= old @work - paid + 3
   }
 
+  // Just this day's recordings are remembered, whatever its ground and its week of the season.
+  claim @last_recordings == day.recordings
+
   // The family never dies out.
   claim if not day.adults.is_empty() { @members.any(member => member.is_grown()) }
 
@@ -141,6 +151,7 @@ pub fn Family.pass_week(edit self, plan: Plan, day: Day) {
   record = records.of_day(@week_of_season(), day)
   @work = plan.work_left + record.work_earned()
   if @is_last_week() { @records.clear() } else { @records.push(record) }
+  @last_recordings = plan.recordings
   @week += 1
   @members = after_day(day)
   @news = @milestones()

@@ -225,3 +225,18 @@ test "while they play, recordings draw adults from digging and the watch, and ca
 
   expect dug[1] < dug[0] and watched[1] < watched[0] and has_overworked
 }
+
+test "a family remembers just its latest day's recordings, even as a season ends" {
+  var family = Family { ..Family(1), week: each(1, 11, 12) }
+  expect family.last_recordings.is_empty()
+  for (ground, id) in [(Ground.pan, 6), (Ground.dunes, 7)] {
+    var plan = family.plan_for(ground)
+    plan.set_recording(family.members[id], 4, 6)
+    _ = play(edit family, plan)
+    expect family.last_recordings == [Recording { pup_id: id, weeks: 4, start_hour: 6 }]
+    expect json.try_decode<Family>(json.encode(family)) == family
+  }
+
+  _ = play(edit family, family.plan_for(:dunes))
+  expect family.last_recordings.is_empty()
+}

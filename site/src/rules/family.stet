@@ -84,6 +84,33 @@ pub fn Family.plan_for(self, ground: Ground) -> Plan {
   Plan(ground, @site(ground), @work)
 }
 
+fn Family.last_recording_for(self, pup_id: Int) -> Recording? {
+  @last_recordings.first_where(recording => recording.pup_id == pup_id)
+}
+
+pub fn Family.can_repeat_recordings(self, plan: Plan) -> Bool {
+  @members.any(pup => @last_recording_for(pup.id) is not none and plan.can_set_recording(pup))
+}
+
+// Gives the pups last week's recordings again, in turn, for as long as the work lasts.
+pub fn Family.repeat_recordings(self, edit plan: Plan) {
+  for pup in @members {
+    last = @last_recording_for(pup.id) else continue
+    plan.set_recording(pup, last.weeks, last.start_hour)
+  }
+}
+
+// The pups whose recordings there isn't enough work to repeat.
+pub fn Family.left_out_of_repeat(self, plan: Plan) -> List<Meerkat> {
+  var repeated = plan
+  @repeat_recordings(edit repeated)
+  @members.filter(
+    pup => pup.is_pupil()
+      and @last_recording_for(pup.id) is not none
+      and repeated.recording_for(pup.id) is none
+  )
+}
+
 pub fn Family.wake(self, plan: Plan) -> Day {
   // The day is spent where the plan says, by the whole family and nobody else.
   claim result.log.is_empty() and result.ground == plan.ground and result.site == plan.site

@@ -240,3 +240,51 @@ test "a family remembers just its latest day's recordings, even as a season ends
   _ = play(edit family, family.plan_for(:dunes))
   expect family.last_recordings.is_empty()
 }
+
+// Last week Bongo, Fig and Pip each had a recording, and they were given in that order.
+fn after_three_recordings(work: Work) -> Family {
+  last_recordings: List<Recording> = [
+    Recording { pup_id: 8, weeks: 6, start_hour: 4 },
+    Recording { pup_id: 7, weeks: 13, start_hour: 8 },
+    Recording { pup_id: 6, weeks: 1, start_hour: 0 },
+  ]
+
+  Family { ..Family(1), work, last_recordings }
+}
+
+test "when work is short, recordings are repeated in the pups' order, and the rest are left out" {
+  (work, given, left_out) =
+    each((0, "", "Pip Fig Bongo"), (1, "6", "Fig Bongo"), (2, "6 7", "Bongo"), (3, "6 7 8", ""))
+
+  family = after_three_recordings(work)
+  var plan = family.plan_for(:dunes)
+
+  // A second press changes nothing.
+  for _ in 0..2 {
+    expect family.can_repeat_recordings(plan) == (work > 0)
+    expect family.left_out_of_repeat(plan).map(pup => pup.name).join(" ") == left_out
+    family.repeat_recordings(edit plan)
+    expect plan.recordings.map(recording => "{recording.pup_id}").join(" ") == given
+    expect plan.work_left == 0
+  }
+}
+
+test "last week's recording replaces this morning's for free, even after a pup that's left out" {
+  family = after_three_recordings(1)
+  var plan = family.plan_for(:dunes)
+  plan.set_recording(family.members[8], 9, 1)
+  expect family.can_repeat_recordings(plan)
+  family.repeat_recordings(edit plan)
+  expect plan.recordings == [Recording { pup_id: 8, weeks: 6, start_hour: 4 }]
+}
+
+test "a recording isn't repeated or paid for if its pup has grown up or gone" {
+  var family = after_three_recordings(3)
+  family.members[6].age_weeks = 12
+  _ = family.members.remove(7)
+  var plan = family.plan_for(:dunes)
+  expect family.left_out_of_repeat(plan).is_empty()
+  family.repeat_recordings(edit plan)
+  expect plan.recordings == [Recording { pup_id: 8, weeks: 6, start_hour: 4 }]
+  expect plan.work_left == 2
+}

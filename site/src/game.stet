@@ -106,6 +106,12 @@ pub fn remove_recording(pup_id: Int) {
   adopt(changed)
 }
 
+pub fn repeat_recordings() {
+  var changed = @plan
+  @family.repeat_recordings(edit changed)
+  adopt(changed)
+}
+
 // A plan can only be changed at dawn, or a rewind would show a day that never happened.
 fn adopt(take changed: Plan) {
   if @phase != :dawn { return }

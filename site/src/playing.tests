@@ -118,6 +118,20 @@ pub fn give_recording(tab: BrowserTab, pup: Str, weeks: Int, hour: Int) {
   tab.type("Hours of {pup}'s recording", "{hour.zero_pad(2)}:00–{hour + 4}:00")
 }
 
+// Reads back this morning's recordings, each as in "Pip, 7 weeks, 08:00–12:00".
+pub fn recordings_set(tab: BrowserTab) -> List<Text> {
+  var found = List<Text>()
+  for pup in tab.texts(css(".recordings strong")) {
+    if tab.is_visible("Add a recording for {pup}") { continue }
+    weeks = tab.value("Age of {pup}'s recording")
+    start = tab.value("Hours of {pup}'s recording")
+    hours = tab.texts(css("[aria-label=\"Hours of {pup}'s recording\"] [value=\"{start}\"]"))
+    found.push("{pup}, {weeks} weeks, {hours[0]}")
+  }
+
+  found
+}
+
 // A new family at the end of its first day, for a test that holds however the day went.
 pub fn at_dusk() -> BrowserTab {
   tab = open_tab("/")

@@ -20,10 +20,31 @@ pub view RecordingChoices() {
         "For {hours_played} hours today, the pup calls at the age that you pick. Each costs 1 work, and you have {game.plan.work_left} left."
       </p>
     }
+    <SameAsLastWeek/>
     <ul>
       for pup in game.pupils { <Choice pup={pup}/> }
     </ul>
   </section>
+}
+
+view SameAsLastWeek() {
+  live left_out = game.family.left_out_of_repeat(game.plan).map(pup => pup.name)
+
+  <div class="repeat">
+    <button
+      class="small"
+      aria-describedby="left-out"
+      disabled={not game.family.can_repeat_recordings(game.plan)}
+      on.click={game.repeat_recordings()}
+    >
+      <Icon name={icons.repeat}/>"Same as last week"
+    </button>
+    <small id="left-out" role="status">
+      if not @left_out.is_empty() {
+        "There isn't enough work to include {words.names(@left_out)}."
+      }
+    </small>
+  </div>
 }
 
 view Choice(pup: Meerkat) {

@@ -1,5 +1,7 @@
 import test_tabs { css, open_tab, wait }
-import ./playing { at_dusk, at_dusk_of, minute_of, open_game, play_day, recorded_morning_where }
+import ./playing {
+  at_dusk, at_dusk_of, minute_of, open_game, play_day, recorded_morning_where, recordings_set,
+}
 
 with test_tabs
 
@@ -303,13 +305,18 @@ test "an old save that was paused while a recording played ends its day as it di
     "Sabi was hurt.",
     "You earn 3 work, with one for a good watch.",
   ]
+
+  tab.click("On to week 2")
+  tab.click("Same as last week")
+  expect recordings_set(tab) == ["Bongo, 7 weeks, 10:00–14:00"]
 }
 
-test "an old save from the dawn after a recording opens with none" {
+test "an old save from the dawn after a recording opens with none, and none to repeat" {
   tab = open_tab("/")
   tab.store(:local, "somebody-has-to-watch", week_2_save)
   tab.reload()
   expect tab.is_visible("Week 2 of 12") and tab.texts(css(".work, .recorded")) == ["5 work left"]
+  expect tab.is_disabled("Same as last week")
 }
 
 test "a save is refused if one of last week's recordings is out of range or its pup's second" {

@@ -1,0 +1,220 @@
+import json
+import test_tabs { BrowserTab, css, open_blank_tab, open_tab }
+import ./playing {
+  give_recording, morning_when_bongo_is_taken, morning_with_pupils, open_game, play_day,
+  recordings_set, whole_day,
+}
+import ./rules/family { Family }
+import ./rules/land { Ground }
+import ./rules/recordings { Recording }
+import ./saving { Save }
+
+with test_tabs
+
+const button = "Same as last week"
+const pip_and_bongo: List<Text> = ["Pip, 7 weeks, 08:00–12:00", "Bongo, 6 weeks, 10:00–14:00"]
+
+const pips = Recording { pup_id: 6, weeks: 7, start_hour: 2 }
+const bongos = Recording { pup_id: 8, weeks: 6, start_hour: 4 }
+
+// A new family that loses no pup if it spends its first days with these recordings.
+fn lucky_morning(days: List<List<Recording>>, ground: Ground = :dunes) -> Save {
+  for seed in 0..1000 {
+    var family = Family(u32(seed))
+    for played in days {
+      var plan = family.plan_for(ground)
+      for recording in played {
+        pup = family.members.first_where(member => member.id == recording.pup_id) else continue
+        plan.set_recording(pup, recording.weeks, recording.start_hour)
+      }
+
+      family.pass_week(plan, whole_day(Save { family, plan, minutes: 0 }))
+    }
+
+    if family.records.all(record => record.lost.is_empty()) {
+      return saving.at_dawn(Family(u32(seed)))
+    }
+  }
+
+  panic("none of a thousand families keeps all its pups")
+}
+
+// Goes on to the next dawn, and returns the work that the day earned.
+fn spend_day(tab: BrowserTab) -> Int {
+  play_day(tab)
+  earned = if tab.has_text(css(".report"), "with one for a good watch") { 3 } else { 2 }
+  tab.click(css(".report button"))
+  earned
+}
+
+fn spend_day_with_pip_and_bongo(tab: BrowserTab) -> Int {
+  give_recording(tab, "Pip", 7, 8)
+  give_recording(tab, "Bongo", 6, 10)
+  spend_day(tab)
+}
+
+test "the button gives last week's recordings again, which can then be changed or removed" {
+  tab = open_game(lucky_morning([[pips, bongos], [Recording { ..pips, weeks: 9 }]]))
+  expect tab.is_disabled(button)
+  earned = spend_day_with_pip_and_bongo(tab)
+  expect recordings_set(tab).is_empty() and tab.texts(css(".work")) == ["{1 + earned} work left"]
+  tab.click(button)
+  expect recordings_set(tab) == pip_and_bongo
+  expect tab.texts(css(".work")) == ["{earned - 1} work left"]
+
+  tab.type("Age of Pip's recording", "9 weeks")
+  tab.click("Remove Bongo's recording")
+  _ = spend_day(tab)
+  tab.click(button)
+  expect recordings_set(tab) == ["Pip, 9 weeks, 08:00–12:00"]
+}
+
+test "the button leaves the building and other pups' recordings alone, and is undone with them" {
+  tab = open_game(lucky_morning([[pips]]))
+  give_recording(tab, "Pip", 7, 8)
+  earned = spend_day(tab)
+  tab.click("Stump on patch 5")
+  give_recording(tab, "Fig", 8, 6)
+  tab.click(button)
+  expect recordings_set(tab) == ["Pip, 7 weeks, 08:00–12:00", "Fig, 8 weeks, 06:00–10:00"]
+  expect tab.attribute("Stump on patch 5", "aria-pressed") == "true"
+  expect tab.texts(css(".work")) == ["{earned - 1} work left"]
+  tab.click("Undo this morning's building")
+  expect recordings_set(tab).is_empty() and tab.count(css(".stump")) == 0
+  tab.click(button)
+  expect recordings_set(tab) == ["Pip, 7 weeks, 08:00–12:00"]
+}
+
+test "last week's recording takes the place of this morning's, at no more cost" {
+  tab = open_game(lucky_morning([[pips, bongos]]))
+  earned = spend_day_with_pip_and_bongo(tab)
+  give_recording(tab, "Bongo", 13, 14)
+  tab.click(button)
+  expect recordings_set(tab) == pip_and_bongo
+  expect tab.texts(css(".work")) == ["{earned - 1} work left"]
+}
+
+test "the recordings come from where the day was spent, and go to the chosen ground alone" {
+  tab = open_game(lucky_morning([[Recording { pup_id: 7, weeks: 8, start_hour: 8 }]], ground: :pan))
+  give_recording(tab, "Pip", 7, 8)
+  tab.click("Salt Pan")
+  give_recording(tab, "Fig", 8, 14)
+  _ = spend_day(tab)
+  tab.click("Dry Riverbed")
+  tab.click(button)
+  expect recordings_set(tab) == ["Fig, 8 weeks, 14:00–18:00"]
+  expect tab.attribute("Dry Riverbed", "aria-pressed") == "true"
+  tab.click("Salt Pan")
+  expect recordings_set(tab).is_empty()
+}
+
+test "last week's recordings outlast a reload, and are the same in another tab" {
+  tab = open_game(lucky_morning([[pips, bongos]]))
+  other = open_tab("/")
+  _ = spend_day_with_pip_and_bongo(tab)
+  tab.reload()
+  tab.click(button)
+  expect recordings_set(tab) == pip_and_bongo
+  other.click("Remove Pip's recording")
+  expect recordings_set(tab) == ["Bongo, 6 weeks, 10:00–14:00"]
+  other.click(button)
+  expect recordings_set(tab) == pip_and_bongo and recordings_set(other) == pip_and_bongo
+}
+
+test "the button is disabled after a week with no recordings, and for a new family" {
+  tab = open_game(lucky_morning([[pips, bongos], []]))
+  _ = spend_day_with_pip_and_bongo(tab)
+  expect tab.is_enabled(button)
+  if each(true, false) {
+    _ = spend_day(tab)
+  } else {
+    tab.click("Start a new family")
+    tab.click("Start over")
+  }
+
+  expect tab.is_disabled(button) and tab.texts(css("#left-out")).join("") == ""
+}
+
+// The dawn of week 12, for a family whose first 6-week-old pup survives the day with a recording.
+fn last_morning_of_season() -> (Save, Text) {
+  for seed in 0..1000 {
+    var family = Family(u32(seed))
+    for _ in 1..12 {
+      game = saving.at_dawn(family)
+      family.pass_week(game.plan, whole_day(game))
+    }
+
+    pup = family.members.first_where(member => member.age_weeks == 6) else continue
+    var game = saving.at_dawn(family)
+    game.plan.set_recording(pup, 4, 6)
+    if whole_day(game).pups.any(other => other.meerkat.id == pup.id) {
+      return (saving.at_dawn(family), pup.name)
+    }
+  }
+
+  panic("none of a thousand families ends its season with such a pup")
+}
+
+test "the end of a season makes no difference" {
+  (game, pup) = last_morning_of_season()
+  tab = open_game(game)
+  give_recording(tab, pup, 4, 12)
+  _ = spend_day(tab)
+  expect tab.is_visible("Season 2") and tab.is_visible("Week 1 of 12")
+  tab.click(button)
+  expect recordings_set(tab) == ["{pup}, 4 weeks, 12:00–16:00"]
+}
+
+test "the button is disabled if the only pup with a recording was taken" {
+  tab = open_game(morning_when_bongo_is_taken())
+  _ = spend_day(tab)
+  expect tab.is_disabled(button) and tab.texts(css("#left-out")).join("") == ""
+}
+
+test "when work is short, the page says who is left out, before the button is pressed and after" {
+  tab = open_game(lucky_morning([[pips, bongos]]))
+  earned = spend_day_with_pip_and_bongo(tab)
+  expect tab.texts(css("#left-out")).join("") == ""
+  for patch in 1..=1 + earned { tab.click("Stump on patch {patch}") }
+  expect tab.is_disabled(button)
+  expect tab.texts(css("#left-out")) == ["There isn't enough work to include Pip and Bongo."]
+  tab.click("Stump on patch 1")
+  expect tab.texts(css("#left-out")) == ["There isn't enough work to include Bongo."]
+  tab.click(button)
+  expect recordings_set(tab) == ["Pip, 7 weeks, 08:00–12:00"] and tab.count(css(".stump")) == earned
+  expect tab.texts(css("#left-out")) == ["There isn't enough work to include Bongo."]
+  tab.click("Stump on patch 2")
+  tab.click(button)
+  expect recordings_set(tab) == pip_and_bongo and tab.texts(css("#left-out")).join("") == ""
+}
+
+test "on a phone, the button works by finger and by keyboard, and keeps the focus" {
+  tab = open_blank_tab()
+  tab.add_touch_screen()
+  tab.resize(390, 800)
+  tab.visit("/")
+  tab.store(:local, "somebody-has-to-watch", json.encode(lucky_morning([[pips, bongos]])))
+  _ = spend_day_with_pip_and_bongo(tab)
+  box = tab.bounding_box(button)
+  expect box.height >= 44.0 and box.x >= 0.0 and box.x + box.width <= 380.0
+  expect tab.bounding_box("Add a recording for Pip").y > box.y + box.height
+  expect tab.bounding_box(css(".recordings h3")).y < box.y
+  tab.tap(button)
+  expect recordings_set(tab) == pip_and_bongo
+  tab.click("Undo this morning's building")
+  tab.press_in("Add a recording for Pip", "shift+tab")
+  expect tab.is_focused(button)
+  tab.press("enter")
+  expect recordings_set(tab) == pip_and_bongo and tab.is_focused(button)
+}
+
+test "two whole litters each get their own recording again, if they're still pups" {
+  tab = open_game(morning_with_pupils(6))
+  for i, pup in tab.texts(css(".recordings strong")) { give_recording(tab, pup, 2 + i, 6 + i) }
+  before = recordings_set(tab)
+  _ = spend_day(tab)
+  tab.click(button)
+  still_out = tab.texts(css(".recordings strong"))
+  expect before.size == 6 and still_out.size >= 3
+  expect recordings_set(tab) == before.filter(line => still_out.has(line.cut(',').0))
+}

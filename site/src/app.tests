@@ -67,6 +67,7 @@ test "the field guide has the rules of recordings" {
     "each pup of 3 to 11 weeks can be given a recorded call of 1 to 13 weeks",
     "from 06:00 to 14:00. It plays for 4 hours, on that day alone, and uses up 1 work",
     "The prey is settled when an errand begins",
+    "gives each pup the one that it had last week, with the same age and hours",
   ] {
     expect tab.has_text(css(".guide"), fact)
   }

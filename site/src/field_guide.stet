@@ -25,6 +25,9 @@ pub view FieldGuide() {
     <Entry title="Recordings">
       "At dawn, each pup of {weeks_in_nursery} to {weeks_to_grow_up - 1} weeks can be given a recorded call of 1 to {oldest_recording} weeks, starting on the hour from {words.clock(0)} to {words.clock(60 * latest_start)}. It plays for {hours_played} hours, on that day alone, and uses up 1 work. It runs on through scares. If the pup is taken it stops, and no work comes back."
     </Entry>
+    <Entry title="Same as last week">
+      "Each dawn begins with no recordings. This button gives each pup the one that it had last week, with the same age and hours, in place of any that it has now. A new one still costs 1 work, and if that runs short, the pups listed first get theirs. A pup that has grown up or been taken gets none."
+    </Entry>
     <Entry title="Fooling a teacher">
       "While its recording plays, a pup calls however full it is, and sounds the recording's age. That draws adults from digging and the watch, though the hungriest pup is still answered first. The prey is settled when an errand begins. Fumbles, learning and meals go by the real pup."
     </Entry>

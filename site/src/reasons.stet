@@ -36,12 +36,14 @@ fn lesson_plan(day: Day, teacher: Adult) -> Text {
   pup = day.pups.first_where(pup => pup.meerkat.id == errand.call.pup_id)
     else panic("an errand is called off when its pup is lost")
   plan = "A {errand.prey.label} for {pup.meerkat.name}"
-  weeks = errand.call.sounds_weeks
+
+  // A no-break space keeps the number and its unit on one line.
+  age = "{errand.call.sounds_weeks}\u{a0}wk"
   is_recording = day.recording_for(errand.call.pup_id, errand.call.minute) is not none
   match (is_recording, is_calm) {
-    (false, true) => "{plan}, who sounds {weeks} wk"
+    (false, true) => "{plan}, who sounds {age}"
     (false, false) => "{plan}, once it's safe"
-    (true, true) => "{plan}, answering a recording of {weeks} wk"
+    (true, true) => "{plan}, answering a recording of {age}"
     (true, false) => "{plan}, answering a recording, once it's safe"
   }
 }

@@ -110,7 +110,7 @@ test "a teacher is said to answer a recording just if it set out while that play
       is_fooled = adult.is_teaching(8) and 240 <= set_out[i] < 480
       expect why(day, i).contains("recording") == is_fooled
       if is_fooled {
-        ending = if day.scare() is none { " of 7 wk" } else { ", once it's safe" }
+        ending = if day.scare() is none { " of 7\u{a0}wk" } else { ", once it's safe" }
         expect why(day, i) == "A stingless scorpion for Bongo, answering a recording{ending}"
       }
     }

@@ -11,8 +11,8 @@ const kinds_of_reason: List<Text> = [
   "On foot, with no stump near",
   "Won't watch until 84% full",
   "Every other job is covered",
-  "A dead scorpion for Pip, who sounds 5 wk",
-  "A live scorpion for Bongo, who sounds 9 wk",
+  "A dead scorpion for Pip, who sounds 5\u{a0}wk",
+  "A live scorpion for Bongo, who sounds 9\u{a0}wk",
 ]
 
 fn gives_each_kind_of_reason(morning: Save) -> Bool {
@@ -47,7 +47,8 @@ test "all day long, the roster agrees with the picture, and the hungry are diggi
     }
   }
 
-  expect kinds_of_reason.all(reason => seen.has(reason))
+  // A tab reads a no-break space back as a plain one.
+  expect kinds_of_reason.all(reason => seen.has(reason.replace("\u{a0}", " ")))
 }
 
 test "a gap that begins while a predator is about is explained like any other" {

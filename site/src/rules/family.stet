@@ -94,10 +94,41 @@ pub fn Family.can_repeat_recordings(self, plan: Plan) -> Bool {
 
 // Gives the pups last week's recordings again, in turn, for as long as the work lasts.
 pub fn Family.repeat_recordings(self, edit plan: Plan) {
+  // Whatever it sets is just what the same pup had last week, and that pup is still out.
+  claim every recording in plan.recordings {
+    (old plan).recordings.has(recording) or @is_repeatable(recording)
+  }
+
+  // Each such pup gets its recording, unless it had none to replace and the work ran out.
+  claim every last in @last_recordings {
+    if @is_repeatable(last) and not plan.recordings.has(last) {
+      plan.work_left == 0 and every other in plan.recordings { other.pup_id != last.pup_id }
+    }
+  }
+
+  // No pup loses a recording, and one that had none last week keeps this morning's as it is.
+  claim every earlier in (old plan).recordings {
+    plan.recordings.has(earlier) or any last in @last_recordings {
+      last.pup_id == earlier.pup_id and plan.recordings.has(last)
+    }
+  }
+
+  // Each new recording costs a piece of work, and the ground and its building are left alone.
+  claim plan.work_left + plan.recordings.size == old plan.work_left + old plan.recordings.size
+  claim plan.ground == old plan.ground and plan.site == old plan.site
+  claim if (old plan).starts_from(@sites[Int(plan.ground)], @work) {
+    plan.starts_from(@sites[Int(plan.ground)], @work)
+  }
+
   for pup in @members {
     last = @last_recording_for(pup.id) else continue
     plan.set_recording(pup, last.weeks, last.start_hour)
   }
+}
+
+spec fn Family.is_repeatable(self, recording: Recording) -> Bool {
+  @last_recordings.has(recording)
+    and any pup in @members { pup.id == recording.pup_id and 3 <= pup.age_weeks <= 11 }
 }
 
 // The pups whose recordings there isn't enough work to repeat.

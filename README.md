@@ -98,8 +98,8 @@ These must always hold:
   week.
 - "Same as last week" never changes the chosen ground or anything that's built.
 
-An old save still opens, with no recordings and with its earlier weeks' records unchanged, and a day
-that it had begun is lived again by these rules. A save that was edited by hand gets no more
+An old save still opens, with any recordings that it had and with its earlier weeks' records unchanged,
+and a day that it had begun is lived again by these rules. A save that was edited by hand gets no more
 defense than is listed below.
 
 ## The rules, and how each is checked
@@ -159,6 +159,19 @@ a save with what the last release made of them; the skill in the dusk report; th
 fumble that's shown is the real one; and all that the page draws of recordings. Which age "Listen"
 plays isn't checked.
 
+**"Same as last week" repeats each pup's own recording, and builds nothing.** These are proved
+(`family.stet`):
+
+- A new family has no recordings to repeat. After each week it has just those of that week's day.
+- Any recording that's set has the age and the hours that the same pup's had last week, and that pup is
+  still in the family and 3 to 11 weeks old.
+- Each such pup gets its recording, unless it had none to replace and no work is left. A pup that had
+  none last week keeps this morning's as it is.
+- Each new recording costs 1 work, and a replacement is free. The ground and what's built never change.
+
+These are only tested: who goes without when work is short, the line that names them, when the button
+is disabled, that it acts on the chosen ground's plan, and that a reload keeps last week's recordings.
+
 **A scare holds up lessons.** It's proved that no lesson is given in the minute that a predator comes
 or in the next 13. It's proved too that an errand that goes on from one minute to the next keeps its
 pup and its prey, stands still in a scare, and otherwise gets a minute nearer its lesson. An errand ends
@@ -204,9 +217,9 @@ The odds, and that the promised number of predators come, are only tested.
   only tested.
 
 **Checked as the page runs.** A save is refused, and a new family begins, if its ids clash, its
-plan's work doesn't add up, a patch has two stumps, a pup has two recordings, or a week, gap, age,
-start, temper, skill or level is out of its range. Its plan isn't checked against its family, so an
-edited save can give itself more work, or pay for a recording that no pup is out to play beside.
+plan's work doesn't add up, a patch has two stumps, a pup has two recordings in one week, or a week,
+gap, age, start, temper, skill or level is out of its range. Its plan isn't checked against its family,
+so an edited save can give itself more work, or pay for a recording that no pup is out to play beside.
 A week is passed only with a day whose meerkats have ids that this family has given out, and with the
 plan that the day was spent on.
 

@@ -104,60 +104,66 @@ defense than is listed below.
 
 ## The rules, and how each is checked
 
-The proofs are about the simulation in `site/src/rules/`. A rule about any one minute is a claim on
-`Day`, so no code can break it, and a rule about what changes from one minute to the next is a claim
-on `Day.advance` (`day.stet`). A proof says nothing of a call that panics. That the page runs the
-right day, and draws it faithfully, is only tested.
+The proofs are about the simulation in `site/src/rules/`, and say nothing of a call that panics. **The
+page itself is only tested:** running the right day with the chosen ground's plan, saving it, and all
+that's drawn or written about it. So is keeping each day's record for the rest of the season, which the
+Season tab, "Watch kept" and the season's verdict rely on.
+
+Below, a *plan* is one ground's building and recordings for the morning. An *errand* is a teacher's trip
+to fetch prey, which ends in a lesson. A *free* adult is one who's digging or sunbathing. The *log* is
+the day's minute-by-minute account, from which the timeline is drawn.
 
 **Each adult chooses one job at a time, from its hunger, its temper and what the others are doing.**
-An adult has a single `job`, so two at once can't be written. These are proved of each logged minute:
+An adult has a single `job`, so two at once can't be written. These are proved of every minute
+(`day.stet`):
 
 - An adult who is under 40% full digs.
 - Nobody takes up a helping job until it's full enough for its own temper. That's 60% for the
   keenest, and 8 points more for each step less keen, up to 92%.
 - A helper stays at work that's still wanted until it's more than 20 points below that, and no longer.
 - No errand is begun by an adult who isn't full enough to volunteer to teach, even straight after a
-  lesson. That a teacher who is full enough does go on to the next pup is only tested.
+  lesson.
 - The watch, the nursery and each pup have one helper at most.
 - The watch is left empty only if no free adult is full enough for it. The same goes for the nursery,
   while it has infants.
 
-Two more are proved only of the choosing (`jobs.stet` and `crew.stet`), given the openings and calls:
+Two more are proved only if the adults are told the right open jobs and calls (`jobs.stet` and
+`crew.stet`):
 
-- An adult takes the job that it likes best, of those that are open and that it's full enough for.
-  In a tie the watch comes first, then the nursery, then teaching.
+- An adult who takes up a new job picks the one that it likes best, of those that are open and that
+  it's full enough for. In a tie the watch comes first, then the nursery, then teaching.
 - A call goes unanswered only if no free adult is full enough to teach.
 
-That the day passes in the right openings and calls is only tested, by comparing each minute with a
-plain model (`plain_choices.tests`), with and without recordings. So is who gets to a job first, that
-the hungriest pup is answered first, and when an adult naps.
+These are only tested, by comparing each minute with a plain model (`plain_choices.tests`): what the
+adults are told, who gets to a job first, that the hungriest pup is answered first, that a teacher who's
+full enough goes on to the next pup, and when an adult sunbathes.
 
-**Teachers choose prey by the age that a pup sounds.** It's proved that each errand and each lesson
-has the prey for the age that its pup sounded in the minute that the errand began: its recording's if
-that was playing, and otherwise its own voice's. That's dead prey for one who sounds under 6 weeks, live
-from 9 weeks and stingless in between. It's proved too that the prey goes to the pup that called, and
-never to an infant.
+**Teachers choose prey by the age that a pup sounds.** These are proved (`day.stet`):
+
+- The prey suits the age that its pup sounded when the errand began: its recording's if that was
+  playing, and otherwise its own voice's. It's dead for under 6 weeks, stingless for 6 to 8, and live
+  from 9.
+- The prey goes to the pup that called, and never to an infant.
 
 **A recording is paid for once, and heard only for its own pup, in its own four hours.** These are
-proved (`plan.stet`, `family.stet`, `day.stet` and `records.stet`):
+proved (`plan.stet`, `family.stet`, `day.stet`, `timeline.stet` and `records.stet`):
 
-- A pup is given a recording just when it's 3 to 11 weeks old and there's work for one, or it has one
-  to change. It never has two. A new one costs 1 work, a change is free, and removing it gives the work
-  back. None of these touches what's built, or another pup's recording.
-- The day has just its plan's recordings. If the plan began from the family's own ground and work, each
-  costs the next week exactly 1 work. A new plan has none.
+- Any pup of 3 to 11 weeks can be given a recording, if there's work for it. No other meerkat can, and
+  no pup has two.
+- A new recording costs 1 work, a change is free, and removing it gives the work back. None of these
+  touches what's built, or another pup's recording.
+- A new plan has no recordings, and a day has just those of its plan.
 - An errand is begun only for a pup that's out and calling, because it's under half full or its own
   recording is playing.
-- The log has a recording as played just in its own four hours, scares included, while its pup is out.
-- The log has a pup as unanswered just when it called and no adult had an errand for it. That the
-  minute in which a pup is taken isn't left out is only tested.
-- A pup's bars cover just those minutes of the log, and a recording's lessons are just those whose
-  errands began while it played.
+- The log shows a recording for exactly its own four hours, scares included, unless its pup is taken
+  first.
+- The log shows a pup as unanswered exactly when it called and no adult had an errand for it. The
+  minute in which a pup is taken is only tested.
+- The lessons that count for a recording are exactly those whose errands began while it played.
 
-These are only tested: that a day with no recordings goes as it did before, by comparing 240 days and
-a save with what the last release made of them; the skill in the dusk report; that the chance of a
-fumble that's shown is the real one; and all that the page draws of recordings. Which age "Listen"
-plays isn't checked.
+These are only tested: the skill in the dusk report, that the chance of a fumble that's shown is the
+real one, and that a day with no recordings goes as it did before there were any. That last test
+compares 240 days and a save with an earlier release's. No test checks which age "Listen" plays.
 
 **"Same as last week" repeats each pup's own recording, and builds nothing.** These are proved
 (`family.stet`):
@@ -169,28 +175,35 @@ plays isn't checked.
   none last week keeps this morning's as it is.
 - Each new recording costs 1 work, and a replacement is free. The ground and what's built never change.
 
-These are only tested: who goes without when work is short, the line that names them, when the button
-is disabled, that it acts on the chosen ground's plan, and that a reload keeps last week's recordings.
+Who goes without when work is short, and when the button is disabled, are only tested.
 
-**A scare holds up lessons.** It's proved that no lesson is given in the minute that a predator comes
-or in the next 13. It's proved too that an errand that goes on from one minute to the next keeps its
-pup and its prey, stands still in a scare, and otherwise gets a minute nearer its lesson. An errand ends
-in a lesson after 24 minutes outside scares, unless its teacher gets too hungry, its pup is taken or
-the day ends. That, what the pup gains from it and what the roster says are only tested.
+**A scare holds up lessons.** These are proved (`day.stet`):
 
-**The timeline marks exactly the minutes when nobody was on watch.** It's proved that each minute
-adds just the adults' jobs to the day's log and leaves the past alone. It's proved that a minute is in
-a gap if and only if the log has nobody on watch in it, both for the day and in the season's record,
-and that a day's gaps add up to the number of such minutes (`timeline.stet` and `records.stet`). The
-drawing is only tested, by reading its bars back and comparing them with the log.
+- No lesson is given in the minute that a predator comes, or in the next 13.
+- For as long as an errand lasts, it keeps its pup and its prey. It stands still in a scare, and
+  otherwise gets a minute nearer its lesson each minute.
 
-**Predators.** These are proved of each raid, against the log of its minute:
+Two things are only tested. One is that an errand ends in a lesson after 24 minutes outside scares,
+unless its teacher gets too hungry, its pup is taken or the day ends. The other is what the pup gains.
 
-- A lookout is on a stump just when there's one on the family's patch or the next, and then it always
-  spots an eagle or a jackal. A babysitter always drives off a cobra. An empty post foils nothing.
-- Only a strike has a victim. A cobra takes only infants, and an eagle or a jackal never gets an
-  infant or the babysitter.
-- A pup is lost, or an adult starts to limp, just when it's the victim. No adult is ever lost.
+**The timeline marks exactly the minutes when nobody was on watch.** These are proved (`day.stet`,
+`timeline.stet` and `records.stet`):
+
+- Each minute is logged with the jobs that the adults really had, and is never changed afterward.
+- A minute is in a gap exactly when the log has nobody on watch, both during the day and in its record
+  at dusk.
+- A day's gaps add up to the number of those minutes.
+
+The tests read the timeline's bars back, and compare them with the log.
+
+**Predators.** These are proved of each one that comes (`day.stet`):
+
+- A lookout is on a stump exactly when there's one on the family's patch or on either side of it. From
+  a stump it always spots an eagle or a jackal.
+- A babysitter always drives off a cobra. An empty post foils nothing.
+- A predator that's foiled catches nobody. A cobra takes only infants, and an eagle or a jackal never
+  gets an infant or the babysitter.
+- A pup that's caught is lost, and an adult that's caught only limps. Nobody else is harmed.
 - No adult's belly fills for 14 minutes afterward.
 
 The odds, and that the promised number of predators come, are only tested.
@@ -199,22 +212,25 @@ The odds, and that the promised number of predators come, are only tested.
 
 - Everyone keeps the voice and the temper that it was born with, and no two share an id.
 - Each side of a newborn's temper is within a step of one parent's. A new litter's mother is one of
-  the family's grown females. That the first pups are Marula's and Boru's is only tested.
+  the family's grown females.
 - No pup goes missing between days while it's still a pup, and an adult always remains. A crowded
-  family never sends off its last grown female. That a pup stays on as it grows up, and that adults
-  leave only a family of more than nine, are only tested.
+  family never sends off its last grown female.
 - The day's record names as overworked just those who helped for more than five and a half hours, and
   as lost just the pups that were taken.
-- An adult's condition after a day is limping if it was caught. Otherwise it's worn out if it was
-  overworked and the sleeping chamber isn't the best. That this reaches the next morning, and slows
-  its digging, is only tested.
+- After a day, an adult is limping if it was caught. Otherwise it's worn out if it was overworked and
+  the sleeping chamber isn't the best.
 - Building changes just the stump or the part of the burrow that was chosen, whenever there's work
-  and room for it, and never changes the sum of what's built and the work that's left. Both carry over
-  to the next week, with 2 or 3 more work. Which of the two is earned is only tested.
-- Nothing is built on a ground where the family didn't spend the day. If the plan began from the
-  family's own ground and work, just the building and the recordings where it did spend the day are
-  paid for. That the page passes on the chosen ground's plan, and remembers and forgets the others, is
-  only tested.
+  and room for it. Each piece costs 1 work, and taking a stump away gives 1 back.
+- What's built stays for the next week. Nothing is built or paid for on a ground where the family
+  didn't spend the day.
+- Next week's work is what the day's building and recordings left over, plus 2 or 3.
+
+These are only tested:
+
+- A good watch always earns 3 work, and any other earns 2, whatever was built or played.
+- The first pups are Marula's and Boru's.
+- A pup stays on as it grows up, and adults leave only a family of more than nine.
+- An adult who's limping or worn out is still so the next morning, and digs more slowly.
 
 **Checked as the page runs.** A save is refused, and a new family begins, if its ids clash, its
 plan's work doesn't add up, a patch has two stumps, a pup has two recordings in one week, or a week,

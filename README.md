@@ -10,13 +10,6 @@ babysit or bring a pup some prey, and the hungry keep their heads down and dig.
 
 It's written in Stet, whose pages are experimental. It has only been tried in Chromium.
 
-## A question for the owner
-
-**What should "Same as last week" do when there isn't work for all of last week's recordings?** Three
-recordings and a poor watch leave only 2 work, so this comes up often. For now it gives as many as the
-work pays for, in the order that the pups are listed, and a line under the button names those that it
-leaves out. The other way would be to give none until there's work for all.
-
 ## How to play
 
 You watch one day in each week, and a season is twelve weeks.
@@ -59,6 +52,9 @@ week, with the same age and the same hours.
 - **It fills in the chosen ground's plan.** Last week's recording takes the place of one that the pup
   already has, for free, and any other costs the usual 1 work. Other pups' recordings and the building
   stay as they are. Afterward they're ordinary recordings, to change, remove or undo.
+- **When work is short,** it gives as many recordings as the work pays for, in the order that the pups
+  are listed, and a line under the button names those left out. A recording that was left out isn't
+  remembered once that day is spent.
 - **A pup that has grown up or been taken gets none,** and no work is spent on it.
 - **It's disabled when it has nothing to give:** for a new family, after a week with no recordings, if
   none of those pups is still out, or if there's no work for any of them. In a save from before the
@@ -84,6 +80,9 @@ The brief settles none of these, so they were put to its owner.
 - **An old stump gives its work back,** and that work can be spent on anything.
 - **A lookout is on watch from the minute that it volunteers,** even while the picture shows it running
   to its stump.
+- **A saved day is lived again by today's rules,** even one that had reached dusk. So a save from before
+  a change in the rules can open with a different ending, and even with a pup lost. Earlier weeks never
+  change.
 
 These must always hold:
 
@@ -98,8 +97,7 @@ These must always hold:
   week.
 - "Same as last week" never changes the chosen ground or anything that's built.
 
-An old save still opens, with any recordings that it had and with its earlier weeks' records unchanged,
-and a day that it had begun is lived again by these rules. A save that was edited by hand gets no more
+An old save still opens, with any recordings that it had. A save that was edited by hand gets no more
 defense than is listed below.
 
 ## The rules, and how each is checked

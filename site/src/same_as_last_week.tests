@@ -18,7 +18,11 @@ const pips = Recording { pup_id: 6, weeks: 7, start_hour: 2 }
 const bongos = Recording { pup_id: 8, weeks: 6, start_hour: 4 }
 
 // A new family that loses no pup if it spends its first days with these recordings.
-fn lucky_morning(days: List<List<Recording>>, ground: Ground = :dunes) -> Save {
+fn lucky_morning(
+  days: List<List<Recording>>,
+  ground: Ground = :dunes,
+  is_first_watch_poor: Bool = false,
+) -> Save {
   for seed in 0..1000 {
     var family = Family(u32(seed))
     for played in days {
@@ -31,6 +35,7 @@ fn lucky_morning(days: List<List<Recording>>, ground: Ground = :dunes) -> Save {
       family.pass_week(plan, whole_day(Save { family, plan, minutes: 0 }))
     }
 
+    if is_first_watch_poor and family.records[0].is_good_watch() { continue }
     if family.records.all(record => record.lost.is_empty()) {
       return saving.at_dawn(Family(u32(seed)))
     }
@@ -186,6 +191,26 @@ test "when work is short, the page says who is left out, before the button is pr
   tab.click("Stump on patch 2")
   tab.click(button)
   expect recordings_set(tab) == pip_and_bongo and tab.texts(css("#left-out")).join("") == ""
+}
+
+test "a recording that was left out for want of work is forgotten once that day is spent" {
+  figs = Recording { pup_id: 7, weeks: 8, start_hour: 0 }
+  pip_and_fig: List<Text> = ["Pip, 7 weeks, 08:00–12:00", "Fig, 8 weeks, 06:00–10:00"]
+  tab = open_game(lucky_morning([[pips, figs, bongos], [pips, figs]], is_first_watch_poor: true))
+
+  // They're given in another order than the pups are listed in.
+  give_recording(tab, "Bongo", 6, 10)
+  give_recording(tab, "Fig", 8, 6)
+  give_recording(tab, "Pip", 7, 8)
+  _ = spend_day(tab)
+  expect tab.texts(css(".work")) == ["2 work left"]
+  tab.click(button)
+  expect recordings_set(tab) == pip_and_fig
+  expect tab.texts(css("#left-out")) == ["There isn't enough work to include Bongo."]
+  _ = spend_day(tab)
+  tab.click(button)
+  expect recordings_set(tab) == pip_and_fig and tab.is_visible("Add a recording for Bongo")
+  expect tab.texts(css("#left-out")).join("") == ""
 }
 
 test "on a phone, the button works by finger and by keyboard, and keeps the focus" {

@@ -1,0 +1,86 @@
+// A new morning waits for the player, who has to go to "Start the day" and press it.
+import test_tabs { BrowserTab, css, wait }
+import ./playing {
+  game_where, give_recording, is_in_view, open_game, play_day, recordings_set, whole_day,
+}
+import ./rules/family { Family }
+import ./saving { Save }
+
+with test_tabs
+
+fn dusk_of_week(week: Int) -> Save {
+  var family = Family(1)
+  for _ in 1..week {
+    game = saving.at_dawn(family)
+    family.pass_week(game.plan, whole_day(game))
+  }
+
+  Save { ..saving.at_dawn(family), minutes: 720 }
+}
+
+fn is_dawn(tab: BrowserTab) -> Bool { tab.is_visible("Start the day") }
+
+// Goes forward by Tab alone. Passing the page's last control doesn't count as getting there.
+fn tab_to(tab: BrowserTab, control: Str) {
+  for _ in 0..60 {
+    tab.press("tab")
+    if tab.is_focused(control) { return }
+    expect not tab.is_focused("Start a new family")
+  }
+
+  panic("Tab never reached {control}")
+}
+
+test "three presses of Enter at dusk leave the next morning's choices still to make" {
+  tab = open_game(game_where(:dunes, [], game => {
+    var recorded = game
+    recorded.plan.set_recording(game.family.members[6], 7, 4)
+    whole_day(recorded).pups.size == 5
+  }))
+
+  give_recording(tab, "Pip", 7, 10)
+  play_day(tab)
+  work = if tab.has_text(css(".report"), "with one for a good watch") { 5 } else { 4 }
+  tab.focus("Watch again")
+  tab_to(tab, "On to week 2")
+  for _ in 0..3 { tab.press("enter") }
+  expect is_dawn(tab) and tab.is_visible("Week 2 of 12")
+  expect tab.attribute("Red Dunes", "aria-pressed") == "true"
+  expect tab.count(css(".stump, .level .built")) == 0
+  expect tab.texts(css(".work")) == ["{work} work left"]
+  tab.click("Same as last week")
+  expect recordings_set(tab) == ["Pip, 7 weeks, 10:00–14:00"]
+}
+
+test "Space, seconds after a click on to the next week, doesn't start its day" {
+  tab = open_game(dusk_of_week(1))
+  tab.click("On to week 2")
+  wait(5s)
+  tab.press("space")
+  expect is_dawn(tab)
+}
+
+test "a second Enter doesn't start a new season's first day" {
+  tab = open_game(dusk_of_week(12))
+  tab.press_in("Begin season 2", "enter")
+  tab.press("enter")
+  for _ in 0..2 {
+    expect is_dawn(tab) and tab.is_visible("Season 2") and tab.is_visible("Week 1 of 12")
+    tab.reload()
+  }
+}
+
+test "on a phone, Tab and Enter alone choose the next morning's ground and start its day" {
+  tab = open_game(dusk_of_week(1))
+  tab.resize(390, 800)
+  tab.press_in("On to week 2", "enter")
+  expect is_in_view(tab, ":focus", 800.0) and is_in_view(tab, ".picture", 800.0)
+  for control in ["Salt Pan", "Start the day"] {
+    tab_to(tab, control)
+    tab.press("enter")
+  }
+
+  wait(1050ms)
+  expect tab.is_visible("The family at the Salt Pan") and tab.texts(css(".clock")) == ["06:06"]
+  expect tab.is_focused("Pause") and is_in_view(tab, ":focus", 800.0)
+}

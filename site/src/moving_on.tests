@@ -1,5 +1,6 @@
 // A new morning waits for the player, who has to go to "Start the day" and press it.
-import test_tabs { BrowserTab, css, wait }
+import json
+import test_tabs { BrowserTab, css, open_tab, wait }
 import ./playing {
   game_where, give_recording, is_in_view, open_game, play_day, recordings_set, whole_day,
 }
@@ -83,4 +84,63 @@ test "on a phone, Tab and Enter alone choose the next morning's ground and start
   wait(1050ms)
   expect tab.is_visible("The family at the Salt Pan") and tab.texts(css(".clock")) == ["06:06"]
   expect tab.is_focused("Pause") and is_in_view(tab, ":focus", 800.0)
+}
+
+// The ways in which a day gives way to a dawn. A finger needs Chromium, so it's in the next test.
+type Arrival = mouse | enter | space | started_over | other_tab_moved_on | other_tab_was_behind
+type Stray = enter | space | delay
+type TabPresses = Int where 0 <= it <= 5
+
+test "however a dawn comes, and wherever the keyboard was, Enter and Space change nothing" (
+  arrival: Arrival,
+  is_last_week: Bool,
+  past_main_button: TabPresses,
+  strays: [Stray; 3],
+) {
+  set_time_limit(120s)
+  dusk = dusk_of_week(if is_last_week { 12 } else { 1 })
+  tab = open_game(dusk)
+  tab.focus("Watch again")
+  for _ in 0..past_main_button { tab.press("tab") }
+  match arrival {
+    :mouse => tab.click(css(".report button"))
+    :enter | :space => tab.press_in(css(".report button"), arrival.name)
+    :started_over => {
+      tab.click("Start a new family")
+      tab.click("Start over")
+    }
+    :other_tab_moved_on => open_tab("/").click(css(".report button"))
+    :other_tab_was_behind =>
+      tab.store(:local, "somebody-has-to-watch", json.encode(saving.at_dawn(dusk.family)))
+  }
+
+  morning = tab.stored(:local, "somebody-has-to-watch")
+  for stray in strays {
+    if stray == :delay { wait(5s) } else { tab.press(stray.name) }
+    expect tab.texts(css("#main-button")) == ["Start the day"]
+    expect tab.stored(:local, "somebody-has-to-watch") == morning
+  }
+}
+
+const choices = ":is(.planner, .sites) :is(button, select):enabled"
+
+test "in any window, the keyboard's new place is in view, and Tab leads by every choice to the day" {
+  set_time_limit(120s)
+  (width, height) = each((320, 568), (390, 800), (844, 390), (800, 1200), (1280, 800))
+  tab = open_game(dusk_of_week(each(1, 12)))
+  tab.resize(width, height)
+  tab.tap(css(".report button"))
+  expect is_in_view(tab, ":focus", F64(height)) and is_in_view(tab, ".caption", F64(height))
+  for key in ["enter", "space"] { tab.press(key) }
+  expect is_dawn(tab)
+  var reached = Set<Text>()
+  for _ in 0..60 {
+    tab.press("tab")
+    if tab.is_focused("Start the day") { break }
+    if tab.count(css("{choices}:focus")) == 1 { reached.add(tab.name_of(css(":focus"))) }
+  }
+
+  expect reached.size == tab.count(css(choices)) and reached.has("Salt Pan")
+  tab.press("enter")
+  expect tab.is_visible("Pause")
 }

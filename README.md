@@ -24,6 +24,10 @@ You watch one day in each week, and a season is twelve weeks.
 4. **At dusk,** read the report and go on to the next week. Pups grow into helpers, litters are born,
    and the grounds wear out and recover.
 
+Going on to a new week or season puts the keyboard on the week's number, above the picture, where Enter
+and Space change nothing. From there Tab goes through the morning's choices and the stumps, and then to
+"Start the day". One press of that starts the day, with no question asked, even with nothing planned.
+
 The tabs under the game have the pups' voices, the family's tempers, the season so far and a field
 guide. The game is saved in the browser, and the foot of the page says so if it isn't.
 
@@ -96,6 +100,7 @@ These must always hold:
 - A recording that "Same as last week" sets has just the age and the hours that the same pup's had last
   week.
 - "Same as last week" never changes the chosen ground or anything that's built.
+- A day starts only when the player has gone to "Start the day" and pressed it.
 
 An old save still opens, with any recordings that it had. A save that was edited by hand gets no more
 defense than is listed below.
@@ -236,6 +241,9 @@ gap, age, start, temper, skill or level is out of its range. Its plan isn't chec
 so an edited save can give itself more work, or pay for a recording that no pup is out to play beside.
 A week is passed only with a day whose meerkats have ids that this family has given out, and with the
 plan that the day was spent on.
+
+**A day starts only by a press of "Start the day".** This is only tested (`moving_on.tests`), with a dawn
+that comes by mouse, finger or key, by starting over and from another tab.
 
 Everything else is only tested, including foraging, the weather, growing up, the percentages,
 rewinding, saving and two tabs at once. The tests check that the pups' calls play without an error,

@@ -48,6 +48,9 @@ html, body { background: light-dark(#f8efe0, #1b1512); }
 .dawn .frame { overflow-x: auto; direction: rtl; }
 .dawn .panorama { position: relative; min-width: 28.5rem; direction: ltr; }
 
+/* The morning's choices come before the stage for the keyboard, but are drawn after the picture. */
+.dawn :is(.masthead, .stage, .picture) { order: -1; }
+
 /* The morning's choices are longer than the stage, whose contents stay in view beside them. */
 .dawn .pinned { position: sticky; top: 0; }
 
@@ -62,7 +65,6 @@ html, body { background: light-dark(#f8efe0, #1b1512); }
   /* In one column, the button that starts the day comes after the morning's choices. */
   .dawn :is(.stage, .pinned) { display: contents; }
   .dawn :is(.picture, .controls) { overflow: clip; border: 1px solid var(--border); border-radius: 14px; background: var(--card); }
-  .dawn :is(.controls, .notebook, .colophon) { order: 1; }
 }
 
 @media (max-width: 40rem) {

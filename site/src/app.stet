@@ -26,6 +26,11 @@ view Page() {
       </hgroup>
       <Tally/>
     </header>
+
+    // Tab goes through the morning's choices before it comes to the button that starts the day.
+    if game.phase == :dawn {
+      <aside class="sheet side"><MorningNews/><Planner/></aside>
+    }
     <section class="sheet stage" aria-label="The day">
       <div class="pinned">
         <Picture/>
@@ -33,18 +38,12 @@ view Page() {
         <DayChart/>
       </div>
     </section>
-    <aside class="sheet side">
-      if game.phase == :dawn {
-        <MorningNews/>
-        <Planner/>
-      } else if game.is_night {
-        <DuskReport/>
+    if game.phase != :dawn {
+      <aside class="sheet side">
+        if game.is_night { <DuskReport/> } else { <Roster/> }
         <RaidList/>
-      } else {
-        <Roster/>
-        <RaidList/>
-      }
-    </aside>
+      </aside>
+    }
     <Notebook/>
     <footer class="colophon">
       <p>{about_save(game.keeping)}</p>
@@ -77,7 +76,7 @@ fn ask_to_start_over() {
 
 view Tally() {
   <dl class="tally">
-    <div>
+    <div id="week" tabindex="-1">
       <dt>"Season {game.family.season()}"</dt>
       <dd>"Week {game.family.week_of_season()} of {weeks_in_season}"</dd>
     </div>

@@ -6,7 +6,7 @@ import ./words
 
 pub view Controls() {
   <div class="controls">
-    <MainButton/>
+    <MainButton key={game.dawns}/>
     <p class="clock">
       {words.clock(if game.is_night { minutes_in_day } else { game.shown.minute() })}
     </p>
@@ -26,7 +26,8 @@ pub view Controls() {
   </div>
 }
 
-// This stays one element whatever it says, so that it keeps the keyboard's focus.
+// This stays one element through the day, so that it keeps the keyboard's focus. Each dawn has a
+// new one, so that it never turns into "Start the day" while the keyboard is on it.
 view MainButton() {
   <button
     id="main-button"

@@ -52,6 +52,9 @@ var replay: Day? = none
 pub live shown = @replay else @day
 pub live is_rewound = @replay is not none
 
+// How many times a game has been loaded at dawn, whether by this tab's doing or by another's.
+pub var dawns = 0
+
 pub var is_playing = false
 pub var speed = Speed.normal
 
@@ -175,6 +178,7 @@ fn load(take game: Save) {
   @set_aside.clear()
   @replay = none
   @is_playing = false
+  if @phase == :dawn { @dawns += 1 }
 }
 
 fn save() {

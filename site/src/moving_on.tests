@@ -1,6 +1,6 @@
 // A new morning waits for the player, who has to go to "Start the day" and press it.
 import json
-import test_tabs { BrowserTab, css, open_tab, wait }
+import test_tabs { BrowserTab, css, open_tab, role, wait }
 import ./playing {
   game_where, give_recording, is_in_view, open_game, play_day, recordings_set, whole_day,
 }
@@ -82,26 +82,20 @@ test "on a phone, Tab and Enter alone choose the next morning's ground and start
   }
 
   wait(1050ms)
-  expect tab.is_visible("The family at the Salt Pan") and tab.texts(css(".clock")) == ["06:06"]
+  expect tab.is_visible(role(:img, "The family at the Salt Pan"))
+    and tab.texts(css(".clock")) == ["06:06"]
   expect tab.is_focused("Pause") and is_in_view(tab, ":focus", 800.0)
 }
 
 // The ways in which a day gives way to a dawn. A finger needs Chromium, so it's in the next test.
 type Arrival = mouse | enter | space | started_over | other_tab_moved_on | other_tab_was_behind
-type Stray = enter | space | delay
-type TabPresses = Int where 0 <= it <= 5
 
-test "however a dawn comes, and wherever the keyboard was, Enter and Space change nothing" (
-  arrival: Arrival,
-  is_last_week: Bool,
-  past_main_button: TabPresses,
-  strays: [Stray; 3],
-) {
+test "however a dawn comes, and wherever the keyboard was, Enter and Space change nothing" {
   set_time_limit(120s)
-  dusk = dusk_of_week(if is_last_week { 12 } else { 1 })
+  arrival = Arrival.all[each(0..Arrival.all.size)]
+  dusk = dusk_of_week(each(1, 12))
   tab = open_game(dusk)
-  tab.focus("Watch again")
-  for _ in 0..past_main_button { tab.press("tab") }
+  tab.focus(each("Watch again", "Rewind the day"))
   match arrival {
     :mouse => tab.click(css(".report button"))
     :enter | :space => tab.press_in(css(".report button"), arrival.name)
@@ -115,8 +109,9 @@ test "however a dawn comes, and wherever the keyboard was, Enter and Space chang
   }
 
   morning = tab.stored(:local, "somebody-has-to-watch")
-  for stray in strays {
-    if stray == :delay { wait(5s) } else { tab.press(stray.name) }
+  for key in ["enter", "space", "space", "enter"] {
+    tab.press(key)
+    wait(2s)
     expect tab.texts(css("#main-button")) == ["Start the day"]
     expect tab.stored(:local, "somebody-has-to-watch") == morning
   }

@@ -94,12 +94,12 @@ pub view DuskReport() {
   </section>
 }
 
-// The report goes away with its button, so the focus moves to the button that starts the next day.
-// On a narrow screen that's below the morning's choices, which mustn't be scrolled past.
+// The report goes away with its button, so the focus moves to the week's number, over the picture.
+// A stray key does nothing there, and all of the morning's choices lie ahead.
 fn move_on() {
   game.next_week()
-  Window.focus("main-button")
   Window.scroll_into_view("picture")
+  Window.focus("week")
 }
 
 fn gap_summary(record: Record) -> Text {

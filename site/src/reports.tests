@@ -37,7 +37,7 @@ test "the report at dusk agrees with the timeline, and its work is there next mo
   expect tab.has_text(css(".report"), "You earn {earned} work")
   tab.click("On to week 2")
   expect tab.texts(css(".work")) == ["{3 + earned} work left"] and tab.is_visible("Week 2 of 12")
-  expect tab.is_focused("Start the day")
+  expect tab.is_focused(css("#week"))
   expect tab.count(css(".watch-lane .gap")) == 0 and tab.texts(css(".clock")) == ["06:00"]
 }
 

@@ -26,6 +26,7 @@ class Screen:
     """The page as it looks now."""
 
     def __init__(self):
+        tab.fit_to_page(1280)
         self.pixels = tab.photograph()
 
     def square_in(self, box, side, across=0.5):

@@ -56,9 +56,7 @@ class Tab:
         target = self.send("Target.createTarget", url="about:blank")
         self.session = self.send("Target.attachToTarget", **target, flatten=True)
         self.send("Page.enable")
-
-        # The window is tall enough for the whole page, so that a picture needs no scrolling.
-        self.resize(1280, 2000)
+        self.resize(1280, 800)
 
     def receive(self):
         while b"\0" not in self.unread:
@@ -92,6 +90,11 @@ class Tab:
     def resize(self, width, height):
         size = {"width": width, "height": height, "deviceScaleFactor": 2, "mobile": False}
         self.send("Emulation.setDeviceMetricsOverride", **size)
+
+    def fit_to_page(self, width):
+        """Makes the window just as tall as the page, so that a picture has all of it."""
+        self.resize(width, self.run("() => innerHeight"))
+        self.resize(width, self.run("() => document.querySelector('main').offsetHeight"))
 
     def set_theme(self, scheme, is_forced):
         features = {

@@ -5,6 +5,7 @@ babysit or bring a pup some prey, and the hungry keep their heads down and dig.
 
     stet run --watch    # serves the page at http://127.0.0.1:8080
     stet test           # runs the tests
+    stet test --scripts # runs those in test/ too, which need Python 3 and Chromium
     stet prove          # proves the claims
     stet release        # writes the site to site/dist
 
@@ -101,6 +102,8 @@ These must always hold:
   week.
 - "Same as last week" never changes the chosen ground or anything that's built.
 - A day starts only when the player has gone to "Start the day" and pressed it.
+- Whatever a mark, a bar or a color tells the player can still be read in a high-contrast theme, light
+  or dark. Each entry in a key looks like what it stands for, and unlike the others.
 
 An old save still opens, with any recordings that it had. A save that was edited by hand gets no more
 defense than is listed below.
@@ -245,6 +248,13 @@ plan that the day was spent on.
 **A day starts only by a press of "Start the day".** This is only tested (`moving_on.tests`), with a dawn
 that comes by mouse, finger or key, by starting over and from another tab.
 
+**The page can be read in a high-contrast theme.** This is only tested, from the built page's pixels,
+with Chromium emulating a light and a dark theme. `test/high_contrast.py` reads back the pips, bars,
+bands and keys. `test/high_contrast_sweep.py` finds each kind of word, mark and colored state on every
+panel and tab, at two widths, and checks that it shows. It leaves out disabled controls, the drawings in
+the picture, which keep their own colors, and colors that only stress what their words say, such as the
+red of "Pip was lost". No real system's theme has been tried.
+
 Everything else is only tested, including foraging, the weather, growing up, the percentages,
 rewinding, saving and two tabs at once. The tests check that the pups' calls play without an error,
 but not how they sound.
@@ -273,7 +283,8 @@ The owner has seen the choices here that are about recordings, and they all stan
 - `site/src/rules/` has the simulation, with no vars or views. A morning always leads to the same
   day, so rewinding and loading both just live the day again.
 - `site/src/game.stet` has the state, `site/src/scene/` draws the picture, and the other files in
-  `site/src/` are the page's panels.
+  `site/src/` are the page's panels. A panel's high-contrast styles are at the end of its sheet.
+- `test/` has scripts that drive the built page in Chromium, for what a page test has no steps for.
 
 The page uses Stet's look, data table, tabs, dialog, tooltips and icons. It leaves out these parts:
 

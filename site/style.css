@@ -80,3 +80,16 @@ html, body { background: light-dark(#f8efe0, #1b1512); }
   border-radius: 14px;
   background: var(--card);
 }
+
+/*
+A high-contrast theme replaces backgrounds and drops shadows. So here and in each panel's sheet, a mark
+either takes the theme's own colors, or keeps a color that means something and gets an edge.
+*/
+@media (forced-colors: active) {
+  /* A gap differs from the watch around it in brightness, and not just in hue. */
+  :root { --gap-color: light-dark(#f5493a, #d6372b); }
+  .job-watch { --job: light-dark(#0b3a63, #b5e0ff); }
+
+  .swatch { forced-color-adjust: none; border: 1px solid CanvasText; }
+  .bar { forced-color-adjust: none; height: 9px; border: 1px solid CanvasText; background: Canvas; }
+}

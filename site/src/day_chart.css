@@ -46,3 +46,14 @@ i.foiled { background: #ffd24d; }
   .hours div span:nth-child(even), .helped small { visibility: hidden; }
   .helped { overflow: hidden; }
 }
+
+@media (forced-colors: active) {
+  .lanes { gap: 4px; }
+  .track { outline: 1px solid CanvasText; background: Canvas; }
+  i, .overworked :is(.who, .helped) { forced-color-adjust: none; }
+  .playhead { forced-color-adjust: none; outline: 1px solid Canvas; background: CanvasText; }
+
+  /* A break from digging may be brief, so its edge goes under it and leaves its color whole. */
+  .adult-lane rect { stroke: CanvasText; stroke-width: 1.5px; vector-effect: non-scaling-stroke; }
+  .adult-lane rect:not(.job-dig) { paint-order: stroke; }
+}

@@ -22,3 +22,10 @@ li button { flex: none; min-width: 4.6rem; }
 .overlooked { color: var(--foreground); }
 .level i { display: inline-block; width: 0.6rem; height: 0.6rem; margin-left: 0.3rem; border: 1.5px solid var(--primary); border-radius: 50%; }
 .level .built { background: var(--primary); }
+
+@media (forced-colors: active) {
+  .ground[aria-pressed="true"] { border-color: Highlight; background: Highlight; box-shadow: 0 0 0 2px Highlight; }
+  .facts { color: inherit; }
+  .flags { forced-color-adjust: auto; }
+  .level .built { background: CanvasText; }
+}

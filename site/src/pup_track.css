@@ -23,3 +23,10 @@ li { display: flex; align-items: center; gap: 0.35rem; margin: 0; }
 @media (max-width: 40rem) {
   .pup-track .outcome { width: 7px; height: 7px; }
 }
+
+@media (forced-colors: active) {
+  svg { outline: 1px solid CanvasText; box-shadow: none; }
+  rect.played { stroke: CanvasText; vector-effect: non-scaling-stroke; }
+  .swatch.unanswered { border: 0; }
+  .outcome { forced-color-adjust: none; }
+}

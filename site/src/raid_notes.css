@@ -26,3 +26,11 @@ li button { flex: none; font-variant-numeric: tabular-nums; }
 @media (max-width: 40rem) {
   .caption { top: 0.35rem; padding: 0.2rem 0.6rem; font-size: 0.75rem; line-height: 1.3; }
 }
+
+@media (forced-colors: active) {
+  .caption[data-tone="quiet"] { background: Canvas; }
+  .caption:not([data-tone="quiet"]) { forced-color-adjust: none; }
+
+  /* Every button has a border here, which would touch the time. */
+  li button { padding-inline: 0.3rem; }
+}

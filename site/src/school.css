@@ -25,3 +25,25 @@ i.voice { width: 0.8rem; height: 0.8rem; border: 0; background: #7a44ab; }
   .band { flex-direction: column; font-size: 0.8rem; }
   .pupil { padding-top: 0.4rem; }
 }
+
+@media (forced-colors: active) {
+  .school { --stingless: color-mix(in srgb, CanvasText 12%, Canvas); --live: color-mix(in srgb, CanvasText 24%, Canvas); }
+  .band, .ladder { forced-color-adjust: none; outline: 1px solid CanvasText; background: Canvas; color: CanvasText; }
+  .band:nth-child(2) { background: var(--stingless); }
+  .band:last-child { background: var(--live); }
+  .band :global(.scorpion) { color: inherit; }
+  .band :global(.scorpion.dead) { color: color-mix(in srgb, CanvasText 70%, Canvas); }
+  .band :global(.scorpion .sting) { stroke: currentColor; }
+
+  .ladder {
+    background: linear-gradient(
+      90deg,
+      Canvas calc(500% / 13 - 1px), CanvasText 0 calc(500% / 13),
+      var(--stingless) 0 calc(800% / 13 - 1px), CanvasText 0 calc(800% / 13),
+      var(--live) 0
+    );
+  }
+
+  i { border-color: CanvasText; }
+  i.voice { background: CanvasText; }
+}

@@ -8,3 +8,11 @@ button:hover { background: #45290f70; }
 button:disabled { opacity: 0.3; }
 button[aria-pressed="true"] { border-color: transparent; background: none; color: transparent; box-shadow: none; }
 button[aria-pressed="true"]:is(:hover, :focus-visible) { color: #fffaf0; }
+
+/* The theme's colors can't be counted on to show against the sand, so they bring their own backing. */
+@media (forced-colors: active) {
+  .hours, .site::after { outline: 1px solid CanvasText; background: Canvas; }
+  .site.overlooked::after, .overlooked .hours { forced-color-adjust: none; background: Highlight; color: HighlightText; }
+  button[aria-pressed="false"], button[aria-pressed="true"]:is(:hover, :focus-visible) { background: ButtonFace; color: ButtonText; }
+  button:focus-visible { outline-offset: -6px; }
+}

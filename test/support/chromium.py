@@ -124,9 +124,6 @@ class Tab:
     def saved_game(self):
         return json.loads(self.run("key => localStorage.getItem(key)", SAVE_KEY))
 
-    def count(self, selector):
-        return self.run("selector => document.querySelectorAll(selector).length", selector)
-
     def click(self, label):
         self.use(label, "control => control.click()")
 

@@ -3,6 +3,10 @@
 window.probes = (() => {
   const paints = ["color", "backgroundColor", "borderColor", "boxShadow", "fill", "stroke"]
   const stateAttributes = ["aria-pressed", "aria-selected", "data-tone"]
+
+  // A shift of a few minutes is too thin to measure in any theme, so a longer one stands for it.
+  const thinnestBar = 2
+
   let found = []
 
   const area = box => box.width * box.height
@@ -86,6 +90,7 @@ window.probes = (() => {
         .filter(element => element.checkVisibility({ visibilityProperty: true }))
         .filter(element => area(boxOf(element)) > 1 && boxOf(element).left >= 0)
         .filter(element => boxOf(element).right <= innerWidth && !element.closest(":disabled, .sr-only"))
+        .filter(element => !element.matches("rect") || boxOf(element).width >= thinnestBar)
         .filter(element => element.matches("text") || !element.closest(".scene, .portrait"))
         .filter(element => !document.querySelector(":modal") || element.closest(":modal"))
         .sort((a, b) => area(boxOf(b)) - area(boxOf(a)))

@@ -45,8 +45,8 @@ def contrast_within(pixels):
 
 
 def dusks_that_show(tab, selectors):
-    """First days, at dusk, which between them show all of these. They're searched for, as in
-    playing.tests, so that nothing hangs on one seed's luck."""
+    """First days, at dusk, which between them show each of these, wide enough to measure. They're
+    searched for, as in playing.tests, so that nothing hangs on one seed's luck."""
     tab.open_new_family()
     for choice in ["Camelthorn Grove", "Stump on patch 5", "Add a recording for Bongo"]:
         tab.click(choice)
@@ -54,7 +54,8 @@ def dusks_that_show(tab, selectors):
     for seed in range(500):
         dusk = {**morning, "family": {**morning["family"], "seed": seed}, "minutes": 720}
         tab.open(dusk)
-        if shown := {selector for selector in missing if tab.count(selector)}:
+        shown = {one for one in missing if any(box["width"] >= 8 for box in tab.boxes(one))}
+        if shown:
             dusks.append(dusk)
             missing -= shown
         if not missing:

@@ -8,3 +8,7 @@
 .tunnel.narrow { stroke-width: 19; }
 .bedding { fill: none; stroke: #d9b95c; stroke-width: 8; stroke-linecap: round; }
 text { fill: #f6e3c5; font-size: 13px; text-anchor: middle; opacity: 0.85; }
+
+@media (forced-colors: active) {
+  text { paint-order: stroke; stroke: #3b2216; stroke-width: 5; stroke-linejoin: round; opacity: 1; }
+}

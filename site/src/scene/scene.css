@@ -12,3 +12,8 @@
 @media (prefers-reduced-motion: no-preference) {
   .scene { transition: translate 0.9s; }
 }
+
+/* Full moonlight leaves the rooms' names too dim. */
+@media (forced-colors: active) {
+  .moonlight.shining { opacity: 0.5; }
+}

@@ -39,6 +39,7 @@ html, body { background: light-dark(#f8efe0, #1b1512); }
 .tally { display: flex; gap: 1.6rem; margin: 0; }
 .tally dt { color: var(--muted-foreground); font-size: 0.8rem; font-weight: 400; }
 .tally dd { margin: 0; font: 700 1.25rem var(--font-heading); font-variant-numeric: lining-nums; white-space: nowrap; }
+#week:focus-visible { outline: 2px solid var(--ring); outline-offset: 3px; border-radius: 3px; }
 .colophon { grid-column: 1 / -1; display: flex; flex-wrap: wrap; align-items: center; justify-content: space-between; color: var(--muted-foreground); font-size: 0.85rem; }
 .notebook { grid-column: 1 / -1; display: grid; gap: 0.9rem; padding: 0.5rem 1rem 1.1rem; }
 .notebook > * { min-width: 0; margin: 0; }

@@ -104,6 +104,7 @@ These must always hold:
 - A day starts only when the player has gone to "Start the day" and pressed it.
 - Whatever a mark, a bar or a color tells the player can still be read in a high-contrast theme, light
   or dark. Each entry in a key looks like what it stands for, and unlike the others.
+- "Listen" plays the age that's shown beside it.
 
 An old save still opens, with any recordings that it had. A save that was edited by hand gets no more
 defense than is listed below.
@@ -169,7 +170,7 @@ proved (`plan.stet`, `family.stet`, `day.stet`, `timeline.stet` and `records.ste
 
 These are only tested: the skill in the dusk report, that the chance of a fumble that's shown is the
 real one, and that a day with no recordings goes as it did before there were any. That last test
-compares 240 days and a save with an earlier release's. No test checks which age "Listen" plays.
+compares 240 days and a save with an earlier release's.
 
 **"Same as last week" repeats each pup's own recording, and builds nothing.** These are proved
 (`family.stet`):
@@ -255,9 +256,12 @@ panel and tab, at two widths, and checks that it shows. It leaves out disabled c
 the picture, which keep their own colors, and colors that only stress what their words say, such as the
 red of "Pip was lost". No real system's theme has been tried.
 
+**"Listen" plays the age that's shown beside it.** This is only tested. `voices.tests` checks the age that
+each button's sound is made from. `test/listen.py` records the sound itself, checks that each week is
+deeper and slower than the one before, and tells a pup's age from its pitch.
+
 Everything else is only tested, including foraging, the weather, growing up, the percentages,
-rewinding, saving and two tabs at once. The tests check that the pups' calls play without an error,
-but not how they sound.
+rewinding, saving and two tabs at once.
 
 A test that needs a certain kind of day, such as one with an overworked adult, searches for it with
 `morning_where` in `playing.tests`. Don't rely on what the test browser's fixed seed happens to give.

@@ -14,6 +14,9 @@ import ./rules/family { weeks_in_season }
 import ./rules/records
 import ./scene/scene { Scene }
 import ./stump_sites { StumpSites }
+import ./voices { BrowserSpeaker, Speaker }
+
+with Speaker = BrowserSpeaker {}
 
 view Page() {
   <main class="page" class.dawn={game.phase == :dawn}>

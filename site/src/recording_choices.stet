@@ -4,7 +4,7 @@ import ./game
 import ./rules/lessons { Skill, prey_for }
 import ./rules/meerkats { Meerkat }
 import ./rules/recordings { Recording, hours_played, latest_start, oldest_recording }
-import ./voices
+import ./voices { Speaker }
 import ./words
 
 // A new recording starts once the adults have had time to eat.
@@ -116,7 +116,7 @@ view Settings(pup: Meerkat, recording: Recording) {
     <button
       class="icon"
       aria-label="Listen to {pup.name}'s recording"
-      on.click={voices.play_call(recording.weeks)}
+      on.click={Speaker.play_call(recording.weeks)}
     >
       <Icon name={icons.volume_2}/>
     </button>

@@ -6,7 +6,7 @@ import ./rules/lessons { Outcome, Prey, live_from, prey_for, stingless_from }
 import ./rules/jobs { Belly }
 import ./rules/meerkats { Meerkat }
 import ./scene/cast { Scorpion }
-import ./voices
+import ./voices { Speaker }
 import ./words
 
 const oldest_voice = 13
@@ -62,7 +62,7 @@ view Pupil(pup: Meerkat, belly: Belly, lessons: List<Lesson>) {
 
   <div class="line pupil">
     <div class="who">
-      <button class="icon" aria-label="Listen to {pup.name}" on.click={voices.play_call(@sounds)}>
+      <button class="icon" aria-label="Listen to {pup.name}" on.click={Speaker.play_call(@sounds)}>
         <Icon name={icons.volume_2}/>
       </button>
       <p>

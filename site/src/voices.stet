@@ -1,11 +1,22 @@
 // The sound of a begging pup.
 import browser
 
+// This is a port so that a test can tell which age was played.
+pub port Speaker {
+  play_call(sounds_weeks: Int)
+}
+
+pub data BrowserSpeaker {}
+
+pub BrowserSpeaker is Speaker {
+  fn play_call(self, sounds_weeks: Int) { peep_at_age(sounds_weeks) }
+}
+
 // A browser allows sound only after a click or a key press, so this is made for the first call.
 var audio: AudioContext? = none
 
 // A young pup peeps high and fast. Its call gets deeper and slower as it grows.
-pub fn play_call(sounds_weeks: Int) {
+fn peep_at_age(sounds_weeks: Int) {
   if @audio is none and window.supports("AudioContext") { @audio = AudioContext() }
   context = @audio else return
   pitch = 1750.0 - 85.0 * F64(sounds_weeks)

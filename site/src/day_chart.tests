@@ -1,7 +1,6 @@
 import test_tabs { BrowserTab, css, open_blank_tab, open_tab, wait }
-import ./playing {
-  at_dusk, at_dusk_of, covered, minute_of, morning_where, open_game, play_day, unwatched, whole_day,
-}
+import ./mornings { morning_where, whole_day }
+import ./playing { at_dusk, at_dusk_of, covered, minute_of, open_game, play_day, unwatched }
 import ./rules/day { Day }
 import ./saving { Save }
 

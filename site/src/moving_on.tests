@@ -1,22 +1,16 @@
 // A new morning waits for the player, who has to go to "Start the day" and press it.
 import json
 import test_tabs { BrowserTab, css, open_tab, role, wait }
-import ./playing {
-  game_where, give_recording, is_in_view, open_game, play_day, recordings_set, whole_day,
-}
+import ./mornings { keeps_every_pup, morning_where, unplanned }
+import ./playing { give_recording, is_in_view, open_game, play_day, recordings_set }
+import ./rules/families { idle_until_week, pip_id, recording_of }
 import ./rules/family { Family }
 import ./saving { Save }
 
 with test_tabs
 
 fn dusk_of_week(week: Int) -> Save {
-  var family = Family(1)
-  for _ in 1..week {
-    game = saving.at_dawn(family)
-    family.pass_week(game.plan, whole_day(game))
-  }
-
-  Save { ..saving.at_dawn(family), minutes: 720 }
+  Save { ..saving.at_dawn(idle_until_week(Family(1), week)), minutes: 720 }
 }
 
 fn is_dawn(tab: BrowserTab) -> Bool { tab.is_visible("Start the day") }
@@ -33,12 +27,8 @@ fn tab_to(tab: BrowserTab, control: Str) {
 }
 
 test "three presses of Enter at dusk leave the next morning's choices still to make" {
-  tab = open_game(game_where(:dunes, [], game => {
-    var recorded = game
-    recorded.plan.set_recording(game.family.members[6], 7, 4)
-    whole_day(recorded).pups.size == 5
-  }))
-
+  morning = morning_where(:dunes, [], keeps_every_pup, recordings: [recording_of(pip_id, 7, 10)])
+  tab = open_game(unplanned(morning))
   give_recording(tab, "Pip", 7, 10)
   play_day(tab)
   work = if tab.has_text(css(".report"), "with one for a good watch") { 5 } else { 4 }

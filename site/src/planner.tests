@@ -1,7 +1,7 @@
 import json
 import test_tabs { BrowserTab, css, open_tab, role }
-import ./playing { game_where, open_game, play_day, whole_day }
-import ./rules/family { Family }
+import ./mornings { game_where, next_morning }
+import ./playing { build_stumps, open_game, play_day }
 import ./rules/land { Burrow, Patch }
 import ./saving { Save }
 
@@ -18,19 +18,13 @@ test "each ground shows its own food and predators, and choosing one moves the f
   expect tab.texts(css(".site .hours")) == ["1 h", "1 h", "3 h", "3 h", "2 h", "0 h", "2 h"]
 }
 
-fn week_after(morning: Save) -> Family {
-  var family = morning.family
-  family.pass_week(morning.plan, whole_day(morning))
-  family
-}
-
 test "fresh tracks are shown on their own ground, which promises the predators that then come" {
   first_week = game_where(:dunes, [], morning => {
-    family = week_after(morning)
+    family = next_morning(morning).family
     family.prowled == some(:pan) and family.rained_on == some(:grove)
   })
 
-  tab = open_game(saving.at_dawn(week_after(first_week)))
+  tab = open_game(next_morning(first_week))
   expect tab.count(css(".ground .badge")) == 2
   expect tab.texts(css("#about-grove .badge, #about-pan .badge")) == ["Rain", "Fresh tracks"]
   expect tab.texts(css("#about-pan .badge, #about-pan .food + span"))
@@ -42,11 +36,11 @@ test "fresh tracks are shown on their own ground, which promises the predators t
 
 test "each thumbnail fills its card, and holds all three badges" {
   first_week = game_where(:dunes, [4], morning => {
-    family = week_after(morning)
+    family = next_morning(morning).family
     family.prowled == some(:dunes) and family.rained_on == some(:dunes)
   })
 
-  tab = open_game(saving.at_dawn(week_after(first_week)))
+  tab = open_game(next_morning(first_week))
   expect tab.texts(css(".ground .badge")) == ["Rain", "Fresh tracks", "1 built"]
   for width in [320, 390, 800, 1000, 1280] {
     tab.resize(width, 800)
@@ -102,7 +96,7 @@ test "another ground has all the work to spend, and picking the same one again c
 
 // Leaves three stumps planned at the Red Dunes, which are chosen, and a nursery at the Salt Pan.
 fn plan_two_grounds(tab: BrowserTab) {
-  for patch in [2, 5, 7] { tab.click("Stump on patch {patch}") }
+  build_stumps(tab)
   expect tab.texts(css("#about-dunes .badge")) == ["3 built"]
   tab.click("Salt Pan")
   expect tab.texts(css(".work")) == ["3 work left"] and tab.count(css("#about-dunes .badge")) == 0

@@ -2,85 +2,8 @@
 import json
 import test_tabs { BrowserTab, css, open_tab }
 import ./rules/day { Day }
-import ./rules/family { Family }
-import ./rules/land { Ground, Level, Patch }
+import ./rules/families { three_stumps }
 import ./saving { Save }
-
-// These overlook the whole of any ground.
-pub const three_stumps: List<Patch> = [4, 1, 6]
-
-// A first morning whose day has what a test needs, such as a gap or an overworked adult. It's
-// searched for, so that a change in the rules or in the luck fails only the tests that are about
-// it.
-pub fn morning_where(
-  ground: Ground,
-  stumps: [Patch],
-  is_wanted: fn(Day) -> Bool,
-  chamber: Level = 0,
-) -> Save {
-  game_where(ground, stumps, game => is_wanted(whole_day(game)), chamber: chamber)
-}
-
-pub fn game_where(
-  ground: Ground,
-  stumps: [Patch],
-  is_wanted: fn(Save) -> Bool,
-  chamber: Level = 0,
-) -> Save {
-  for seed in 0..1000 {
-    family = Family(u32(seed))
-    var plan = family.plan_for(ground)
-    for patch in stumps { plan.toggle_stump(patch) }
-    for _ in 0..chamber { plan.improve(:chamber) }
-    game = Save { family, plan, minutes: 0 }
-    if is_wanted(game) { return game }
-  }
-
-  panic("none of a thousand families has the kind of day that this test needs")
-}
-
-// A first morning at the Red Dunes on which Bongo, who sounds 9, has a 7-week recording from 10:00.
-pub fn recorded_morning_where(is_wanted: fn(Day) -> Bool) -> Save {
-  for seed in 0..10_000 {
-    family = Family(u32(seed))
-    var plan = family.plan_for(:dunes)
-    plan.set_recording(family.members[8], 7, 4)
-    game = Save { family, plan, minutes: 0 }
-    if is_wanted(whole_day(game)) { return game }
-  }
-
-  panic("none of ten thousand families has the kind of day that this test needs")
-}
-
-// Bongo is taken at 11:30, having handled the one prey that its recording fetched.
-pub fn morning_when_bongo_is_taken() -> Save {
-  recorded_morning_where(day => {
-    fetched = day.lessons.filter(lesson => lesson.pup.name == "Bongo" and lesson.called_at >= 240)
-    day.raids.any(raid => raid.minute == 330 and raid.victim?.name == "Bongo")
-      and fetched.map(lesson => lesson.outcome.name) == ["learned"]
-  })
-}
-
-// The first morning of a well-sheltered family on which this many pups are out.
-pub fn morning_with_pupils(count: Int) -> Save {
-  var family = Family(1)
-  for _ in 0..200 {
-    var plan = family.plan_for(Ground.all[family.week % 4])
-    if family.members.count(member => member.is_pupil()) == count and family.work >= count {
-      return Save { family, plan, minutes: 0 }
-    }
-
-    for patch in three_stumps {
-      if not plan.site.stumps.has(patch) { plan.toggle_stump(patch) }
-    }
-
-    family.pass_week(plan, whole_day(Save { family, plan, minutes: 0 }))
-  }
-
-  panic("in two hundred weeks, this many pups are never out")
-}
-
-pub fn whole_day(game: Save) -> Day { Save { ..game, minutes: 720 }.day() }
 
 pub fn open_game(game: Save) -> BrowserTab {
   tab = open_tab("/")
@@ -101,10 +24,10 @@ pub fn play_day(tab: BrowserTab) {
   tab.click("Skip to dusk")
 }
 
-// Builds as many as it can of three stumps that overlook the whole ground.
+// Builds as many as it can of the three stumps that overlook the whole ground.
 pub fn build_stumps(tab: BrowserTab) {
-  for patch in [5, 2, 7] {
-    button = "Stump on patch {patch}"
+  for patch in three_stumps {
+    button = "Stump on patch {patch + 1}"
     if tab.attribute(button, "aria-pressed") == "false" and not tab.is_disabled(button) {
       tab.click(button)
     }

@@ -1,8 +1,9 @@
 import test_tabs { BrowserTab, css, open_tab }
-import ./playing {
-  at_dusk_of, covered, minute_of, morning_when_bongo_is_taken, open_game, recorded_morning_where,
-  unwatched, whole_day,
+import ./mornings {
+  bongo_as_7_from_ten, keeps_every_pup, morning_when_bongo_is_taken, morning_where,
 }
+import ./playing { at_dusk_of, covered, minute_of, open_game, unwatched }
+import ./rules/families { bongo_id, fig_id, pip_id }
 import ./rules/plain_choices
 import ./saving { Save }
 
@@ -38,8 +39,9 @@ fn marks(tab: BrowserTab, pup: Int) -> List<Text> {
 }
 
 fn varied_morning() -> Save {
-  recorded_morning_where(day => {
-    day.pups.size == 5 and Outcome.all.all(outcome => day.lessons.any(it => it.outcome == outcome))
+  morning_where(:dunes, [], recordings: [bongo_as_7_from_ten], day => {
+    keeps_every_pup(day)
+      and Outcome.all.all(outcome => day.lessons.any(it => it.outcome == outcome))
   })
 }
 
@@ -56,12 +58,12 @@ test "a lane shows the recording, the unanswered minutes and the lessons, up to 
   morning = varied_morning()
   game = Save { ..morning, minutes }
   (tab, day) = (open_game(game), game.day())
-  for pup in 0..3 {
+  for pup, id in [pip_id, fig_id, bongo_id] {
     expect covered(tab, lane(pup), ".played")
-      == minutes_from(240, if pup == 2 { min(minutes, 480) } else { 240 })
-    expected = left_calling(morning, pup + 6, minutes)
+      == minutes_from(240, if id == bongo_id { min(minutes, 480) } else { 240 })
+    expected = left_calling(morning, id, minutes)
     expect covered(tab, lane(pup), ".unanswered") == expected and expected.size > 0
-    lessons = day.lessons.filter(lesson => lesson.pup.id == pup + 6)
+    lessons = day.lessons.filter(lesson => lesson.pup.id == id)
     expect marks(tab, pup)
       == lessons.map(it => "{words.clock(it.minute)} {words.outcome(it.outcome)}")
     expect tab.texts(css("{lane(pup)} .taught")) == ["{lessons.size}"]
@@ -92,6 +94,6 @@ test "a pup that's taken at 11:30 keeps its lane, with nothing after that minute
   tab = at_dusk_of(morning)
   expect tab.texts(css(".pup-lane .pup")) == ["Pip", "Fig", "Bongo"]
   expect covered(tab, lane(2), ".played") == minutes_from(240, 331)
-  expect covered(tab, lane(2), ".unanswered") == left_calling(morning, 8, 331)
+  expect covered(tab, lane(2), ".unanswered") == left_calling(morning, bongo_id, 331)
   expect not marks(tab, 2).is_empty() and marks(tab, 2).all(label => label[..5] < "11:30")
 }

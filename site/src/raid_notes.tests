@@ -1,19 +1,26 @@
 import test_tabs { css }
-import ./playing { at_dusk_of, is_in_view, morning_where, whole_day }
+import ./mornings { morning_of, morning_where }
+import ./playing { at_dusk_of, is_in_view }
+import ./rules/families { founder, idle_plan, played_until }
 import ./rules/family { Family }
-import ./saving
 
 test "each way that a raid can go has its own story" {
-  members = Family(1).members
   seen = Raid { minute: 0, predator: :eagle, ending: :alarm, defender: "Kito", victim: none }
   expect story(seen) == "Kito spots an eagle and barks the alarm."
   expect story(Raid { ..seen, predator: :cobra, ending: :driven_off })
     == "Kito drives a cobra from the nursery."
   expect story(Raid { ..seen, ending: :near_miss })
     == "Kito, with no stump, misses an eagle. It's a narrow escape."
-  unseen = Raid { ..seen, predator: :jackal, ending: :strike, defender: none, victim: members[0] }
+  unseen = Raid {
+    ..seen,
+    predator: :jackal,
+    ending: :strike,
+    defender: none,
+    victim: founder("Marula"),
+  }
+
   expect story(unseen) == "Nobody is watching for a jackal. Marula is hurt."
-  expect story(Raid { ..unseen, predator: :cobra, victim: members[9] })
+  expect story(Raid { ..unseen, predator: :cobra, victim: founder("Dot") })
     == "A cobra finds the nursery unminded. Dot is taken."
 }
 
@@ -58,21 +65,10 @@ test "the caption names the lookout, or says that there's none" with test_tabs {
   expect captions.has("Nobody is on watch!") and captions.size > 1
 }
 
-fn family_of_nine() -> Family {
-  var family = Family(1)
-  for _ in 0..36 {
-    if family.members.count(member => member.is_grown()) == 9 { return family }
-    morning = saving.at_dawn(family)
-    family.pass_week(morning.plan, whole_day(morning))
-  }
-
-  panic("in three seasons, this family never has nine adults")
-}
-
 test "picking a predator shows its caption, however far down the list is" with test_tabs {
   width = each(1280, 390)
-  family = family_of_nine()
-  tab = at_dusk_of(saving.Save { family, plan: family.plan_for(:riverbed), minutes: 0 })
+  family = played_until(Family(1), idle_plan, it => it.members.count(one => one.is_grown()) == 9)
+  tab = at_dusk_of(morning_of(family, family.plan_for(:riverbed)))
   tab.resize(width, 800)
   (times, stories) = (tab.texts(css(".raids button")), tab.texts(css(".raids span")))
   expect times.size >= 5

@@ -1,4 +1,5 @@
-import ./playing { game_where }
+import ./mornings { game_where }
+import ./rules/families { bongo_id, planned, recording_of }
 import ./rules/family { Family }
 import ./rules/land { Ground }
 import ./scene/staging
@@ -99,15 +100,14 @@ test "a teacher whose pup is taken isn't said to be waiting, or to have given it
 
 test "a teacher is said to answer a recording just if it set out while that played" (seed: u16) {
   family = Family(seed)
-  var plan = family.plan_for(:riverbed)
-  plan.set_recording(family.members[8], 7, 4)
+  plan = planned(family, :riverbed, recordings: [recording_of(bongo_id, 7, 10)])
   var day = family.wake(plan), set_out = [0; 6]
   for minute in 0..720 {
     was_free = day.adults.map(adult => adult.errand is none)
     day.advance()
     for i, adult in day.adults {
       if was_free[i] { set_out[i] = minute }
-      is_fooled = adult.is_teaching(8) and 240 <= set_out[i] < 480
+      is_fooled = adult.is_teaching(bongo_id) and 240 <= set_out[i] < 480
       expect why(day, i).contains("recording") == is_fooled
       if is_fooled {
         ending = if day.scare() is none { " of 7\u{a0}wk" } else { ", once it's safe" }

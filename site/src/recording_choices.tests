@@ -1,6 +1,7 @@
 import json
 import test_tabs { BrowserTab, css, open_tab }
-import ./playing { give_recording, is_in_view, morning_with_pupils, open_game, play_day }
+import ./mornings { morning_with_pupils }
+import ./playing { give_recording, is_in_view, open_game, play_day }
 import ./rules/family { Family }
 import ./saving { Save }
 

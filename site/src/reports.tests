@@ -1,8 +1,9 @@
 import test_tabs { BrowserTab, css, open_tab }
-import ./playing {
-  at_dusk_of, build_stumps, minute_of, give_recording, morning_when_bongo_is_taken, morning_where,
-  open_game, play_day, recorded_morning_where, three_stumps, whole_day,
+import ./mornings {
+  bongo_as_7_from_ten, keeps_every_pup, morning_when_bongo_is_taken, morning_where, whole_day,
 }
+import ./playing { at_dusk_of, build_stumps, give_recording, minute_of, open_game, play_day }
+import ./rules/families { three_stumps }
 import ./rules/family { Family }
 import ./rules/timeline
 import ./saving
@@ -88,7 +89,7 @@ test "a season brings overwork, helpers and litters, and ends with a verdict on 
 
 test "the report counts the lessons that the pups had" {
   tab = at_dusk_of(
-    morning_where(:dunes, three_stumps, day => day.pups.size == 5 and day.lessons.size > 1)
+    morning_where(:dunes, three_stumps, day => keeps_every_pup(day) and day.lessons.size > 1)
   )
   counts =
     tab.texts(css(".pupil .results")).join(" ").words().list().filter_map(word => word.to_int())
@@ -140,9 +141,9 @@ fn bongos_skill(tab: BrowserTab, minute: Int) -> Int {
 test "the report gives a recording the lessons that began while it played, and their skill" {
   // One errand runs over the recording's start and another over its end. Only the second counts,
   // and those that count are the ones with stingless prey.
-  morning = recorded_morning_where(day => {
+  morning = morning_where(:dunes, [], recordings: [bongo_as_7_from_ten], day => {
     bongos = day.lessons.filter(lesson => lesson.pup.name == "Bongo")
-    day.pups.size == 5
+    keeps_every_pup(day)
       and [240, 480].all(
         edge => bongos.any(it => it.called_at < edge <= it.minute and it.outcome == :learned)
       )

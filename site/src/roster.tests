@@ -1,5 +1,6 @@
 import test_tabs { css }
-import ./playing { at_dusk_of, covered, game_where, morning_where, whole_day }
+import ./mornings { game_where, morning_where, whole_day }
+import ./playing { at_dusk_of, covered }
 import ./rules/day { Day }
 import ./rules/timeline { Span }
 import ./saving { Save }

@@ -1,8 +1,10 @@
 import json
 import test_tabs { BrowserTab, css, open_blank_tab, open_tab }
-import ./playing {
-  give_recording, morning_when_bongo_is_taken, morning_with_pupils, open_game, play_day,
-  recordings_set, whole_day,
+import ./mornings { morning_of, morning_when_bongo_is_taken, morning_with_pupils, whole_day }
+import ./playing { give_recording, open_game, play_day, recordings_set }
+import ./rules/families {
+  bongo_id, family_where, fig_id, has_lost_no_pup_this_season, idle_until_week, pip_id, planned,
+  played_until, recording_of,
 }
 import ./rules/family { Family }
 import ./rules/land { Ground }
@@ -14,8 +16,8 @@ with test_tabs
 const button = "Same as last week"
 const pip_and_bongo: List<Text> = ["Pip, 7 weeks, 08:00–12:00", "Bongo, 6 weeks, 10:00–14:00"]
 
-const pips = Recording { pup_id: 6, weeks: 7, start_hour: 2 }
-const bongos = Recording { pup_id: 8, weeks: 6, start_hour: 4 }
+const pips = recording_of(pip_id, 7, 8)
+const bongos = recording_of(bongo_id, 6, 10)
 
 // A new family that loses no pup if it spends its first days with these recordings.
 fn lucky_morning(
@@ -23,25 +25,16 @@ fn lucky_morning(
   ground: Ground = :dunes,
   is_first_watch_poor: Bool = false,
 ) -> Save {
-  for seed in 0..1000 {
-    var family = Family(u32(seed))
-    for played in days {
-      var plan = family.plan_for(ground)
-      for recording in played {
-        pup = family.members.first_where(member => member.id == recording.pup_id) else continue
-        plan.set_recording(pup, recording.weeks, recording.start_hour)
-      }
+  saving.at_dawn(family_where(start => {
+    later = played_until(
+      start,
+      family => planned(family, ground, recordings: days[family.week - 1]),
+      family => family.week > days.size,
+    )
 
-      family.pass_week(plan, whole_day(Save { family, plan, minutes: 0 }))
-    }
-
-    if is_first_watch_poor and family.records[0].is_good_watch() { continue }
-    if family.records.all(record => record.lost.is_empty()) {
-      return saving.at_dawn(Family(u32(seed)))
-    }
-  }
-
-  panic("none of a thousand families keeps all its pups")
+    has_lost_no_pup_this_season(later)
+      and not (is_first_watch_poor and later.records[0].is_good_watch())
+  }))
 }
 
 // Goes on to the next dawn, and returns the work that the day earned.
@@ -100,7 +93,7 @@ test "last week's recording takes the place of this morning's, at no more cost" 
 }
 
 test "the recordings come from where the day was spent, and go to the chosen ground alone" {
-  tab = open_game(lucky_morning([[Recording { pup_id: 7, weeks: 8, start_hour: 8 }]], ground: :pan))
+  tab = open_game(lucky_morning([[recording_of(fig_id, 8, 14)]], ground: :pan))
   give_recording(tab, "Pip", 7, 8)
   tab.click("Salt Pan")
   give_recording(tab, "Fig", 8, 14)
@@ -140,29 +133,19 @@ test "the button is disabled after a week with no recordings, and for a new fami
   expect tab.is_disabled(button) and tab.texts(css("#left-out")).join("") == ""
 }
 
-// The dawn of week 12, for a family whose first 6-week-old pup survives the day with a recording.
-fn last_morning_of_season() -> (Save, Text) {
-  for seed in 0..1000 {
-    var family = Family(u32(seed))
-    for _ in 1..12 {
-      game = saving.at_dawn(family)
-      family.pass_week(game.plan, whole_day(game))
-    }
-
-    pup = family.members.first_where(member => member.age_weeks == 6) else continue
-    var game = saving.at_dawn(family)
-    game.plan.set_recording(pup, 4, 6)
-    if whole_day(game).pups.any(other => other.meerkat.id == pup.id) {
-      return (saving.at_dawn(family), pup.name)
-    }
-  }
-
-  panic("none of a thousand families ends its season with such a pup")
+// The name of the first 6-week-old pup, if it survives this week's day with a recording.
+fn surviving_pup(family: Family) -> Text? {
+  pup = try family.members.first_where(member => member.age_weeks == 6)
+  plan = planned(family, :dunes, recordings: [recording_of(pup.id, 4, 12)])
+  survivors = whole_day(morning_of(family, plan)).pups
+  if survivors.any(other => other.meerkat.id == pup.id) { pup.name } else { none }
 }
 
 test "the end of a season makes no difference" {
-  (game, pup) = last_morning_of_season()
-  tab = open_game(game)
+  start = family_where(it => surviving_pup(idle_until_week(it, 12)) is not none)
+  family = idle_until_week(start, 12)
+  pup = surviving_pup(family) else panic("it was searched for")
+  tab = open_game(saving.at_dawn(family))
   give_recording(tab, pup, 4, 12)
   _ = spend_day(tab)
   expect tab.is_visible("Season 2") and tab.is_visible("Week 1 of 12")
@@ -194,7 +177,7 @@ test "when work is short, the page says who is left out, before the button is pr
 }
 
 test "a recording that was left out for want of work is forgotten once that day is spent" {
-  figs = Recording { pup_id: 7, weeks: 8, start_hour: 0 }
+  figs = recording_of(fig_id, 8, 6)
   pip_and_fig: List<Text> = ["Pip, 7 weeks, 08:00–12:00", "Fig, 8 weeks, 06:00–10:00"]
   tab = open_game(lucky_morning([[pips, figs, bongos], [pips, figs]], is_first_watch_poor: true))
 

@@ -1,7 +1,6 @@
 import test_tabs { css, open_tab, wait }
-import ./playing {
-  at_dusk, at_dusk_of, minute_of, open_game, play_day, recorded_morning_where, recordings_set,
-}
+import ./mornings { bongo_as_7_from_ten, keeps_every_pup, morning_where }
+import ./playing { at_dusk, at_dusk_of, minute_of, open_game, play_day, recordings_set }
 
 with test_tabs
 
@@ -244,7 +243,7 @@ test "a day that was paused at noon before there were recordings ends as it did 
 }
 
 test "a reload at noon, while a recording plays, changes nothing in the timeline or the report" {
-  morning = recorded_morning_where(day => day.pups.size == 5)
+  morning = morning_where(:dunes, [], keeps_every_pup, recordings: [bongo_as_7_from_ten])
   tab = at_dusk_of(morning)
   unbroken = tab.screen()
   expect unbroken.contains("Bongo's recording fetched")

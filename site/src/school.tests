@@ -1,7 +1,7 @@
 import test_tabs { BrowserTab, css, open_tab }
-import ./playing {
-  at_dusk_of, morning_when_bongo_is_taken, morning_where, open_game, play_day, three_stumps,
-}
+import ./mornings { keeps_every_pup, morning_of, morning_when_bongo_is_taken, morning_where }
+import ./playing { at_dusk_of, open_game, play_day }
+import ./rules/families { bongo_id, founder, planned, recording_of, three_stumps }
 import ./rules/family { Family }
 import ./saving { Save }
 
@@ -23,7 +23,7 @@ test "three pups of one age get three kinds of prey, by their voices" with test_
 test "a squeaky pup learns nothing from prey that's too easy, until its voice breaks"
     with test_tabs {
   tab = at_dusk_of(morning_where(:pan, three_stumps, day => {
-    day.pups.size == 5
+    keeps_every_pup(day)
       and day.lessons.any(lesson => lesson.pup.name == "Pip")
       and day.lessons.any(lesson => lesson.pup.name == "Fig" and lesson.outcome == :learned)
       and day.lessons.any(lesson => lesson.pup.name == "Bongo" and lesson.outcome == :stung)
@@ -62,7 +62,7 @@ test "a pup can be listened to" with test_tabs {
 }
 
 test "a day's lessons are counted by how they went" {
-  pup = Family(1).members[6]
+  pup = founder("Pip")
   lesson = Lesson { minute: 23, called_at: 0, teacher: "Sabi", pup, prey: :live, outcome: :stung }
   expect results([lesson, Lesson { ..lesson, outcome: :learned }, lesson])
     == "Today: 1 handled, 2 stung back"
@@ -80,10 +80,8 @@ fn bongo(tab: BrowserTab) -> (Text, Bool) {
 test "a recording is shown in just its four hours, and neither at dawn nor after dusk"
     with test_tabs {
   hour = each(0, 4, 8)
-  var morning = saving.at_dawn(Family(1))
-  morning.plan.set_recording(morning.family.members[8], 3, hour)
-  morning.plan.toggle_stump(1)
-  morning.plan.toggle_stump(4)
+  (family, recording) = (Family(1), recording_of(bongo_id, 3, 6 + hour))
+  morning = morning_of(family, planned(family, :dunes, stumps: [1, 4], recordings: [recording]))
   tab = open_game(morning)
   expect bongo(tab) == ("sounds 9", false)
   play_day(tab)

@@ -1,5 +1,6 @@
 import test_tabs { css }
-import ./playing { covered, morning_where, open_game, play_day }
+import ./mornings { morning_where }
+import ./playing { covered, open_game, play_day }
 
 test "each day is added at dusk, with its own ground and gaps" with test_tabs {
   // The first day is so badly watched that the richer ground's can't be mistaken for it.

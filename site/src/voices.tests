@@ -1,6 +1,8 @@
 // "Listen" plays the age that's shown beside it.
 import test_tabs { BrowserTab, css }
-import ./playing { give_recording, morning_with_pupils, game_where, open_game, play_day, whole_day }
+import ./mornings { keeps_every_pup, morning_where, morning_with_pupils, unplanned }
+import ./playing { give_recording, open_game, play_day }
+import ./rules/families { bongo_id, recording_of }
 
 type SilentSpeaker {}
 
@@ -19,12 +21,8 @@ fn age_played(tab: BrowserTab, button: Str) -> Int {
 }
 
 test "a pup of 7 weeks is heard as 9, or as its 4-week recording while that plays" {
-  tab = open_game(game_where(:dunes, [], game => {
-    var recorded = game
-    recorded.plan.set_recording(game.family.members[8], 4, 4)
-    whole_day(recorded).pups.size == 5
-  }))
-
+  morning = morning_where(:dunes, [], keeps_every_pup, recordings: [recording_of(bongo_id, 4, 10)])
+  tab = open_game(unplanned(morning))
   give_recording(tab, "Bongo", 4, 10)
   expect age_played(tab, "Listen to Bongo's recording") == 4
   expect age_played(tab, "Listen to Bongo") == 9

@@ -1,4 +1,5 @@
 import ./danger { Ending }
+import ./families { three_stumps }
 import ./land { Burrow }
 import ./lessons { Prey }
 import ./meerkats { Voice, Weeks }
@@ -163,7 +164,7 @@ test "each raid agrees with the log, and only a strike costs a pup" (
   food: Food,
   seed: u16,
 ) {
-  day = whole_day(morning_of(tempers, :grove, Site { food, stumps: [1, 4, 6] }, seed))
+  day = whole_day(morning_of(tempers, :grove, Site { food, stumps: three_stumps }, seed))
   expect day.raids.size == 6
   for raid in day.raids {
     post = if raid.predator == :cobra { Job.babysit } else { Job.watch }
@@ -384,7 +385,7 @@ fn at(hour: Int, minute: Int) -> Int { (hour - 6) * 60 + minute }
 // adults are too hungry to teach.
 fn recorded_day(seed: Int, raid_minutes: List<Int>, minute: Int) -> Day {
   tempers = [5, 1, 1].map(watching => Temper { watching, sitting: 1, teaching: 4 })
-  var morning = morning_of(tempers, :dunes, Site { food: 75, stumps: [1, 4, 6] }, seed)
+  var morning = morning_of(tempers, :dunes, Site { food: 75, stumps: three_stumps }, seed)
   morning.members.retain(member => not member.is_in_nursery())
   var day = Day(Morning { ..morning, recordings: [bongos_recording] })
   day.raid_minutes = raid_minutes

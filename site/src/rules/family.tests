@@ -1,12 +1,8 @@
-import ./land { Improvement }
-import ./timeline
-
-fn play(edit family: Family, plan: Plan) -> Day {
-  var day = family.wake(plan)
-  day.run_until(timeline.minutes_in_day)
-  family.pass_week(plan, day)
-  day
+import ./families {
+  bongo_id, family_where, fig_id, founder, has_lost_no_pup_this_season, idle_plan, pip_id, planned,
+  played_until, recording_of, spend_week, three_stumps,
 }
+import ./land { Improvement }
 
 // A player who goes where the food is, and builds stumps first.
 fn careful_plan(family: Family) -> Plan {
@@ -15,11 +11,7 @@ fn careful_plan(family: Family) -> Plan {
       + 5 * family.site(ground).work_done()
       - 4 * family.raids_on(ground)
   )
-  var plan = family.plan_for(best else :dunes)
-  for patch in [4, 1, 6] {
-    if not plan.site.stumps.has(patch) { plan.toggle_stump(patch) }
-  }
-
+  var plan = planned(family, best else :dunes, stumps: three_stumps)
   for improvement in Improvement.all.reversed().repeat(2) { plan.improve(improvement) }
   plan
 }
@@ -28,8 +20,8 @@ fn careful_plan(family: Family) -> Plan {
 fn season(seed: u32, is_careful: Bool) -> (Int, Int) {
   var family = Family(seed), days = List<Record>()
   for week in 1..=weeks_in_season {
-    plan = if is_careful { careful_plan(family) } else { family.plan_for(:dunes) }
-    days.push(records.of_day(week, play(edit family, plan)))
+    plan = if is_careful { careful_plan(family) } else { idle_plan(family) }
+    days.push(records.of_day(week, spend_week(edit family, plan)))
   }
 
   (records.watched_percent(days), days.sum(record => record.lost.size))
@@ -45,7 +37,7 @@ test "a careful player keeps a good watch, and an idle one loses pups" {
 test "what was built stays, the dug ground is poorer and the others recover" {
   var family = Family(1), plan = Family(1).plan_for(:riverbed)
   plan.toggle_stump(5)
-  day = play(edit family, plan)
+  day = spend_week(edit family, plan)
   rain = Ground.all.map(ground => if family.rained_on == ground { 20 } else { 0 })
   expect family.site(:riverbed) == Site { food: 62 + rain[1], stumps: [5] }
   expect family.site(:grove).food == min(85, 82 + rain[2])
@@ -55,27 +47,18 @@ test "what was built stays, the dug ground is poorer and the others recover" {
 
 test "in the dry weeks it never rains, and a rested ground barely recovers" (seed: u16) {
   var family = Family { ..Family(seed), week: 6 }
-  _ = play(edit family, family.plan_for(:dunes))
+  _ = spend_week(edit family, family.plan_for(:dunes))
   expect family.rained_on is none and family.site(:grove).food == 72
 }
 
-// A family that loses no pup in its first five weeks, if it's carefully played.
-fn lucky_family() -> Family {
-  for seed in 0..1000 {
-    var family = Family(u32(seed))
-    for _ in 0..5 { _ = play(edit family, careful_plan(family)) }
-    if family.records.all(record => record.lost.is_empty()) { return Family(u32(seed)) }
-  }
-
-  panic("none of a thousand families keeps all its pups")
-}
-
 test "pups come out at three weeks, and are helpers at twelve with the skill that they learned" {
-  var family = lucky_family()
-  for _ in 1..=2 { _ = play(edit family, careful_plan(family)) }
+  var family = family_where(
+    start => has_lost_no_pup_this_season(played_until(start, careful_plan, it => it.week == 6))
+  )
+  for _ in 1..=2 { _ = spend_week(edit family, careful_plan(family)) }
   expect family.news == [News.came_out(["Dot", "Miko"])]
-  for _ in 3..=4 { _ = play(edit family, careful_plan(family)) }
-  last_day = play(edit family, careful_plan(family))
+  for _ in 3..=4 { _ = spend_week(edit family, careful_plan(family)) }
+  last_day = spend_week(edit family, careful_plan(family))
   expect family.news[0] == :grew_up(["Pip", "Fig", "Bongo"]) and family.news[1] is :born(_, _)
   helpers = family.wake(family.plan_for(:dunes)).adults[6..].map(adult => adult.meerkat)
   for i, helper in helpers {
@@ -93,7 +76,7 @@ test "an overworked adult is worn out next week, unless the sleeping chamber is 
       for _ in 0..2 { plan.improve(:chamber) }
     }
 
-    record = records.of_day(1, play(edit family, plan))
+    record = records.of_day(1, spend_week(edit family, plan))
     for member in family.members.filter(member => not record.hurt.has(member.name)) {
       expect (member.condition == :worn_out)
         == (record.overworked.has(member.name) and seed % 2 == 0)
@@ -110,7 +93,7 @@ test "whatever grounds are chosen, the family carries on and can be saved" (
 ) {
   var family = Family(seed)
   for week in 0..26 {
-    _ = play(edit family, family.plan_for(grounds[week % 5]))
+    _ = spend_week(edit family, family.plan_for(grounds[week % 5]))
     members = family.members
     expect 6 <= members.count(member => member.is_grown()) <= kin.most_adults
     expect Set.of(members.map(member => member.name)).size == members.size
@@ -124,7 +107,7 @@ test "whatever grounds are chosen, the family carries on and can be saved" (
 test "fresh tracks bring three more predators, to that ground alone" {
   for (ground, raids) in [(Ground.pan, 4), (Ground.dunes, 3)] {
     var family = Family { ..Family(1), prowled: :pan }
-    expect play(edit family, family.plan_for(ground)).raids.size == raids
+    expect spend_week(edit family, family.plan_for(ground)).raids.size == raids
   }
 }
 
@@ -133,7 +116,7 @@ test "over three seasons, litters keep coming, and only a crowded family's elder
   for seed in 0..4 {
     var family = Family(u32(seed))
     for week in 2..=36 {
-      day = play(edit family, careful_plan(family))
+      day = spend_week(edit family, careful_plan(family))
       prowled.add(family.prowled)
       litter = family.members.filter(member => member.age_weeks == 0)
       expect litter.size == if week % 6 == 0 { 3 } else { 0 }
@@ -156,7 +139,7 @@ test "over three seasons, litters keep coming, and only a crowded family's elder
 
 test "an adult gains a point of skill in a week" {
   var family = Family(1)
-  _ = play(edit family, family.plan_for(:dunes))
+  _ = spend_week(edit family, family.plan_for(:dunes))
   expect family.members[..6].all(adult => adult.skill == 81)
 }
 
@@ -190,7 +173,8 @@ fn fingerprint_of_seasons(seed: u32) -> Int {
   var family = Family(seed), print = 0
   for week in 0..24 {
     plan = if seed % 2 == 0 { careful_plan(family) } else { family.plan_for(Ground.all[week % 4]) }
-    print = (print * 1009 + fingerprint(play(edit family, plan)) + family.work) % 1_000_000_007
+    print =
+      (print * 1009 + fingerprint(spend_week(edit family, plan)) + family.work) % 1_000_000_007
   }
 
   print
@@ -209,15 +193,15 @@ test "while they play, recordings draw adults from digging and the watch, and ca
   var dug = [0, 0], watched = [0, 0], has_overworked = false
   for seed in 0..100 {
     var overworked = List<List<Text>>()
-    for i, ids in [List<Int>(), [6, 7, 8]] {
+    for i, pups in [List<Text>(), ["Pip", "Fig", "Bongo"]] {
       var family = Family { ..Family(u32(seed)), work: 12 }
       var plan = careful_plan(family)
-      for id in ids { plan.set_recording(family.members[id], 7, 4) }
-      day = play(edit family, plan)
+      for pup in pups { plan.set_recording(founder(pup), 7, 4) }
+      day = spend_week(edit family, plan)
       dug[i] += day.log[240..480].sum(minute => minute.jobs.count(job => job == :dig))
       watched[i] += day.log[240..480].count(minute => minute.jobs.has(:watch))
       overworked.push(family.records[0].overworked)
-      expect family.work == 3 - ids.size + family.records[0].work_earned()
+      expect family.work == 3 - pups.size + family.records[0].work_earned()
     }
 
     if overworked[0].is_empty() and not overworked[1].is_empty() { has_overworked = true }
@@ -229,33 +213,30 @@ test "while they play, recordings draw adults from digging and the watch, and ca
 test "a family remembers just its latest day's recordings, even as a season ends" {
   var family = Family { ..Family(1), week: each(1, 11, 12) }
   expect family.last_recordings.is_empty()
-  for (ground, id) in [(Ground.pan, 6), (Ground.dunes, 7)] {
-    var plan = family.plan_for(ground)
-    plan.set_recording(family.members[id], 4, 6)
-    _ = play(edit family, plan)
-    expect family.last_recordings == [Recording { pup_id: id, weeks: 4, start_hour: 6 }]
+  for (ground, id) in [(Ground.pan, pip_id), (Ground.dunes, fig_id)] {
+    recording = recording_of(id, 4, 12)
+    _ = spend_week(edit family, planned(family, ground, recordings: [recording]))
+    expect family.last_recordings == [recording]
     expect json.try_decode<Family>(json.encode(family)) == family
   }
 
-  _ = play(edit family, family.plan_for(:dunes))
+  _ = spend_week(edit family, family.plan_for(:dunes))
   expect family.last_recordings.is_empty()
 }
 
 // Last week Bongo, Fig and Pip each had a recording, and they were given in that order.
 fn after_three_recordings(work: Work) -> Family {
   last_recordings: List<Recording> = [
-    Recording { pup_id: 8, weeks: 6, start_hour: 4 },
-    Recording { pup_id: 7, weeks: 13, start_hour: 8 },
-    Recording { pup_id: 6, weeks: 1, start_hour: 0 },
+    recording_of(bongo_id, 6, 10),
+    recording_of(fig_id, 13, 14),
+    recording_of(pip_id, 1, 6),
   ]
 
   Family { ..Family(1), work, last_recordings }
 }
 
 test "when work is short, recordings are repeated in the pups' order, and the rest are left out" {
-  (work, given, left_out) =
-    each((0, "", "Pip Fig Bongo"), (1, "6", "Fig Bongo"), (2, "6 7", "Bongo"), (3, "6 7 8", ""))
-
+  (work, left_out) = each((0, "Pip Fig Bongo"), (1, "Fig Bongo"), (2, "Bongo"), (3, ""))
   family = after_three_recordings(work)
   var plan = family.plan_for(:dunes)
 
@@ -264,27 +245,29 @@ test "when work is short, recordings are repeated in the pups' order, and the re
     expect family.can_repeat_recordings(plan) == (work > 0)
     expect family.left_out_of_repeat(plan).map(pup => pup.name).join(" ") == left_out
     family.repeat_recordings(edit plan)
-    expect plan.recordings.map(recording => "{recording.pup_id}").join(" ") == given
+    expect plan.recordings.map(recording => recording.pup_id) == [pip_id, fig_id, bongo_id][..work]
     expect plan.work_left == 0
   }
 }
 
 test "last week's recording replaces this morning's for free, even after a pup that's left out" {
   family = after_three_recordings(1)
-  var plan = family.plan_for(:dunes)
-  plan.set_recording(family.members[8], 9, 1)
+  var plan = planned(family, :dunes, recordings: [recording_of(bongo_id, 9, 7)])
   expect family.can_repeat_recordings(plan)
   family.repeat_recordings(edit plan)
-  expect plan.recordings == [Recording { pup_id: 8, weeks: 6, start_hour: 4 }]
+  expect plan.recordings == [recording_of(bongo_id, 6, 10)]
 }
 
 test "a recording isn't repeated or paid for if its pup has grown up or gone" {
   var family = after_three_recordings(3)
-  family.members[6].age_weeks = 12
-  _ = family.members.remove(7)
+  for edit member in family.members {
+    if member.id == pip_id { member.age_weeks = 12 }
+  }
+
+  family.members.retain(member => member.id != fig_id)
   var plan = family.plan_for(:dunes)
   expect family.left_out_of_repeat(plan).is_empty()
   family.repeat_recordings(edit plan)
-  expect plan.recordings == [Recording { pup_id: 8, weeks: 6, start_hour: 4 }]
+  expect plan.recordings == [recording_of(bongo_id, 6, 10)]
   expect plan.work_left == 2
 }

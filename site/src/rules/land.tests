@@ -1,3 +1,5 @@
+import ./families { three_stumps }
+
 test "a stump overlooks its own patch and its neighbors" {
   site = Site { food: 50, stumps: [2] }
   expect [1, 2, 3].all(patch => site.stump_over(Patch.of(patch) else 0) == some(2))
@@ -15,5 +17,5 @@ test "an hour that two stumps overlook counts once" {
 }
 
 test "three stumps can overlook the whole day on any ground" (ground: Ground) {
-  expect Site { food: 50, stumps: [1, 4, 6] }.hours_overlooked(ground) == hours_in_day
+  expect Site { food: 50, stumps: three_stumps }.hours_overlooked(ground) == hours_in_day
 }

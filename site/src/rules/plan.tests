@@ -1,4 +1,4 @@
-import ./family { Family }
+import ./families { founder }
 
 test "building stops when the work runs out" {
   var plan = Plan(:dunes, Site { food: 50 }, 2)
@@ -30,7 +30,7 @@ test "an old stump can be moved with no work to spare" {
 }
 
 fn pup(id: Int, age_weeks: meerkats.Weeks = 7) -> Meerkat {
-  Meerkat { ..Family(1).members[6], id, age_weeks }
+  Meerkat { ..founder("Pip"), id, age_weeks }
 }
 
 test "a recording costs one work, is free to change and gives its work back" {

@@ -44,7 +44,7 @@ test "the field guide gives the game's own numbers" {
   }
 }
 
-test "the field guide has the owner's six decisions" {
+test "the field guide has the rules of errands, scares, building, mothers and lookouts" {
   tab = open_tab("/")
   tab.click("Field guide")
   for fact in [

@@ -1,12 +1,12 @@
 import test_tabs { BrowserTab, css, open_blank_tab, open_tab, wait }
 import ./mornings { morning_where, whole_day }
-import ./playing { at_dusk, at_dusk_of, covered, minute_of, open_game, play_day, unwatched }
+import ./playing {
+  adult_lane, at_dusk, at_dusk_of, covered, minute_of, open_game, play_day, unwatched,
+}
 import ./rules/day { Day }
 import ./saving { Save }
 
 with test_tabs
-
-fn lane(adult: Int) -> Text { ".adult-lane:nth-child({adult + 4})" }
 
 fn gappy_morning() -> Save {
   morning_where(:dunes, [], day => timeline.gaps(day.log).size > 1)
@@ -15,7 +15,7 @@ fn gappy_morning() -> Save {
 test "the gaps that are drawn are just the minutes in which no adult's lane is on watch" {
   tab = at_dusk_of(gappy_morning())
   marked = covered(tab, ".watch-lane", ".gap")
-  watches = List.filled_by(6, adult => covered(tab, lane(adult), ".job-watch"))
+  watches = List.filled_by(6, adult => covered(tab, adult_lane(adult), ".job-watch"))
   expect 0 < marked.size < 720
   for minute in 0..720 {
     expect marked.has(minute) == not watches.any(shifts => shifts.has(minute))
@@ -99,11 +99,11 @@ test "a rewind shows each adult at the job that's in the log, and leaves the tim
 
   expect_timeline_of(tab, day)
   for i, adult in day.adults {
-    expect tab.texts(css("{lane(i)} .who")) == [adult.meerkat.name]
+    expect tab.texts(css("{adult_lane(i)} .who")) == [adult.meerkat.name]
     for job in Job.all {
       logged =
         List.filled_by(720, minute => minute).filter(minute => day.log[minute].jobs[i] == job)
-      expect covered(tab, lane(i), ".job-{job.name}") == Set.of(logged)
+      expect covered(tab, adult_lane(i), ".job-{job.name}") == Set.of(logged)
     }
   }
 }
@@ -111,11 +111,11 @@ test "a rewind shows each adult at the job that's in the log, and leaves the tim
 test "each adult's lane has one job a minute, and its total is the helping that's drawn" {
   tab = at_dusk_of(morning_where(:riverbed, [], day => timeline.is_overworked(day.log, 2)))
   for adult in 0..6 {
-    drawn = Job.all.map(job => covered(tab, lane(adult), ".job-{job.name}").size)
-    expect drawn.sum() == 720 and covered(tab, lane(adult), "").size == 720
+    drawn = Job.all.map(job => covered(tab, adult_lane(adult), ".job-{job.name}").size)
+    expect drawn.sum() == 720 and covered(tab, adult_lane(adult), "").size == 720
     helped = drawn[Int(Job.watch)] + drawn[Int(Job.babysit)] + drawn[Int(Job.teach)]
     note = if helped > 330 { " overworked" } else { "" }
-    expect tab.texts(css("{lane(adult)} .helped")) == ["{words.duration(helped)}{note}"]
+    expect tab.texts(css("{adult_lane(adult)} .helped")) == ["{words.duration(helped)}{note}"]
   }
 }
 

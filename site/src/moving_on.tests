@@ -2,7 +2,10 @@
 import json
 import test_tabs { BrowserTab, css, open_tab, role, wait }
 import ./mornings { keeps_every_pup, morning_where, unplanned }
-import ./playing { give_recording, is_in_view, open_game, play_day, recordings_set }
+import ./playing {
+  give_recording, is_in_view, open_game, play_day, recordings_set, store_save, stored_save,
+  work_earned,
+}
 import ./rules/families { idle_until_week, pip_id, recording_of }
 import ./rules/family { Family }
 import ./saving { Save }
@@ -31,7 +34,7 @@ test "three presses of Enter at dusk leave the next morning's choices still to m
   tab = open_game(unplanned(morning))
   give_recording(tab, "Pip", 7, 10)
   play_day(tab)
-  work = if tab.has_text(css(".report"), "with one for a good watch") { 5 } else { 4 }
+  work = 2 + work_earned(tab)
   tab.focus("Watch again")
   tab_to(tab, "On to week 2")
   for _ in 0..3 { tab.press("enter") }
@@ -94,16 +97,15 @@ test "however a dawn comes, and wherever the keyboard was, Enter and Space chang
       tab.click("Start over")
     }
     :other_tab_moved_on => open_tab("/").click(css(".report button"))
-    :other_tab_was_behind =>
-      tab.store(:local, "somebody-has-to-watch", json.encode(saving.at_dawn(dusk.family)))
+    :other_tab_was_behind => store_save(tab, json.encode(saving.at_dawn(dusk.family)))
   }
 
-  morning = tab.stored(:local, "somebody-has-to-watch")
+  morning = stored_save(tab)
   for key in ["enter", "space", "space", "enter"] {
     tab.press(key)
     wait(2s)
     expect tab.texts(css("#main-button")) == ["Start the day"]
-    expect tab.stored(:local, "somebody-has-to-watch") == morning
+    expect stored_save(tab) == morning
   }
 }
 

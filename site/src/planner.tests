@@ -1,9 +1,7 @@
-import json
 import test_tabs { BrowserTab, css, open_tab, role }
 import ./mornings { game_where, next_morning }
-import ./playing { build_stumps, open_game, play_day }
+import ./playing { build_stumps, open_game, play_day, saved_game, work_earned }
 import ./rules/land { Burrow, Patch }
-import ./saving { Save }
 
 with test_tabs
 
@@ -121,7 +119,7 @@ test "only the chosen ground's building is built and paid for" {
   tab = open_tab("/")
   plan_two_grounds(tab)
   play_day(tab)
-  earned = if tab.has_text(css(".report"), "with one for a good watch") { 3 } else { 2 }
+  earned = work_earned(tab)
   tab.click("On to week 2")
   expect tab.count(css(".stump")) == 3 and tab.texts(css(".work")) == ["{earned} work left"]
   tab.click("Salt Pan")
@@ -203,8 +201,7 @@ test "whatever is planned where, the week brings just the chosen ground's buildi
 
   play_day(tab)
   tab.click("On to week 2")
-  stored = tab.stored(:local, "somebody-has-to-watch") else ""
-  family = json.try_decode<Save>(stored)?.family else panic("the week was saved")
+  family = saved_game(tab)?.family else panic("the week was saved")
   for ground in Ground.all {
     site = family.site(ground)
     if ground == here {

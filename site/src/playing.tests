@@ -5,12 +5,25 @@ import ./rules/day { Day }
 import ./rules/families { three_stumps }
 import ./saving { Save }
 
-pub fn open_game(game: Save) -> BrowserTab {
+// Players' saves are under this key. It isn't shared with the page, so that a change there fails.
+const save_key = "somebody-has-to-watch"
+
+// The page hears this as another tab's write.
+pub fn store_save(tab: BrowserTab, text: Str) { tab.store(:local, save_key, text) }
+
+pub fn stored_save(tab: BrowserTab) -> Text? { tab.stored(:local, save_key) }
+
+// This is none if nothing is saved, or it can't be read.
+pub fn saved_game(tab: BrowserTab) -> Save? { json.try_decode<Save>(try stored_save(tab)) }
+
+pub fn open_save(text: Str) -> BrowserTab {
   tab = open_tab("/")
-  tab.store(:local, "somebody-has-to-watch", json.encode(game))
+  store_save(tab, text)
   tab.reload()
   tab
 }
+
+pub fn open_game(game: Save) -> BrowserTab { open_save(json.encode(game)) }
 
 // Opens a game at dawn, and plays its day.
 pub fn at_dusk_of(game: Save) -> BrowserTab {
@@ -22,6 +35,11 @@ pub fn at_dusk_of(game: Save) -> BrowserTab {
 pub fn play_day(tab: BrowserTab) {
   tab.click("Start the day")
   tab.click("Skip to dusk")
+}
+
+// The work that the day has earned, going by whether the report at dusk calls its watch good.
+pub fn work_earned(tab: BrowserTab) -> Int {
+  if tab.has_text(css(".report"), "with one for a good watch") { 3 } else { 2 }
 }
 
 // Builds as many as it can of the three stumps that overlook the whole ground.
@@ -74,7 +92,11 @@ pub fn minute_of(clock: Str) -> Int {
   ((hours.to_int() else panic("hours")) - 6) * 60 + (minutes.to_int() else panic("minutes"))
 }
 
-// Reads back the minutes that some bars cover, which are those that match `selector`.
+// These select a lane of the timeline. They count from 0, as the day's adults and pups do.
+pub fn adult_lane(adult: Int) -> Text { ":nth-child({adult + 1} of .adult-lane)" }
+pub fn pup_lane(pup: Int) -> Text { ":nth-child({pup + 1} of .pup-lane)" }
+
+// Reads back the minutes that are covered by those of a lane's bars that match `bar`.
 pub fn covered(tab: BrowserTab, lane: Str, bar: Str) -> Set<Int> {
   var minutes = Set<Int>()
   for child in 1..=tab.count(css("{lane} rect")) {

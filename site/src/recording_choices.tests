@@ -1,9 +1,8 @@
-import json
 import test_tabs { BrowserTab, css, open_tab }
 import ./mornings { morning_with_pupils }
-import ./playing { give_recording, is_in_view, open_game, play_day }
+import ./playing { give_recording, is_in_view, open_game, play_day, saved_game, work_earned }
 import ./rules/family { Family }
-import ./saving { Save }
+import ./saving
 
 with test_tabs
 
@@ -101,9 +100,9 @@ test "recordings are paid for only where the day is spent, and are gone the next
   plan_the_dunes(tab)
   tab.click(ground)
   play_day(tab)
-  played = json.decode<Save>(tab.stored(:local, "somebody-has-to-watch") else "").day().recordings
-  expect played.size == 2 * stumps
-  earned = if tab.has_text(css(".report"), "with one for a good watch") { 3 } else { 2 }
+  played = saved_game(tab) else panic("the day was saved")
+  expect played.day().recordings.size == 2 * stumps
+  earned = work_earned(tab)
   tab.click("On to week 2")
   tab.click("Red Dunes")
   expect tab.texts(css(".work, .recorded")) == ["{unspent + earned} work left"]

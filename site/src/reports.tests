@@ -2,7 +2,9 @@ import test_tabs { BrowserTab, css, open_tab }
 import ./mornings {
   bongo_as_7_from_ten, keeps_every_pup, morning_when_bongo_is_taken, morning_where, whole_day,
 }
-import ./playing { at_dusk_of, build_stumps, give_recording, minute_of, open_game, play_day }
+import ./playing {
+  at_dusk_of, build_stumps, give_recording, minute_of, open_game, play_day, work_earned,
+}
 import ./rules/families { three_stumps }
 import ./rules/family { Family }
 import ./rules/timeline
@@ -174,7 +176,7 @@ test "a recording whose pup was taken is still reported, and its work doesn't co
   tab = at_dusk_of(morning_when_bongo_is_taken())
   expect tab.texts(css(".fetched"))
     == ["Bongo's recording fetched 1 lesson, for 2 points of skill."]
-  earned = if tab.has_text(css(".report"), "with one for a good watch") { 3 } else { 2 }
+  earned = work_earned(tab)
   tab.click("On to week 2")
   expect tab.texts(css(".work")) == ["{2 + earned} work left"]
 }

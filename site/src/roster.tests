@@ -1,6 +1,6 @@
 import test_tabs { css }
 import ./mornings { game_where, morning_where, whole_day }
-import ./playing { at_dusk_of, covered }
+import ./playing { adult_lane, at_dusk_of, covered }
 import ./rules/day { Day }
 import ./rules/timeline { Span }
 import ./saving { Save }
@@ -88,7 +88,7 @@ test "one who volunteers to teach in a scare is waiting to its end, while its la
   morning = morning_where(:grove, [4], day => late_volunteer(day) is not none, chamber: 2)
   (adult, cobra) = late_volunteer(whole_day(morning)) else panic("it was searched for")
   tab = at_dusk_of(morning)
-  lane = covered(tab, ".adult-lane:nth-child({adult + 4})", ".job-teach")
+  lane = covered(tab, adult_lane(adult), ".job-teach")
   for later in [4, 5, 13, 14, 36, 37] {
     tab.type("Rewind the day", "{cobra + later}")
     (doing, why) = (tab.texts(css(".roster .job")), tab.texts(css(".roster .reason")))

@@ -1,7 +1,7 @@
 import json
 import test_tabs { BrowserTab, css, open_blank_tab, open_tab }
 import ./mornings { morning_of, morning_when_bongo_is_taken, morning_with_pupils, whole_day }
-import ./playing { give_recording, open_game, play_day, recordings_set }
+import ./playing { give_recording, open_game, play_day, recordings_set, store_save, work_earned }
 import ./rules/families {
   bongo_id, family_where, fig_id, has_lost_no_pup_this_season, idle_until_week, pip_id, planned,
   played_until, recording_of,
@@ -40,7 +40,7 @@ fn lucky_morning(
 // Goes on to the next dawn, and returns the work that the day earned.
 fn spend_day(tab: BrowserTab) -> Int {
   play_day(tab)
-  earned = if tab.has_text(css(".report"), "with one for a good watch") { 3 } else { 2 }
+  earned = work_earned(tab)
   tab.click(css(".report button"))
   earned
 }
@@ -201,7 +201,7 @@ test "on a phone, the button works by finger and by keyboard, and keeps the focu
   tab.add_touch_screen()
   tab.resize(390, 800)
   tab.visit("/")
-  tab.store(:local, "somebody-has-to-watch", json.encode(lucky_morning([[pips, bongos]])))
+  store_save(tab, json.encode(lucky_morning([[pips, bongos]])))
   _ = spend_day_with_pip_and_bongo(tab)
   box = tab.bounding_box(button)
   expect box.height >= 44.0 and box.x >= 0.0 and box.x + box.width <= 380.0

@@ -1,6 +1,9 @@
 import test_tabs { css, open_tab, wait }
 import ./mornings { bongo_as_7_from_ten, keeps_every_pup, morning_where }
-import ./playing { at_dusk, at_dusk_of, minute_of, open_game, play_day, recordings_set }
+import ./playing {
+  at_dusk, at_dusk_of, minute_of, open_game, open_save, play_day, recordings_set, saved_game,
+  store_save, stored_save,
+}
 
 with test_tabs
 
@@ -75,7 +78,7 @@ test "when two tabs play at once, one carries on and the other follows it" {
 
 test "a save that can't be read gives way to a new family" {
   tab = at_dusk()
-  tab.store(:local, "somebody-has-to-watch", `{"family": 7}`)
+  store_save(tab, `{"family": 7}`)
   tab.reload()
   expect tab.has_text(css(".colophon"), "The saved family couldn't be read.")
   play_day(tab)
@@ -86,31 +89,25 @@ test "a save that can't be read gives way to a new family" {
 const old_save: Str = embed "samples/week_7.json"
 
 test "a game that the first release saved still opens" {
-  tab = open_tab("/")
-  tab.store(:local, "somebody-has-to-watch", old_save)
-  tab.reload()
+  tab = open_save(old_save)
   expect tab.is_visible("Week 7 of 12") and tab.texts(css(".clock")) == ["11:00"]
   expect tab.texts(css(".roster .who")).join(" ") == "Marula Boru Tandi Kito Sabi Juba Pip Bongo"
   expect tab.count(css(".stump")) == 1
 }
 
 test "an old save's earlier weeks stay as they were written, once its day has been lived again" {
-  tab = open_tab("/")
-  tab.store(:local, "somebody-has-to-watch", old_save)
-  tab.reload()
+  tab = open_save(old_save)
   tab.click("Skip to dusk")
   tab.click("On to week 8")
   from_records = old_save.cut_text(`"records":`).1 else panic("it has records")
   six_weeks = from_records.cut_text(`]},"plan"`).0
-  stored = tab.stored(:local, "somebody-has-to-watch") else ""
+  stored = stored_save(tab) else ""
   expect stored.contains(`"records":` + six_weeks + `,{"week":7,`)
 }
 
 test "a save in which an id is used twice, or is still to be given out, gives way to a new family" {
   damaged = old_save.replace(`"id":1,`, each(`"id":0,`, `"id":14,`))
-  tab = open_tab("/")
-  tab.store(:local, "somebody-has-to-watch", damaged)
-  tab.reload()
+  tab = open_save(damaged)
   expect tab.is_visible("Week 1 of 12")
 }
 
@@ -164,24 +161,23 @@ test "whatever befalls the storage, the page says that the family is saved just 
         has_room = step == :make_room
         tab.set_storage_full(not has_room)
       }
-      :damage_save => tab.store(:local, "somebody-has-to-watch", junk)
+      :damage_save => store_save(tab, junk)
     }
 
-    stored = tab.stored(:local, "somebody-has-to-watch") else ""
-    is_saved = json.try_decode<Save>(stored) is some(game)
+    is_saved = saved_game(tab) is some(game)
       and tab.is_visible("Week {game.family.week} of 12")
       and game.minutes == minute_of(tab.texts(css(".clock"))[0])
     expect tab.is_visible("Your family is saved in this browser.") == is_saved
 
     // What can't be read may be a later release's save, so a mere pause needn't replace it.
-    if has_room and (step == :play_on or (step == :pause and stored != junk)) { expect is_saved }
+    if has_room and (step == :play_on or (step == :pause and stored_save(tab) != junk)) {
+      expect is_saved
+    }
   }
 }
 
 test "a save with a gap that outlasts its day gives way to a new family" {
-  tab = open_tab("/")
-  tab.store(:local, "somebody-has-to-watch", old_save.replace(`"end":66}`, `"end":60000}`))
-  tab.reload()
+  tab = open_save(old_save.replace(`"end":66}`, `"end":60000}`))
   expect tab.texts(css(".tally dd")) == ["Week 1 of 12", "6", "5", "–"]
 }
 
@@ -224,9 +220,7 @@ test "a save with two stumps on one patch is refused, even if they were paid for
 const noon_save: Str = embed "samples/noon.json"
 
 test "a day that was paused at noon before there were recordings ends as it did then" {
-  tab = open_tab("/")
-  tab.store(:local, "somebody-has-to-watch", noon_save)
-  tab.reload()
+  tab = open_save(noon_save)
   expect tab.texts(css(".clock")) == ["12:00"]
   tab.click("Skip to dusk")
   expect tab.count(css(".fetched, rect.played")) == 0
@@ -289,9 +283,7 @@ const recorded_noon_save: Str = embed "samples/recorded_noon.json"
 const week_2_save: Str = embed "samples/week_2.json"
 
 test "an old save that was paused while a recording played ends its day as it did then" {
-  tab = open_tab("/")
-  tab.store(:local, "somebody-has-to-watch", recorded_noon_save)
-  tab.reload()
+  tab = open_save(recorded_noon_save)
   expect tab.texts(css(".clock")) == ["12:00"]
   tab.click("Skip to dusk")
   expect tab.texts(css(".gap-list button")).join(" ")
@@ -311,9 +303,7 @@ test "an old save that was paused while a recording played ends its day as it di
 }
 
 test "an old save from the dawn after a recording opens with none, and none to repeat" {
-  tab = open_tab("/")
-  tab.store(:local, "somebody-has-to-watch", week_2_save)
-  tab.reload()
+  tab = open_save(week_2_save)
   expect tab.is_visible("Week 2 of 12") and tab.texts(css(".work, .recorded")) == ["5 work left"]
   expect tab.is_disabled("Same as last week")
 }

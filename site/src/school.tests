@@ -55,12 +55,6 @@ test "a rewind shows the lessons and skills as they were then" with test_tabs {
   expect tab.texts(css(".pupil .skill")) == ["Skill 38%", "Skill 42%", "Skill 42%"]
 }
 
-test "a pup can be listened to" with test_tabs {
-  tab = open_tab("/")
-  tab.click("Listen to Pip")
-  expect tab.is_focused("Listen to Pip")
-}
-
 test "a day's lessons are counted by how they went" {
   pup = founder("Pip")
   lesson = Lesson { minute: 23, called_at: 0, teacher: "Sabi", pup, prey: :live, outcome: :stung }

@@ -12,11 +12,11 @@ SilentSpeaker is Speaker {
 
 with test_tabs, Speaker = SilentSpeaker {}
 
-// Presses a button, and returns the age of the one call that it plays.
+// Presses a button, which keeps the focus, and returns the age of the one call that it plays.
 fn age_played(tab: BrowserTab, button: Str) -> Int {
   before = Speaker.play_call.calls.size
   tab.click(button)
-  expect Speaker.play_call.calls.size == before + 1
+  expect Speaker.play_call.calls.size == before + 1 and tab.is_focused(button)
   Speaker.play_call.calls[before].args.sounds_weeks
 }
 

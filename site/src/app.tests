@@ -27,6 +27,18 @@ test "the clock runs at the chosen speed, and stops for a pause" {
   expect tab.texts(css(".clock")) == ["06:36"]
 }
 
+test "asking to start a new family pauses the day, which stays paused if it's called off" {
+  tab = open_tab("/")
+  tab.click("Start the day")
+  wait(2100ms)
+  expect tab.texts(css(".clock")) == ["06:12"]
+  tab.click("Start a new family")
+  wait(3s)
+  tab.press("escape")
+  wait(3s)
+  expect tab.texts(css("#main-button, .clock")) == ["Play", "06:12"]
+}
+
 test "at dusk the clock stops, and everyone goes to bed" {
   tab = open_tab("/")
   tab.click("Start the day")

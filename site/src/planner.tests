@@ -1,7 +1,9 @@
 import test_tabs { BrowserTab, css, open_tab, role }
-import ./mornings { game_where, next_morning }
-import ./playing { build_stumps, open_game, play_day, saved_game, work_earned }
+import ./mornings { game_where, keeps_every_pup, morning_where, next_morning, unplanned }
+import ./playing { build_stumps, open_game, play_day, recordings_set, saved_game, work_earned }
+import ./rules/families { three_stumps }
 import ./rules/land { Burrow, Patch }
+import ./rules/records
 
 with test_tabs
 
@@ -81,6 +83,36 @@ test "improvements show in the burrow, and stop at the top level and when the wo
   expect tab.is_disabled("Improve the sleeping chamber") and tab.is_disabled("Stump on patch 1")
   tab.click("Undo this morning's building")
   expect tab.count(css(".bolt-hole")) == 0 and tab.texts(css(".work")) == ["3 work left"]
+}
+
+test "the sleeping chamber says what each of its levels does" {
+  tab = open_tab("/")
+  button = "Improve the sleeping chamber"
+  expect tab.is_visible("A warmer night means fuller bellies at dawn.")
+  tab.click(button)
+  expect tab.is_visible("Bellies are fuller at dawn. One more cures overwork.")
+  tab.click(button)
+  expect tab.is_visible("Bellies are fullest at dawn, and overwork is slept off.")
+  expect tab.texts(button) == ["Done"] and tab.texts(css(".work")) == ["1 work left"]
+}
+
+test "an old stump's work can pay for a recording, and undoing puts the stump back" {
+  tab = open_game(unplanned(morning_where(:dunes, three_stumps, day => {
+    keeps_every_pup(day) and records.of_day(1, day).watched_percent() < 90
+  })))
+
+  build_stumps(tab)
+  play_day(tab)
+  expect tab.is_visible("You earn 2 work. A watch of 90% earns one more.")
+  tab.click("On to week 2")
+  card = css("#about-dunes .badge:last-child, .work")
+  tab.click("Stump on patch 5")
+  expect tab.texts(card) == ["2 built", "3 work left"]
+  tab.click("Add a recording for Bongo")
+  expect tab.texts(card) == ["2 built", "2 work left"]
+  tab.click("Undo this morning's building")
+  expect tab.count(css(".stump")) == 3 and recordings_set(tab).is_empty()
+  expect tab.texts(card) == ["3 built", "2 work left"]
 }
 
 test "another ground has all the work to spend, and picking the same one again changes nothing" {

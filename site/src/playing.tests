@@ -80,6 +80,9 @@ pub fn at_dusk() -> BrowserTab {
   tab
 }
 
+// What the foot of the page says about the save.
+pub fn foot(tab: BrowserTab) -> Text { tab.texts(css(".colophon p"))[0] }
+
 // Whether all of something is between the top and the bottom of a window that's this high.
 pub fn is_in_view(tab: BrowserTab, selector: Str, height: F64) -> Bool {
   box = tab.bounding_box(css(selector))

@@ -1,6 +1,8 @@
 import test_tabs { BrowserTab, css, open_tab }
 import ./mornings { morning_with_pupils }
-import ./playing { give_recording, is_in_view, open_game, play_day, saved_game, work_earned }
+import ./playing {
+  foot, give_recording, is_in_view, open_game, play_day, recordings_set, saved_game, work_earned,
+}
 import ./rules/family { Family }
 import ./saving
 
@@ -190,4 +192,18 @@ test "one pup's settings follow the chosen ground, and another tab" {
     expect settings.map(setting => tab.value(setting)) == ["11", "6"]
     expect tab.texts(css(".work")) == ["2 work left"]
   }
+}
+
+test "a new recording is the pup's true age from 08:00, even after another was removed" {
+  tab = open_tab("/")
+  expect foot(tab) == "Your family will be saved in this browser as you play."
+  tab.click("Add a recording for Bongo")
+  expect recordings_set(tab) == ["Bongo, 7 weeks, 08:00–12:00"]
+  expect foot(tab) == "Your family is saved in this browser."
+  tab.type("Age of Bongo's recording", "4 weeks")
+  tab.type("Hours of Bongo's recording", "12:00–16:00")
+  expect recordings_set(tab) == ["Bongo, 4 weeks, 12:00–16:00"]
+  tab.click("Remove Bongo's recording")
+  tab.click("Add a recording for Bongo")
+  expect recordings_set(tab) == ["Bongo, 7 weeks, 08:00–12:00"]
 }

@@ -5,7 +5,9 @@ import ./mornings {
 import ./playing {
   at_dusk_of, build_stumps, give_recording, minute_of, open_game, play_day, work_earned,
 }
-import ./rules/families { three_stumps }
+import ./rules/families {
+  family_where, has_lost_no_pup_this_season, idle_until_week, pip_id, three_stumps,
+}
 import ./rules/family { Family }
 import ./rules/timeline
 import ./saving
@@ -42,6 +44,19 @@ test "the report at dusk agrees with the timeline, and its work is there next mo
   expect tab.texts(css(".work")) == ["{3 + earned} work left"] and tab.is_visible("Week 2 of 12")
   expect tab.is_focused(css("#week"))
   expect tab.count(css(".watch-lane .gap")) == 0 and tab.texts(css(".clock")) == ["06:00"]
+}
+
+test "the report has words of its own for a day with no gap, and for a day with one" {
+  (lengths, score, summary) = each(
+    (List<Int>(), "100% of the day was watched", "There was never a gap."),
+    ([4], "99% of the day was watched", "There was one gap, of 4 min."),
+  )
+
+  tab = at_dusk_of(morning_where(:dunes, [4], chamber: 2, day => {
+    timeline.gaps(day.log).map(gap => gap.length()) == lengths
+  }))
+
+  expect tab.texts(css(".score, .report li:first-child")) == [score, summary]
 }
 
 test "what was built is still there next week, on a poorer ground" {
@@ -87,6 +102,39 @@ test "a season brings overwork, helpers and litters, and ends with a verdict on 
   tab.click("Begin season 2")
   expect tab.is_visible("Season 2") and tab.is_visible("Week 1 of 12")
   expect tab.texts(css(".tally dd"))[3] == "–"
+}
+
+// Pip's role and age, from the Family tab.
+fn pips_role(tab: BrowserTab) -> List<Text> {
+  tab.click("Family")
+  row = tab.texts(css(".member")).find("Pip") else panic("Pip is in the family")
+  tab.texts(css("tbody tr:nth-child({row + 1}) :is(th, td)"))[1..3]
+}
+
+test "over twenty weeks, infants come out, the rains return and Pip grows into an uncle" {
+  set_time_limit(120s)
+  tab = open_game(saving.at_dawn(family_where(start => {
+    has_lost_no_pup_this_season(idle_until_week(start, 3))
+      and idle_until_week(start, 20).members.any(member => member.id == pip_id)
+  })))
+
+  for week in 2..=20 {
+    play_day(tab)
+    tab.click(css(".report button"))
+    news = tab.texts(css(".news li"))
+    match week {
+      3 => expect news.has("Dot and Miko have left the nursery.")
+      6 => expect pips_role(tab) == ["Young helper", "12"]
+      12 | 13 => {
+        expect news.has("The rains are back, and the grounds will recover.") == (week == 13)
+        tab.click("Season")
+        expect tab.count(css(".season li")) == if week == 12 { 11 } else { 0 }
+      }
+      19 => expect pips_role(tab) == ["Young helper", "25"]
+      20 => expect pips_role(tab) == ["Uncle", "26"]
+      else => {}
+    }
+  }
 }
 
 test "the report counts the lessons that the pups had" {

@@ -1,7 +1,7 @@
-import test_tabs { css, open_tab, wait }
+import test_tabs { BrowserTab, css, open_tab, wait }
 import ./mornings { bongo_as_7_from_ten, keeps_every_pup, morning_where }
 import ./playing {
-  at_dusk, at_dusk_of, minute_of, open_game, open_save, play_day, recordings_set, saved_game,
+  at_dusk, at_dusk_of, foot, minute_of, open_game, open_save, play_day, recordings_set, saved_game,
   store_save, stored_save,
 }
 
@@ -319,4 +319,30 @@ test "a save is refused if one of last week's recordings is out of range or its 
 
   edited = week_2_save.replace(`"next_id"`, "\"last_recordings\":[{recordings}],\"next_id\"")
   expect (json.try_decode<Save>(edited) is not none) == is_sound
+}
+
+test "a choice at dawn that couldn't be saved is said not to be, until the next one is" {
+  tab = open_tab("/")
+  tab.set_storage_full(true)
+  tab.click("Salt Pan")
+  expect foot(tab) == "Your latest play isn't saved. It's tried again as you play on."
+  tab.set_storage_full(false)
+  tab.click("Red Dunes")
+  expect foot(tab) == "Your family is saved in this browser."
+}
+
+// The speed and the tab that are chosen.
+fn settings(tab: BrowserTab) -> List<Text> {
+  tab.texts(css(`.controls [aria-pressed="true"], .notebook [aria-selected="true"]`))
+}
+
+test "the speed and the tab last from week to week, but aren't saved" {
+  tab = open_tab("/")
+  tab.click("4×")
+  tab.click("Season")
+  play_day(tab)
+  tab.click("On to week 2")
+  expect tab.is_visible("Week 2 of 12") and settings(tab) == ["4×", "Season"]
+  tab.reload()
+  expect tab.is_visible("Week 2 of 12") and settings(tab) == ["1×", "Lessons"]
 }

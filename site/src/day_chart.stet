@@ -32,14 +32,14 @@ pub view DayChart() {
       for i, adult in game.day.adults key adult.meerkat.id {
         <Lane log={game.day.log} adult={i} name={adult.meerkat.name}/>
       }
-      if not game.pupils.is_empty() {
+      if not game.pupils_at_dawn.is_empty() {
         <div class="lane pups-heading"><span>"Pups"</span><span></span><span>"Lessons"</span></div>
       }
-      for pup in game.pupils { <PupLane pup={pup}/> }
+      for pup in game.pupils_at_dawn { <PupLane pup={pup}/> }
       if game.phase != :dawn { <Scrubber/> }
     </div>
     <Legend/>
-    if not game.pupils.is_empty() { <PupKey/> }
+    if not game.pupils_at_dawn.is_empty() { <PupKey/> }
     <GapList gaps={@gaps}/>
   </section>
 }

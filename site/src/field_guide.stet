@@ -4,9 +4,9 @@ import ./rules/events { scare_minutes }
 import ./rules/family { first_dry_week }
 import ./rules/jobs { hungry_below, staying_power, well_fed }
 import ./rules/kin { most_adults }
-import ./rules/lessons { errand_minutes }
+import ./rules/lessons { errand_minutes, oldest_voice }
 import ./rules/meerkats { weeks_in_nursery, weeks_to_grow_up }
-import ./rules/recordings { hours_played, latest_start, oldest_recording }
+import ./rules/recordings { hours_played, latest_start }
 import ./rules/records { good_watch_percent }
 import ./rules/timeline { overwork_minutes }
 import ./words
@@ -23,7 +23,7 @@ pub view FieldGuide() {
       "Each lesson takes an errand of {errand_minutes} minutes. A teacher has to be full enough to volunteer for each new one, or it leaves off. Once it has set out, it carries on until it's more than {staying_power / 10} points below that."
     </Entry>
     <Entry title="Recordings">
-      "At dawn, each pup of {weeks_in_nursery} to {weeks_to_grow_up - 1} weeks can be given a recorded call of 1 to {oldest_recording} weeks, starting on the hour from {words.clock(0)} to {words.clock(60 * latest_start)}. It plays for {hours_played} hours, on that day alone, and uses up 1 work. It runs on through scares. If the pup is taken it stops, and no work comes back."
+      "At dawn, each pup of {weeks_in_nursery} to {weeks_to_grow_up - 1} weeks can be given a recorded call of 1 to {oldest_voice} weeks, starting on the hour from {words.clock(0)} to {words.clock(60 * latest_start)}. It plays for {hours_played} hours, on that day alone, and uses up 1 work. It runs on through scares. If the pup is taken it stops, and no work comes back."
     </Entry>
     <Entry title="Same as last week">
       "Each dawn begins with no recordings. This button gives each pup the one that it had last week, with the same age and hours, in place of any that it has now. A new one still costs 1 work, and if that runs short, the pups listed first get theirs. A pup that has grown up or been taken gets none."

@@ -5,7 +5,7 @@ import ./rules/family { Family }
 import ./rules/land { Ground, Improvement, Patch }
 import ./rules/meerkats { Meerkat }
 import ./rules/plan { Plan }
-import ./rules/recordings { RecordedAge, StartHour }
+import ./rules/recordings { RecordedAge, Recording, StartHour }
 import ./rules/records { Record }
 import ./rules/timeline { minutes_in_day }
 import ./saving { Save }
@@ -40,8 +40,8 @@ pub var family = @saved.value.family
 pub var plan = @saved.value.plan
 pub var day = @saved.value.day()
 
-// The pups that are out today, as they were at dawn. That includes any that has since been taken.
-pub live pupils = @family.members.filter(member => member.is_pupil())
+// A pup that has since been taken is still among these, and so keeps its lane and its report.
+pub live pupils_at_dawn = @family.members.filter(member => member.is_pupil())
 
 // This morning's plans for the grounds that were looked at and left. They're never saved or built.
 var set_aside = Map<Ground, Plan>()
@@ -68,6 +68,16 @@ pub live phase: Phase = if @day.log.is_empty() {
 
 // Everyone is in bed at dusk, unless the day has been rewound.
 pub live is_night = @phase == :dusk and not @is_rewound
+
+// The recording that's heard beside a pup in the minute that's shown. Nothing plays before the day
+// has started, or once the family is asleep.
+pub fn recording_playing(pup_id: Int) -> Recording? {
+  if @phase == :dawn or @is_night {
+    none
+  } else {
+    @shown.recording_playing(pup_id, @shown.minute())
+  }
+}
 
 // The weeks of this season whose day is over.
 pub live season: List<Record> = if @phase == :dusk {

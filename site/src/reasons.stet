@@ -39,7 +39,7 @@ fn lesson_plan(day: Day, teacher: Adult) -> Text {
 
   // A no-break space keeps the number and its unit on one line.
   age = "{errand.call.sounds_weeks}\u{a0}wk"
-  is_recording = day.recording_for(errand.call.pup_id, errand.call.minute) is not none
+  is_recording = day.recording_playing(errand.call.pup_id, errand.call.minute) is not none
   match (is_recording, is_calm) {
     (false, true) => "{plan}, who sounds {age}"
     (false, false) => "{plan}, once it's safe"

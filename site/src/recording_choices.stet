@@ -1,9 +1,9 @@
 // The recordings that the player sets at dawn, and what each pup would be brought.
 import icons { Icon }
 import ./game
-import ./rules/lessons { Skill, prey_for }
+import ./rules/lessons { Skill, oldest_voice, prey_for }
 import ./rules/meerkats { Meerkat }
-import ./rules/recordings { Recording, hours_played, latest_start, oldest_recording }
+import ./rules/recordings { Recording, hours_played, latest_start }
 import ./voices { Speaker }
 import ./words
 
@@ -13,7 +13,7 @@ const usual_start = 2
 pub view RecordingChoices() {
   <section class="recordings">
     <h3>"Who gets a recording?"</h3>
-    if game.pupils.is_empty() {
+    if game.pupils_at_dawn.is_empty() {
       <p class="note">"No pups are out with the family this week."</p>
     } else {
       <p class="note">
@@ -22,7 +22,7 @@ pub view RecordingChoices() {
     }
     <SameAsLastWeek/>
     <ul>
-      for pup in game.pupils { <Choice pup={pup}/> }
+      for pup in game.pupils_at_dawn { <Choice pup={pup}/> }
     </ul>
   </section>
 }
@@ -48,7 +48,7 @@ view SameAsLastWeek() {
 }
 
 view Choice(pup: Meerkat) {
-  live recording = game.plan.recording_for(pup.id)
+  live recording = game.plan.recording_set_for(pup.id)
 
   <li>
     <header>
@@ -71,7 +71,7 @@ view Choice(pup: Meerkat) {
       </button>
     </header>
     <p class="own">
-      "Its own voice fetches " <Forecast weeks={pup.sounds_weeks()} skill={pup.skill}/>
+      "Its own voice fetches " <Forecast weeks={pup.own_voice_weeks()} skill={pup.skill}/>
     </p>
     if @recording is some(recording) {
       <Settings pup={pup} recording={recording}/>
@@ -84,7 +84,7 @@ view Choice(pup: Meerkat) {
 
 // A new recording sounds the pup's true age.
 fn toggle(pup: Meerkat) {
-  if game.plan.recording_for(pup.id) is none {
+  if game.plan.recording_set_for(pup.id) is none {
     game.set_recording(pup, pup.age_weeks, usual_start)
   } else {
     game.remove_recording(pup.id)
@@ -98,7 +98,7 @@ view Settings(pup: Meerkat, recording: Recording) {
       value={recording.weeks}
       on.change={game.set_recording(pup, value, recording.start_hour)}
     >
-      for weeks in 1..=oldest_recording {
+      for weeks in 1..=oldest_voice {
         <option value={weeks}>{weeks.with_noun("week", "weeks")}</option>
       }
     </select>

@@ -63,8 +63,8 @@ pub view DuskReport() {
         {words.sentence(@record.overworked, "was overworked", "were overworked")}
       </li>
       <li>"The pups had {@record.lessons.with_noun("lesson", "lessons")}."</li>
-      for pup in game.pupils {
-        recording = game.plan.recording_for(pup.id) else continue
+      for pup in game.pupils_at_dawn {
+        recording = game.plan.recording_set_for(pup.id) else continue
         <li class="fetched">{what_it_fetched(recording, pup.name)}</li>
       }
       if not @record.hurt.is_empty() {

@@ -5,7 +5,14 @@
 small { display: block; color: var(--muted-foreground); }
 .playback { margin-left: 0.4rem; background: light-dark(#b4e6df, #1f5a54); color: var(--foreground); }
 
-.scale { display: grid; grid-template-columns: repeat(13, minmax(0, 1fr)); }
+/* A scale has a column for each age that a pup can sound, and an edge where its prey changes. */
+.scale {
+  --stingless-edge: calc(100% * (var(--stingless-from) - 1) / var(--oldest-voice));
+  --live-edge: calc(100% * (var(--live-from) - 1) / var(--oldest-voice));
+  display: grid;
+  grid-template-columns: repeat(var(--oldest-voice), minmax(0, 1fr));
+}
+
 .band { display: flex; flex-wrap: wrap; align-items: center; justify-content: center; column-gap: 0.4rem; padding: 0.3rem 0; background: #f8e9cd; color: #45290f; line-height: 1.2; text-align: center; }
 .band:first-child { border-radius: 8px 0 0 8px; }
 .band:nth-child(2) { background: #f3d29c; }
@@ -14,7 +21,7 @@ small { display: block; color: var(--muted-foreground); }
 .band b { text-transform: capitalize; }
 .band small { color: inherit; }
 
-.ladder { height: 1.9rem; place-items: center; border-radius: 8px; background: linear-gradient(90deg, #f8e9cd calc(500% / 13), #f3d29c 0 calc(800% / 13), #edb27e 0); }
+.ladder { height: 1.9rem; place-items: center; border-radius: 8px; background: linear-gradient(90deg, #f8e9cd var(--stingless-edge), #f3d29c 0 var(--live-edge), #edb27e 0); }
 i { grid-row: 1; display: block; width: 1.3rem; height: 1.3rem; border: 2px solid #8a6540; border-radius: 50%; }
 i.voice { width: 0.8rem; height: 0.8rem; border: 0; background: #7a44ab; }
 .key, .key span { display: flex; align-items: center; gap: 0.35rem; color: var(--muted-foreground); }
@@ -38,8 +45,8 @@ i.voice { width: 0.8rem; height: 0.8rem; border: 0; background: #7a44ab; }
   .ladder {
     background: linear-gradient(
       90deg,
-      Canvas calc(500% / 13 - 1px), CanvasText 0 calc(500% / 13),
-      var(--stingless) 0 calc(800% / 13 - 1px), CanvasText 0 calc(800% / 13),
+      Canvas calc(var(--stingless-edge) - 1px), CanvasText 0 var(--stingless-edge),
+      var(--stingless) 0 calc(var(--live-edge) - 1px), CanvasText 0 var(--live-edge),
       var(--live) 0
     );
   }

@@ -2,19 +2,22 @@
 import icons { Icon }
 import ./game
 import ./rules/events { Lesson }
-import ./rules/lessons { Outcome, Prey, live_from, prey_for, stingless_from }
+import ./rules/lessons { Outcome, Prey, live_from, oldest_voice, prey_for, stingless_from }
 import ./rules/jobs { Belly }
 import ./rules/meerkats { Meerkat }
 import ./scene/cast { Scorpion }
 import ./voices { Speaker }
 import ./words
 
-const oldest_voice = 13
-
 pub view School() {
-  live pupils = game.shown.pups.filter(pup => pup.meerkat.is_pupil())
+  live pupils = game.shown.pupils()
 
-  <div class="school">
+  <div
+    class="school"
+    style.--oldest-voice="{oldest_voice}"
+    style.--stingless-from="{stingless_from}"
+    style.--live-from="{live_from}"
+  >
     <p>
       "A teacher can't tell how old a pup is, only how old it sounds. So a squeaky pup is kept on dead prey long after it's ready, and a gruff one gets stung. A recording, set at dawn, can fool it."
     </p>
@@ -47,18 +50,8 @@ view Band(prey: Prey, from: Int, to: Int) {
 }
 
 view Pupil(pup: Meerkat, belly: Belly, lessons: List<Lesson>) {
-  // Nothing plays before the day has started, or once the family is asleep.
-  live recording = if game.phase == :dawn or game.is_night {
-    none
-  } else {
-    game.shown.recording_for(pup.id, game.shown.minute())
-  }
-
-  live sounds: Int = if @recording is some(recording) {
-    recording.weeks
-  } else {
-    pup.sounds_weeks()
-  }
+  live recording = game.recording_playing(pup.id)
+  live sounds = pup.sounds_weeks(@recording)
 
   <div class="line pupil">
     <div class="who">

@@ -147,6 +147,9 @@ pub fn Day.minute(self) -> Int { max(0, @log.size - 1) }
 
 pub fn Day.patch(self) -> Patch { @ground.route()[@minute() / 60] }
 
+// The pups that are out with the family, and haven't been taken.
+pub fn Day.pupils(self) -> List<Pup> { @pups.filter(pup => pup.meerkat.is_pupil()) }
+
 pub fn Day.lookout(self) -> Lookout {
   claim (result == :nobody) == not @adults.any(adult => adult.job == :watch)
   claim if result != :nobody {
@@ -165,8 +168,8 @@ pub fn Day.scare(self) -> Raid? {
   if @minute() < raid.minute + events.scare_minutes { raid } else { none }
 }
 
-// The recording that's set to play for a pup at this minute, if any.
-pub fn Day.recording_for(self, pup_id: Int, minute: Int) -> Recording? {
+// The recording that plays beside a pup at this minute, if any.
+pub fn Day.recording_playing(self, pup_id: Int, minute: Int) -> Recording? {
   claim result == @recordings.first_where(recording => day_terms.plays(recording, pup_id, minute))
 
   @recordings.first_where(recording => recording.is_heard(pup_id, minute))
@@ -176,12 +179,7 @@ pub fn Day.is_calling(self, pup: Pup, minute: Int) -> Bool {
   claim result == day_terms.calls(pup.meerkat, pup.belly, minute, @recordings)
 
   not pup.meerkat.is_in_nursery()
-    and (pup.belly < begs_below or @recording_for(pup.meerkat.id, minute) is not none)
-}
-
-fn Day.call_of(self, pup: Meerkat, minute: Int) -> Call {
-  recording = @recording_for(pup.id, minute) else return pup.call(minute)
-  Call { pup_id: pup.id, sounds_weeks: recording.weeks, minute }
+    and (pup.belly < begs_below or @recording_playing(pup.meerkat.id, minute) is not none)
 }
 
 pub fn Day.needs(self, minute: Int) -> Needs {
@@ -203,7 +201,7 @@ pub fn Day.needs(self, minute: Int) -> Needs {
   calling = @pups.filter(pup => @is_calling(pup, minute)).sorted_by(pup => pup.belly)
   Needs {
     has_infants: @pups.any(pup => pup.meerkat.is_in_nursery()),
-    calls: calling.map(pup => @call_of(pup.meerkat, minute)),
+    calls: calling.map(pup => pup.meerkat.call(minute, @recording_playing(pup.meerkat.id, minute))),
   }
 }
 

@@ -371,7 +371,7 @@ test "each lesson's prey suits what was heard in the minute that its teacher set
       own = [5, 7, 9][lesson.pup.id - 101]
       heard = plain_choices.recorded_age(day, lesson.pup.id, lesson.called_at) else own
       expect lesson.prey == if heard <= 5 { :dead } else if heard <= 8 { :stingless } else { :live }
-      expect lesson.pup.sounds_weeks() == own
+      expect lesson.pup.own_voice_weeks() == own
     }
   }
 }

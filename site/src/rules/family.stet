@@ -138,7 +138,7 @@ pub fn Family.left_out_of_repeat(self, plan: Plan) -> List<Meerkat> {
   @members.filter(
     pup => pup.is_pupil()
       and @last_recording_for(pup.id) is not none
-      and repeated.recording_for(pup.id) is none
+      and repeated.recording_set_for(pup.id) is none
   )
 }
 

@@ -15,6 +15,9 @@ pub table Prey | label: Str           | needs: Skill | teaches_up_to: Skill {
 pub const stingless_from = 6
 pub const live_from = 9
 
+// The gruffest pup sounds this old in its last week, and no recording sounds older.
+pub const oldest_voice = 13
+
 pub fn prey_for(sounds_weeks: Int) -> Prey {
   claim (result == :dead) == (sounds_weeks < 6)
   claim (result == :live) == (sounds_weeks >= 9)

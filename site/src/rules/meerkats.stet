@@ -1,6 +1,7 @@
 // The members of the family, as they are from one week to the next.
 import json { Json }
 import ./lessons { Call, Skill }
+import ./recordings { Recording }
 import ./temper { Temper }
 
 // A pup stays in the nursery until the first of these ages, and is a helper from the second.
@@ -75,7 +76,7 @@ pub fn Meerkat.is_pupil(self) -> Bool {
   not @is_in_nursery() and not @is_grown()
 }
 
-pub fn Meerkat.sounds_weeks(self) -> Int {
+pub fn Meerkat.own_voice_weeks(self) -> Int {
   claim if not @is_in_nursery() { result == @age_weeks + @voice }
 
   // No voice is more than two weeks out.
@@ -84,10 +85,17 @@ pub fn Meerkat.sounds_weeks(self) -> Int {
   max(1, @age_weeks + @voice)
 }
 
-pub fn Meerkat.call(self, minute: Int) -> Call {
-  claim result.pup_id == @id and result.sounds_weeks == @sounds_weeks() and result.minute == minute
+// The age that a pup sounds, to its teachers and to the player, with this recording or none playing
+// beside it.
+pub fn Meerkat.sounds_weeks(self, playing: Recording?) -> Int {
+  if playing is some(recording) { recording.weeks } else { @own_voice_weeks() }
+}
 
-  Call { pup_id: @id, sounds_weeks: @sounds_weeks(), minute }
+pub fn Meerkat.call(self, minute: Int, playing: Recording?) -> Call {
+  claim result.pup_id == @id and result.minute == minute
+  claim result.sounds_weeks == @sounds_weeks(playing)
+
+  Call { pup_id: @id, sounds_weeks: @sounds_weeks(playing), minute }
 }
 
 pub fn Meerkat.as_parent(self) -> Parent { Parent { name: @name, temper: @temper } }

@@ -86,12 +86,12 @@ pub fn Plan.toggle_stump(edit self, patch: Patch) {
   }
 }
 
-pub fn Plan.recording_for(self, pup_id: Int) -> Recording? {
+pub fn Plan.recording_set_for(self, pup_id: Int) -> Recording? {
   @recordings.first_where(recording => recording.pup_id == pup_id)
 }
 
 pub fn Plan.can_set_recording(self, pup: Meerkat) -> Bool {
-  pup.is_pupil() and (@work_left > 0 or @recording_for(pup.id) is not none)
+  pup.is_pupil() and (@work_left > 0 or @recording_set_for(pup.id) is not none)
 }
 
 // Gives a pup a recording, or changes the one that it has.

@@ -40,7 +40,7 @@ test "a recording costs one work, is free to change and gives its work back" {
   plan.set_recording(pup(8), 1, 0)
   plan.set_recording(pup(7), 7, 4)
   plan.set_recording(pup(6), 13, 8)
-  expect plan.work_left == 0 and plan.recording_for(7) is none and not plan.can_toggle_stump(1)
+  expect plan.work_left == 0 and plan.recording_set_for(7) is none and not plan.can_toggle_stump(1)
   expect plan.recordings == [
     Recording { pup_id: 6, weeks: 13, start_hour: 8 },
     Recording { pup_id: 8, weeks: 1, start_hour: 0 },

@@ -1,8 +1,8 @@
 // The recorded calls that the player can play beside a pup, to fool its teachers.
 import json { Json }
+import ./lessons { oldest_voice }
 
-pub const oldest_recording = 13
-pub type RecordedAge = Int where 1 <= it <= oldest_recording
+pub type RecordedAge = Int where 1 <= it <= oldest_voice
 
 // A recording starts on the hour, counted from dawn, and early enough to be over by dusk.
 pub const hours_played = 4

@@ -25,7 +25,7 @@ fn mark(meerkat: Meerkat, at: Point, pose: Pose) -> Mark {
 
 pub fn marks(day: Day, is_night: Bool) -> List<Mark> {
   infants = day.pups.filter(pup => pup.meerkat.is_in_nursery())
-  pupils = day.pups.filter(pup => not pup.meerkat.is_in_nursery())
+  pupils = day.pupils()
   everyone_else = day.adults.map(adult => adult.meerkat) + pupils.map(pup => pup.meerkat)
   in_nursery = List.filled_by(infants.size, i => asleep_in_nursery(infants[i].meerkat, i))
   if is_night { return in_nursery + asleep_in_heap(everyone_else) }
@@ -120,7 +120,7 @@ fn pupil_spot(day: Day, place: Int, count: Int) -> Point {
 fn tagging_along(day: Day, place: Int, pupils: [Pup]) -> Mark {
   pup = pupils[place]
   at = pupil_spot(day, place, pupils.size)
-  has_loudspeaker = day.recording_for(pup.meerkat.id, day.minute()) is not none
+  has_loudspeaker = day.recording_playing(pup.meerkat.id, day.minute()) is not none
   if day.scare() is not none {
     return Mark { ..mark(pup.meerkat, at, :cower), has_loudspeaker }
   }

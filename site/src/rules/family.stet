@@ -50,10 +50,6 @@ pub type Family {
   claim every i in 1..@records.size { @records[i - 1].week < @records[i].week }
   claim every record in @records { record.has_orderly_gaps() }
 
-  // The records are of weeks that this season has already had, in order.
-  claim @week >= 1 and every record in @records { 1 <= record.week <= (@week - 1) % 12 }
-  claim every i in 1..@records.size { @records[i - 1].week < @records[i].week }
-
 pub Family is Json
 
 pub fn Family.new(seed: u32) -> Family {

@@ -47,7 +47,6 @@ pub fn keenness(temper: Temper, job: Job) -> Keenness {
 
 // The less keen an adult is on a job, the fuller it has to be before it steps up.
 pub fn volunteers_at(temper: Temper, job: Job) -> Belly {
-  claim 600 <= result <= 920 and (result == 600) == (keenness(temper, job) == 5)
   claim result == 1000 - 80 * keenness(temper, job)
 
   well_fed + (5 - keenness(temper, job)) * 80
@@ -63,7 +62,6 @@ pub fn choose(belly: Belly, temper: Temper, current: Job, openings: Openings) ->
   claim if belly < 400 { result == :dig }
 
   // Only the well-fed take up a helping job, and only one that nobody else is doing.
-  claim if result.is_helping() and result != current { belly >= 600 }
   claim if result.is_helping() and result != current { belly >= volunteers_at(temper, result) }
   claim if result.is_helping() { openings.has(result) }
 

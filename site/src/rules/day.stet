@@ -13,8 +13,7 @@ import ./meerkats { Meerkat, have_own_ids }
 import ./recordings { Recording }
 import ./timeline { Minute, minutes_in_day }
 
-const begs_below = 500
-const pup_meal = 250
+part day_calls, day_errands, day_raids
 
 pub data Pup { meerkat: Meerkat, belly: Belly }
 
@@ -129,17 +128,6 @@ pub fn Day.new(morning: Morning) -> Day {
   }
 }
 
-// Each raid falls in its own part of the day, so that one scare is over before the next.
-fn spread_over_day(count: Int, edit rng: Rng) -> List<Int> {
-  var minutes = List<Int>()
-  for i in 0..count {
-    part = minutes_in_day / count
-    minutes.push(i * part + rng.below(max(1, part - 2 * events.scare_minutes)) + 10)
-  }
-
-  minutes
-}
-
 pub fn Day.is_over(self) -> Bool { @log.size == minutes_in_day }
 
 // The minute that the adults' jobs belong to, which is the last one in the log.
@@ -150,6 +138,11 @@ pub fn Day.patch(self) -> Patch { @ground.route()[@minute() / 60] }
 // The pups that are out with the family, and haven't been taken.
 pub fn Day.pupils(self) -> List<Pup> { @pups.filter(pup => pup.meerkat.is_pupil()) }
 
+// The name of the adult who is doing a job.
+pub fn Day.name_of(self, job: Job) -> Text? {
+  @adults.first_where(adult => adult.job == job).map(adult => adult.meerkat.name)
+}
+
 pub fn Day.lookout(self) -> Lookout {
   claim (result == :nobody) == not @adults.any(adult => adult.job == :watch)
   claim if result != :nobody {
@@ -158,51 +151,6 @@ pub fn Day.lookout(self) -> Lookout {
 
   if not crew.is_anyone(@adults, :watch) { return :nobody }
   if @site.stump_over(@patch()) is none { :on_foot } else { :on_stump }
-}
-
-// The raid that everyone is still running from, if any.
-pub fn Day.scare(self) -> Raid? {
-  claim (result is none) == not day_terms.is_in_scare(@minute(), @raids)
-
-  raid = try @raids.last()
-  if @minute() < raid.minute + events.scare_minutes { raid } else { none }
-}
-
-// The recording that plays beside a pup at this minute, if any.
-pub fn Day.recording_playing(self, pup_id: Int, minute: Int) -> Recording? {
-  claim result == @recordings.first_where(recording => day_terms.plays(recording, pup_id, minute))
-
-  @recordings.first_where(recording => recording.is_heard(pup_id, minute))
-}
-
-pub fn Day.is_calling(self, pup: Pup, minute: Int) -> Bool {
-  claim result == day_terms.calls(pup.meerkat, pup.belly, minute, @recordings)
-
-  not pup.meerkat.is_in_nursery()
-    and (pup.belly < begs_below or @recording_playing(pup.meerkat.id, minute) is not none)
-}
-
-pub fn Day.needs(self, minute: Int) -> Needs {
-  claim result.has_infants == day_terms.has_an_infant(@pups)
-  claim every call in result.calls {
-    call.minute == minute and any pup in @pups {
-      call.pup_id == pup.meerkat.id
-        and day_terms.calls(pup.meerkat, pup.belly, minute, @recordings)
-        and call.sounds_weeks == day_terms.sounds(pup.meerkat, minute, @recordings)
-    }
-  }
-
-  claim every pup in @pups {
-    if day_terms.calls(pup.meerkat, pup.belly, minute, @recordings) {
-      any call in result.calls { call.pup_id == pup.meerkat.id }
-    }
-  }
-
-  calling = @pups.filter(pup => @is_calling(pup, minute)).sorted_by(pup => pup.belly)
-  Needs {
-    has_infants: @pups.any(pup => pup.meerkat.is_in_nursery()),
-    calls: calling.map(pup => pup.meerkat.call(minute, @recording_playing(pup.meerkat.id, minute))),
-  }
 }
 
 pub fn Day.run_until(edit self, minutes: Int) {
@@ -371,170 +319,5 @@ fn digest(edit adults: List<Adult>, food: Food, lookout: Lookout, is_calm: Bool,
   for edit adult in adults {
     is_lucky = rng.below(1000) < foraging.luck(adult, food, mouths, lookout)
     adult.belly = foraging.belly_after_minute(adult, is_calm and is_lucky, lookout)
-  }
-}
-
-fn Day.run_errands(edit self) {
-  proved require not @log.is_empty() and @scare() is none
-  claim @pups.size == old @pups.size
-    and every i, pup in @pups { pup.meerkat.id == (old @pups)[i].meerkat.id }
-  claim day_terms.are_among(@pups, old @pups)
-
-  // An errand ends only in its lesson, which has the errand's pup, prey and first minute.
-  claim old @lessons.size <= @lessons.size and @lessons[..old @lessons.size] == old @lessons
-  claim every i, adult in old @adults {
-    if adult.errand is some(errand) and @adults[i].errand is none {
-      any lesson in @lessons {
-        lesson.minute == @log.size - 1 and day_terms.ends(lesson, errand)
-      }
-    }
-  }
-
-  claim every k in old @lessons.size..@lessons.size {
-    any adult in old @adults {
-      adult.errand is some(errand) and day_terms.ends(@lessons[k], errand)
-    }
-  }
-
-  // Each errand is a minute further on, or has ended, and nothing else about an adult changes.
-  claim @adults.size == old @adults.size
-  claim every i, adult in @adults {
-    adult == Adult { ..(old @adults)[i], errand: adult.errand }
-      and (adult.errand is none or (old @adults)[i].errand is not none)
-      and day_terms.has_gone_on((old @adults)[i].errand, adult.errand, 1)
-  }
-
-  for i in 0..@adults.size {
-    if edit @adults[i].errand is some(errand) { errand.minutes_left -= 1 }
-    if @adults[i].errand is some(errand) and errand.minutes_left == 0 {
-      @give_lesson(copy @adults[i].meerkat.name, copy errand)
-      @adults[i].errand = none
-    }
-  }
-}
-
-fn Day.give_lesson(edit self, take teacher: Text, errand: Errand) {
-  proved require day_terms.is_for_one_of(errand, @pups, @recordings)
-  proved require not @log.is_empty() and @scare() is none
-
-  // The pup that called gets the prey, and the others get nothing from it.
-  claim @lessons.size == old @lessons.size + 1 and @lessons[..old @lessons.size] == old @lessons
-  claim @pups.size == old @pups.size
-  claim every i, pup in old @pups {
-    if pup.meerkat.id == errand.call.pup_id {
-      @lessons[old @lessons.size].pup == pup.meerkat
-        and @lessons[old @lessons.size].prey == errand.prey
-        and @lessons[old @lessons.size].called_at == errand.call.minute
-    } else {
-      @pups[i] == pup
-    }
-  }
-
-  index = @pups.find_where(pup => pup.meerkat.id == errand.call.pup_id) else return
-  minute = @minute()
-  edit pup = @pups[index]
-  outcome = lessons.attempt(errand.prey, pup.meerkat.skill, edit @rng)
-  @lessons.push(Lesson {
-    minute,
-    called_at: errand.call.minute,
-    teacher,
-    pup: pup.meerkat,
-    prey: errand.prey,
-    outcome,
-  })
-
-  pup.meerkat.skill = lessons.skill_after(outcome, errand.prey, pup.meerkat.skill)
-
-  // A pup that fumbles its prey still gets some scraps.
-  pup.belly = min(1000, pup.belly + if outcome.is_meal() { pup_meal } else { pup_meal / 2 })
-}
-
-fn Day.meet_predator(edit self) {
-  proved require not @log.is_empty()
-  proved require every lesson in @lessons { lesson.minute < @minute() }
-  claim every pup in @pups { (old @pups).has(pup) }
-  claim @raids.size == old @raids.size + 1 and @raids[..old @raids.size] == old @raids
-  claim @pups == (old @pups).filter(pup => not @has_just_caught(pup.meerkat))
-
-  // An errand is called off only if its pup is taken, and none is changed.
-  claim @adults.size == old @adults.size
-  claim every i, adult in @adults {
-    adult.errand is none or adult.errand == (old @adults)[i].errand
-  }
-
-  claim every id: Int {
-    if day_terms.has_teacher(id, old @adults) {
-      day_terms.has_teacher(id, @adults)
-        or (@raids.last() is some(raid) and raid.minute == @log.size - 1 and raid.victim?.id == id)
-    }
-  }
-
-  // The predator is one of this ground's, and meets the defenses that the family really has.
-  claim before danger.pick_predator(haunt, _, _) { haunt == old @ground }
-  claim before danger.face(_, defenses, _) {
-    defenses.lookout == (old self).lookout() and defenses.burrow == old @site.burrow
-  }
-
-  has_infants = @needs(@minute()).has_infants
-  predator = danger.pick_predator(@ground, has_infants, edit @rng)
-  has_sitter = crew.is_anyone(@adults, :babysit)
-  defenses = Defenses { lookout: @lookout(), has_sitter, burrow: @site.burrow }
-  ending = danger.face(predator, defenses, edit @rng)
-  defender = @name_of(if predator == :cobra { :babysit } else { :watch })
-  victim = if ending == :strike { @pick_victim(predator) } else { none }
-  if victim is some(meerkat) { @harm(meerkat.id) }
-  @raids.push(Raid { minute: @minute(), predator, ending, defender, victim })
-}
-
-// The name of the adult who is doing a job.
-pub fn Day.name_of(self, job: Job) -> Text? {
-  @adults.first_where(adult => adult.job == job).map(adult => adult.meerkat.name)
-}
-
-fn Day.pick_victim(edit self, predator: Predator) -> Meerkat? {
-  claim identical(self, Day { ..old self, rng: @rng })
-  claim if result is none {
-    if predator == :cobra {
-      not day_terms.has_an_infant(@pups)
-    } else {
-      every adult in @adults { adult.job == :babysit }
-    }
-  }
-
-  claim if result is some(victim) {
-    (victim.age_weeks < 3) == (predator == :cobra)
-      and every adult in @adults { adult.meerkat.id != victim.id or adult.job != :babysit }
-  }
-
-  in_burrow = predator == :cobra
-  var exposed = @pups.map(pup => pup.meerkat).filter(pup => pup.is_in_nursery() == in_burrow)
-  if not in_burrow {
-    exposed.append(@adults.filter(adult => adult.job != :babysit).map(adult => adult.meerkat))
-  }
-
-  @rng.choice(exposed)
-}
-
-// An adult gets away with a limp, but a pup is lost.
-fn Day.harm(edit self, id: Int) {
-  claim identical(self, Day { ..old self, adults: @adults, pups: @pups })
-  claim @pups == (old @pups).filter(pup => pup.meerkat.id != id)
-  claim @adults.size == old @adults.size
-  claim every i, adult in old @adults {
-    @adults[i].job == adult.job
-      and @adults[i].belly == adult.belly
-      and @adults[i].errand == if adult.is_teaching(id) { none } else { adult.errand }
-      and @adults[i].meerkat
-        == if adult.meerkat.id == id {
-          Meerkat { ..adult.meerkat, condition: :limping }
-        } else {
-          adult.meerkat
-        }
-  }
-
-  @pups.retain(pup => pup.meerkat.id != id)
-  for edit adult in @adults {
-    if adult.meerkat.id == id { adult.meerkat.condition = :limping }
-    if adult.is_teaching(id) { adult.errand = none }
   }
 }

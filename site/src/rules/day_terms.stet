@@ -1,4 +1,4 @@
-// The terms that the claims in day.stet are stated in. None of this runs. It spells out its own
+// The terms that the claims about a Day are stated in. None of this runs. It spells out its own
 // numbers, so that a slip in the rules can't change the claims along with it.
 import ./crew { Adult }
 import ./day { Pup }

@@ -163,7 +163,11 @@ pub fn is_anyone(adults: [Adult], job: Job) -> Bool {
 }
 
 fn unanswered_call(adults: [Adult], needs: Needs) -> Call? {
-  needs.calls.first_where(call => not adults.any(adult => adult.is_teaching(call.pup_id)))
+  needs.calls.first_where(call => is_unanswered(call, adults))
+}
+
+pub fn is_unanswered(call: Call, adults: [Adult]) -> Bool {
+  not adults.any(adult => adult.is_teaching(call.pup_id))
 }
 
 pub fn Adult.is_teaching(self, pup_id: Int) -> Bool {

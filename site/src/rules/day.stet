@@ -10,6 +10,7 @@ import ./jobs { Belly, Job }
 import ./land { Food, Ground, Patch, Site }
 import ./lessons { Call, Errand }
 import ./meerkats { Meerkat, have_own_ids }
+import ./minute_terms
 import ./recordings { Recording }
 import ./timeline { Minute, minutes_in_day }
 
@@ -80,22 +81,6 @@ pub type Day {
       and day_terms.caught_only_the_exposed(raid, @log[raid.minute], @adults)
   }
 
-// Whether a predator caught this meerkat in the latest minute.
-spec fn Day.has_just_caught(self, meerkat: Meerkat) -> Bool {
-  @raids.last() is some(raid) and raid.minute == @log.size - 1 and raid.victim?.id == meerkat.id
-}
-
-// Whether an adult had an errand for this pup in the latest minute.
-spec fn Day.is_or_was_just_taught(self, pup_id: Int) -> Bool {
-  day_terms.has_teacher(pup_id, @adults)
-    or any lesson in @lessons { lesson.minute == @log.size - 1 and lesson.pup.id == pup_id }
-}
-
-// Whether this pup calls in the coming minute, which takes 2 from its belly.
-spec fn Day.is_about_to_call(self, pup: Pup) -> Bool {
-  day_terms.calls(pup.meerkat, pup.belly - 2, @log.size, @recordings)
-}
-
 pub fn Day.new(morning: Morning) -> Day {
   proved require have_own_ids(morning.members)
   claim result.log.is_empty() and every adult in result.adults { adult.job == :dig }
@@ -160,118 +145,44 @@ pub fn Day.run_until(edit self, minutes: Int) {
   for _ in @log.size..min(minutes, minutes_in_day) { @advance() }
 }
 
+// Lives the next minute.
 pub fn Day.advance(edit self) {
   require not @is_over()
 
-  // The log gains one minute, and the past stays put.
+  // The log gains one minute, the past stays put, and the day keeps its adults and its recordings.
   claim @log.size == old @log.size + 1 and @log[..old @log.size] == old @log
-
-  // No adult is lost, and each takes up or leaves a job only as its own belly and temper say.
+  claim old @raids.size <= @raids.size and @raids[..old @raids.size] == old @raids
   claim @adults.size == old @adults.size
-  claim every i, adult in @adults {
-    adult.follows_own_temper((old @adults)[i], day_terms.has_an_infant(old @pups))
-  }
-
-  // An errand that goes on keeps its pup and its prey, and gets a minute nearer its lesson just
-  // when there's no scare.
-  claim every i, adult in @adults {
-    day_terms.has_gone_on(
-      (old @adults)[i].errand,
-      adult.errand,
-      if day_terms.is_in_scare(old @log.size, @raids) { 0 } else { 1 },
-    )
-  }
-
-  // A new errand dates from this minute, and is for a pup that's calling in it.
   claim @recordings == old @recordings
-  claim every i, adult in @adults {
-    if (old @adults)[i].errand is none and adult.errand is some(errand) {
-      errand.call.minute == old @log.size and any pup in old @pups {
-        pup.meerkat.id == errand.call.pup_id and (old self).is_about_to_call(pup)
-      }
-    }
-  }
 
-  // The log has a recording as played just in its own four hours, while its own pup is out.
-  claim every id: Int {
-    @log[old @log.size].played.has(id) == any pup in old @pups {
-      pup.meerkat.id == id
-        and pup.meerkat.age_weeks >= 3
-        and day_terms.is_played_for(id, old @log.size, @recordings)
-    }
-  }
-
-  // It has a pup as unanswered just when that called and no adult had an errand for it. The second
-  // claim leaves out a pup that has just been taken, since its errand is called off with no trace.
-  claim every id in @log[old @log.size].unanswered {
-    (any pup in old @pups { pup.meerkat.id == id and (old self).is_about_to_call(pup) })
-      and not @is_or_was_just_taught(id)
-  }
-
-  claim every pup in old @pups {
-    if (old self).is_about_to_call(pup) and not @has_just_caught(pup.meerkat) {
-      @log[old @log.size].unanswered.has(pup.meerkat.id) or @is_or_was_just_taught(pup.meerkat.id)
-    }
-  }
-
-  // Only digging fills a belly, and nobody digs for 14 minutes after a predator comes.
-  spec is_scared = (old @raids).last() is some(raid) and old @log.size <= raid.minute + 14
-  claim every i, adult in old @adults {
-    if is_scared or adult.job != :dig { @adults[i].belly <= adult.belly }
-  }
-
-  // They dig on today's ground, under the watch that's really being kept.
+  // The adults dig on today's ground, under the watch that's really being kept.
   claim before digest(_, food, guard, _, _) {
     food == old @site.food and guard == (old self).lookout()
   }
 
-  // Nobody's age, voice or temper changes during a day.
+  claim minute_terms.only_calm_digging_feeds(old self, self)
+  claim minute_terms.adults_follow_their_tempers(old self, self)
+  claim minute_terms.new_errands_answer_calls(old self, self)
+  claim minute_terms.errands_go_on_unless_scared(old self, self)
+  claim minute_terms.logs_just_what_played(old self, self)
+  claim minute_terms.logs_only_unanswered_calls(old self, self)
+  claim minute_terms.logs_every_unanswered_call(old self, self)
+  claim minute_terms.pups_are_lost_just_if_caught(old self, self)
+  claim minute_terms.adults_are_hurt_just_if_caught(old self, self)
+  claim minute_terms.adults_are_who_they_were(old self, self)
   claim day_terms.are_among(@pups, old @pups)
-  claim every i, adult in @adults {
-    adult.meerkat.is_same_meerkat((old @adults)[i].meerkat)
-      and adult.meerkat.age_weeks == (old @adults)[i].meerkat.age_weeks
-  }
 
-  // A pup is lost, or an adult hurt, just when a predator catches it.
-  claim old @raids.size <= @raids.size and @raids[..old @raids.size] == old @raids
-  claim every pup in old @pups {
-    (any kept in @pups { kept.meerkat.id == pup.meerkat.id }) == not @has_just_caught(pup.meerkat)
-  }
-
-  claim every i, adult in old @adults {
-    @adults[i].meerkat.condition
-      == if @has_just_caught(adult.meerkat) { :limping } else { adult.meerkat.condition }
-  }
-
-  for edit pup in @pups { pup.belly = max(0, pup.belly - 2) }
+  // Bellies change first, by the jobs, the lookout and the scare of the minute before.
+  @make_pups_hungrier()
   (needs, lookout, is_calm) = (@needs(@log.size), @lookout(), @scare() is none)
   digest(edit @adults, @site.food, lookout, is_calm, edit @rng)
+
+  // The adults choose their jobs. Once those are logged, `@minute()` is the new minute.
   crew.settle(edit @adults, needs)
   @log.push(log_entry(@adults, needs.calls, @recordings))
-  prove every id in @log[old @log.size].unanswered {
-    any pup in old @pups { pup.meerkat.id == id and (old self).is_about_to_call(pup) }
-  }
 
-  prove every pup in old @pups {
-    not (old self).is_about_to_call(pup)
-      or @log[old @log.size].unanswered.has(pup.meerkat.id)
-      or day_terms.has_teacher(pup.meerkat.id, @adults)
-  }
-
-  // The predator comes first, so that it holds up a lesson that was due in the same minute.
-  spec settled = @adults
+  // The predator comes before the errands, so that it holds up a lesson that was due this minute.
   if @raid_minutes.has(@minute()) { @meet_predator() }
-  prove every pup in old @pups {
-    if day_terms.has_teacher(pup.meerkat.id, settled) {
-      day_terms.has_teacher(pup.meerkat.id, @adults) or @has_just_caught(pup.meerkat)
-    }
-  }
-
-  prove every i, adult in old @adults {
-    @adults[i].meerkat.condition
-      == if @has_just_caught(adult.meerkat) { :limping } else { adult.meerkat.condition }
-  }
-
   if @scare() is none { @run_errands() }
 }
 
@@ -291,12 +202,21 @@ fn log_entry(adults: [Adult], calls: [Call], recordings: [Recording]) -> Minute 
   }
 
   played = calls.filter(call => recordings.any(it => it.is_heard(call.pup_id, call.minute)))
-  unanswered = calls.filter(call => not adults.any(adult => adult.is_teaching(call.pup_id)))
+  unanswered = calls.filter(call => crew.is_unanswered(call, adults))
   Minute {
     jobs: adults.map(adult => adult.job),
     played: played.map(call => call.pup_id),
     unanswered: unanswered.map(call => call.pup_id),
   }
+}
+
+fn Day.make_pups_hungrier(edit self) {
+  claim identical(self, Day { ..old self, pups: @pups }) and @pups.size == old @pups.size
+  claim every i, pup in @pups {
+    pup.meerkat == (old @pups)[i].meerkat and pup.belly == max(0, (old @pups)[i].belly - 2)
+  }
+
+  for edit pup in @pups { pup.belly = max(0, pup.belly - 2) }
 }
 
 // This can leave a helper hungry, so it isn't given the Day, whose rules hold again once the adults

@@ -25,6 +25,11 @@ fn Day.run_errands(edit self) {
     }
   }
 
+  // So a pup that had a teacher still has one, or has just had its lesson.
+  claim every id: Int {
+    minute_terms.is_or_was_just_taught(self, id) or not day_terms.has_teacher(id, old @adults)
+  }
+
   // Each errand is a minute further on, or has ended, and nothing else about an adult changes.
   claim @adults.size == old @adults.size
   claim every i, adult in @adults {

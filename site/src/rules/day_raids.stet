@@ -25,7 +25,9 @@ fn Day.meet_predator(edit self) {
   proved require every lesson in @lessons { lesson.minute < @minute() }
   claim every pup in @pups { (old @pups).has(pup) }
   claim @raids.size == old @raids.size + 1 and @raids[..old @raids.size] == old @raids
-  claim @pups == (old @pups).filter(pup => not @has_just_caught(pup.meerkat))
+  claim @pups == (old @pups).filter(pup => not minute_terms.has_just_caught(self, pup.meerkat))
+  claim minute_terms.pups_are_lost_just_if_caught(old self, self)
+  claim minute_terms.adults_are_hurt_just_if_caught(old self, self)
 
   // An errand is called off only if its pup is taken, and none is changed.
   claim @adults.size == old @adults.size

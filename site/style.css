@@ -49,7 +49,7 @@ html, body { background: light-dark(#f8efe0, #1b1512); }
 .dawn .frame { overflow-x: auto; direction: rtl; }
 .dawn .panorama { position: relative; min-width: 28.5rem; direction: ltr; }
 
-/* The morning's choices come before the stage for the keyboard, but are drawn after the picture. */
+/* For the keyboard's sake, moving_on.stet puts the morning's choices before the stage. They're drawn after the picture. */
 .dawn :is(.masthead, .stage, .picture) { order: -1; }
 
 /* The morning's choices are longer than the stage, whose contents stay in view beside them. */

@@ -5,12 +5,12 @@ import widgets/tooltips
 import ./controls { Controls }
 import ./day_chart { DayChart }
 import ./game { Keeping }
+import ./moving_on { StageAndSide, WeekNumber }
 import ./notebook { Notebook }
 import ./planner { Planner }
 import ./raid_notes { Caption, RaidList }
 import ./reports { DuskReport, MorningNews }
 import ./roster { Roster }
-import ./rules/family { weeks_in_season }
 import ./rules/records
 import ./scene/scene { Scene }
 import ./stump_sites { StumpSites }
@@ -29,24 +29,10 @@ view Page() {
       </hgroup>
       <Tally/>
     </header>
-
-    // Tab goes through the morning's choices before it comes to the button that starts the day.
-    if game.phase == :dawn {
-      <aside class="sheet side"><MorningNews/><Planner/></aside>
-    }
-    <section class="sheet stage" aria-label="The day">
-      <div class="pinned">
-        <Picture/>
-        <Controls/>
-        <DayChart/>
-      </div>
-    </section>
-    if game.phase != :dawn {
-      <aside class="sheet side">
-        if game.is_night { <DuskReport/> } else { <Roster/> }
-        <RaidList/>
-      </aside>
-    }
+    <StageAndSide>
+      view stage() { <Stage/> }
+      view side() { <Side/> }
+    </StageAndSide>
     <Notebook/>
     <footer class="colophon">
       <p>{about_save(game.keeping)}</p>
@@ -79,10 +65,7 @@ fn ask_to_start_over() {
 
 view Tally() {
   <dl class="tally">
-    <div id="week" tabindex="-1">
-      <dt>"Season {game.family.season()}"</dt>
-      <dd>"Week {game.family.week_of_season()} of {weeks_in_season}"</dd>
-    </div>
+    <WeekNumber/>
     <div><dt>"Adults"</dt><dd>{game.day.adults.size}</dd></div>
     <div><dt>"Pups"</dt><dd>{game.day.pups.size}</dd></div>
     <div>
@@ -92,6 +75,28 @@ view Tally() {
       </dd>
     </div>
   </dl>
+}
+
+view Stage() {
+  <section class="sheet stage" aria-label="The day">
+    <div class="pinned">
+      <Picture/>
+      <Controls/>
+      <DayChart/>
+    </div>
+  </section>
+}
+
+view Side() {
+  <aside class="sheet side">
+    if game.phase == :dawn {
+      <MorningNews/>
+      <Planner/>
+    } else {
+      if game.is_night { <DuskReport/> } else { <Roster/> }
+      <RaidList/>
+    }
+  </aside>
 }
 
 view Picture() {

@@ -6,7 +6,7 @@ import ./words
 
 pub view Controls() {
   <div class="controls">
-    <MainButton key={game.dawns}/>
+    <MainButton key={game.dawns_loaded}/>
     <p class="clock">
       {words.clock(if game.is_night { minutes_in_day } else { game.shown.minute() })}
     </p>
@@ -27,7 +27,8 @@ pub view Controls() {
 }
 
 // This stays one element through the day, so that it keeps the keyboard's focus. Each dawn has a
-// new one, so that it never turns into "Start the day" while the keyboard is on it.
+// new one, so that it never turns into "Start the day" while the keyboard is on it. See
+// moving_on.stet.
 view MainButton() {
   <button
     id="main-button"

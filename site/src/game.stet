@@ -52,8 +52,9 @@ var replay: Day? = none
 pub live shown = @replay else @day
 pub live is_rewound = @replay is not none
 
-// How many times a game has been loaded at dawn, whether by this tab's doing or by another's.
-pub var dawns = 0
+// This goes up whenever a game is loaded at dawn, by this tab's doing or by another's. It's there
+// to keep the keyboard off "Start the day", as moving_on.stet explains.
+pub var dawns_loaded = 0
 
 pub var is_playing = false
 pub var speed = Speed.normal
@@ -188,7 +189,7 @@ fn load(take game: Save) {
   @set_aside.clear()
   @replay = none
   @is_playing = false
-  if @phase == :dawn { @dawns += 1 }
+  if @phase == :dawn { @dawns_loaded += 1 }
 }
 
 fn save() {

@@ -1,6 +1,7 @@
 // The news at dawn, and the report at dusk.
 import icons { Icon }
 import ./game
+import ./moving_on { move_on }
 import ./rules/family { News, first_dry_week }
 import ./rules/meerkats { Condition }
 import ./rules/recordings { Recording }
@@ -92,14 +93,6 @@ pub view DuskReport() {
       <Icon name={icons.arrow_right}/>
     </button>
   </section>
-}
-
-// The report goes away with its button, so the focus moves to the week's number, over the picture.
-// A stray key does nothing there, and all of the morning's choices lie ahead.
-fn move_on() {
-  game.next_week()
-  Window.scroll_into_view("picture")
-  Window.focus("week")
 }
 
 fn gap_summary(record: Record) -> Text {

@@ -1,6 +1,6 @@
-// What `Day.advance` claims of every minute. Each of these compares the day as it `was` with the day
-// as it is `now`, a minute later. Like day_terms.stet, none of this runs, and it spells out its own
-// numbers.
+// What `Day.advance` claims of every minute. Each of these compares the day as it `was` with the
+// day as it is `now`, a minute later. Like day_terms.stet, none of this runs, and it spells out its
+// own numbers.
 import ./day { Day, Pup }
 import ./day_terms
 import ./meerkats { Meerkat }
@@ -104,8 +104,9 @@ pub spec fn has_just_caught(day: Day, meerkat: Meerkat) -> Bool {
 
 // Whether an adult had an errand for this pup in the latest minute.
 pub spec fn is_or_was_just_taught(day: Day, pup_id: Int) -> Bool {
-  day_terms.has_teacher(pup_id, day.adults)
-    or any lesson in day.lessons { lesson.minute == day.log.size - 1 and lesson.pup.id == pup_id }
+  day_terms.has_teacher(pup_id, day.adults) or any lesson in day.lessons {
+    lesson.minute == day.log.size - 1 and lesson.pup.id == pup_id
+  }
 }
 
 // Whether this pup calls in the coming minute, which takes 2 from its belly.

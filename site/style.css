@@ -19,6 +19,8 @@
 .job-babysit { --job: light-dark(#4f9a57, #66b56f); }
 .job-teach { --job: light-dark(#9160bd, #ac82d4); }
 
+.legend { display: flex; flex-wrap: wrap; gap: 0.2rem 1rem; margin: 0; padding: 0; list-style: none; color: var(--muted-foreground); }
+.legend li { display: flex; align-items: center; gap: 0.35rem; margin: 0; }
 .swatch { flex: none; width: 0.7rem; height: 0.7rem; border-radius: 3px; background: var(--job); }
 
 html, body { background: light-dark(#f8efe0, #1b1512); }

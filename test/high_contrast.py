@@ -95,7 +95,7 @@ def check_timeline(dusks):
     screen = Screen()
     expect(screen.bars(".roster .bar") == 6, "each adult has a belly bar")
 
-    key = tab.boxes(":is(.legend, .pup-key) :is(.swatch, i)")
+    key = tab.boxes(".legend :is(.swatch, i)")
     expect(len(key) == 14 and all(map(screen.shows, key)), "the key has fourteen marks")
     looks = [screen.square_in(box, 8) for box in key]
     expect(

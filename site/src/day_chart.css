@@ -27,8 +27,7 @@ i.foiled { background: #ffd24d; }
 .scrubber:has(:focus-visible) { outline: 2px solid var(--ring); outline-offset: 2px; border-radius: 3px; }
 .playhead { position: absolute; top: -2px; bottom: -3px; width: 2px; background: var(--foreground); }
 
-.legend { display: flex; flex-wrap: wrap; gap: 0.2rem 1rem; margin: 0; padding: 0; list-style: none; color: var(--muted-foreground); }
-.legend li, .raid-marks span { display: flex; align-items: center; gap: 0.35rem; }
+.raid-marks span { display: flex; align-items: center; gap: 0.35rem; }
 /* The two marks wrap as one, so that neither is left alone on a line. */
 .legend .raid-marks { gap: 1rem; }
 .nobody { --job: var(--gap-color); }

@@ -4,7 +4,7 @@ import ./game
 import ./pup_track { PupKey, PupTrack }
 import ./rules/jobs { Job }
 import ./rules/meerkats { Meerkat }
-import ./rules/timeline { Minute, Span, minutes_in_day }
+import ./rules/timeline { Minute, Span, minutes_in_day, percent_of_day }
 import ./words
 
 const legend: List<Job> = [:watch, :babysit, :teach, :dig, :rest]
@@ -43,8 +43,6 @@ pub view DayChart() {
     <GapList gaps={@gaps}/>
   </section>
 }
-
-fn percent_of_day(minute: Int) -> F64 { F64(minute) * 100.0 / F64(minutes_in_day) }
 
 // The first `minutes` of a day's watch, with its gaps.
 pub view GapStrip(gaps: List<Span>, minutes: Int) {

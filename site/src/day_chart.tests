@@ -189,7 +189,7 @@ test "the legend is one line at 1280 pixels, and its two marks share a line at a
   expect tab.texts(css(".raid-marks span")) == ["Foiled", "Got through"]
   for width in [1280, 1200, 1100, 800, 390] {
     tab.resize(width, 800)
-    first = tab.bounding_box(css(".legend li:first-child"))
+    first = tab.bounding_box(css(".legend:not(.pup-key) li:first-child"))
     last = tab.bounding_box(css(".raid-marks span:last-child"))
     expect last.y == tab.bounding_box(css(".raid-marks span:first-child")).y
     if width == 1280 { expect last.y == first.y }

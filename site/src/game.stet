@@ -96,33 +96,21 @@ pub fn choose_ground(ground: Ground) {
 
 pub fn undo_building() { adopt(@family.plan_for(@plan.ground)) }
 
-pub fn improve(improvement: Improvement) {
-  var changed = @plan
-  changed.improve(improvement)
-  adopt(changed)
-}
+pub fn improve(improvement: Improvement) { change_plan((edit it) => it.improve(improvement)) }
 
-pub fn toggle_stump(patch: Patch) {
-  var changed = @plan
-  changed.toggle_stump(patch)
-  adopt(changed)
-}
+pub fn toggle_stump(patch: Patch) { change_plan((edit it) => it.toggle_stump(patch)) }
 
 pub fn set_recording(pup: Meerkat, weeks: RecordedAge, start_hour: StartHour) {
-  var changed = @plan
-  changed.set_recording(pup, weeks, start_hour)
-  adopt(changed)
+  change_plan((edit it) => it.set_recording(pup, weeks, start_hour))
 }
 
-pub fn remove_recording(pup_id: Int) {
-  var changed = @plan
-  changed.remove_recording(pup_id)
-  adopt(changed)
-}
+pub fn remove_recording(pup_id: Int) { change_plan((edit it) => it.remove_recording(pup_id)) }
 
-pub fn repeat_recordings() {
+pub fn repeat_recordings() { change_plan((edit it) => @family.repeat_recordings(edit it)) }
+
+fn change_plan(change: fn(edit Plan)) {
   var changed = @plan
-  @family.repeat_recordings(edit changed)
+  change(edit changed)
   adopt(changed)
 }
 

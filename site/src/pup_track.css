@@ -14,8 +14,6 @@ rect.unanswered { stroke: var(--job); stroke-width: 0.5px; vector-effect: non-sc
 .escaped { background: light-dark(#9a6a00, #e6b84a); clip-path: polygon(50% 0, 100% 100%, 0 100%); }
 .stung { background: var(--foreground); clip-path: polygon(18% 0, 50% 32%, 82% 0, 100% 18%, 68% 50%, 100% 82%, 82% 100%, 50% 68%, 18% 100%, 0 82%, 32% 50%, 0 18%); }
 
-.pup-key { display: flex; flex-wrap: wrap; gap: 0.2rem 1rem; margin: 0; padding: 0; list-style: none; color: var(--muted-foreground); }
-li { display: flex; align-items: center; gap: 0.35rem; margin: 0; }
 .swatch.unanswered { height: 5px; border-radius: 0; }
 .meaning::first-letter { text-transform: uppercase; }
 

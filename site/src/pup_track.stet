@@ -1,7 +1,7 @@
 // What a pup's lane in the timeline shows. None of it is red, which is kept for gaps in the watch.
 import ./rules/events { Lesson }
 import ./rules/lessons { Outcome }
-import ./rules/timeline { Minute, minutes_in_day }
+import ./rules/timeline { Minute, minutes_in_day, percent_of_day }
 import ./words
 
 pub view PupTrack(log: List<Minute>, lessons: List<Lesson>, pup_id: Int) {
@@ -25,7 +25,7 @@ pub view PupTrack(log: List<Minute>, lessons: List<Lesson>, pup_id: Int) {
     for lesson in lessons key lesson.minute {
       <i
         class="outcome {lesson.outcome.name}"
-        style.left="{F64(lesson.minute) * 100.0 / F64(minutes_in_day)}%"
+        style.left="{percent_of_day(lesson.minute)}%"
         role="img"
         aria-label="{words.clock(lesson.minute)} {words.outcome(lesson.outcome)}"
       ></i>
@@ -40,7 +40,7 @@ fn summary(played: [timeline.Span], unanswered: [timeline.Span]) -> Text {
 }
 
 pub view PupKey() {
-  <ul class="pup-key">
+  <ul class="legend pup-key">
     <li><span class="swatch played"></span>"Recording"</li>
     <li><span class="swatch unanswered"></span>"Calling, unanswered"</li>
     for outcome in Outcome.all {

@@ -4,6 +4,8 @@ import ./jobs { Job }
 
 pub const minutes_in_day = 720
 
+pub fn percent_of_day(minute: Int) -> F64 { F64(minute) * 100.0 / F64(minutes_in_day) }
+
 // An adult who helps for longer than this in a day is overworked.
 pub const overwork_minutes = 330
 

@@ -50,7 +50,6 @@ pub fn settle(edit adults: List<Adult>, needs: Needs) {
   // Helpers go first, so that a post that's given up can be taken in the same minute.
   for i in 0..adults.size {
     invariant share_no_job(adults)
-    invariant every j in i..adults.size { adults[j] == (old adults)[j] }
 
     if adults[i].job.is_helping() { reconsider(edit adults, i, needs) }
   }

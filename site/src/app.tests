@@ -1,5 +1,8 @@
 import test_tabs { css, open_tab, role, wait }
-import ./playing { is_in_view }
+import ./mornings { morning_where, unplanned, whole_day }
+import ./playing { is_in_view, open_game, play_day, recordings_set }
+import ./rules/day { Day }
+import ./rules/families { bongo_id, recording_of }
 
 with test_tabs
 
@@ -11,6 +14,37 @@ test "the page opens at dawn, with the family lined up on the dunes" {
   expect tab.texts(css(".tally dd")) == ["Week 1 of 12", "6", "5", "–"]
   wait(2s)
   expect tab.texts(css(".clock")) == ["06:00"] and tab.is_disabled("Skip to dusk")
+}
+
+type Luck = good_watch | poor_watch | bongo_taken
+
+fn has_luck(day: Day, luck: Luck) -> Bool {
+  match luck {
+    :good_watch => records.of_day(1, day).is_good_watch()
+    :poor_watch => not records.of_day(1, day).is_good_watch()
+    :bongo_taken => day.raids.any(raid => raid.victim?.id == bongo_id)
+  }
+}
+
+test "the README's first week goes as it says, whatever the family's luck" {
+  (luck, recording) = (each(Luck.all), recording_of(bongo_id, 7, 8))
+  morning = morning_where(:dunes, [1, 4], day => has_luck(day, luck), recordings: [recording])
+  tab = open_game(unplanned(morning))
+  expect tab.is_visible(role(:img, "The family at the Red Dunes")) and tab.is_visible("3 work left")
+  for patch in [2, 5] { tab.click("Stump on patch {patch}") }
+  expect tab.texts(css(".work, b.overlooked")) == ["1 work left", "11 of 12 hours"]
+  expect tab.texts(css(".pupil .ages")).last() == "7 weeks old, sounds 9"
+  expect tab.texts(css(".own")).last() == "Its own voice fetches a live scorpion: 63% fumbles."
+  tab.click("Add a recording for Bongo")
+  expect recordings_set(tab) == ["Bongo, 7 weeks, 08:00–12:00"]
+  expect tab.texts(css(".work, .recorded"))
+    == ["0 work left", "The recording fetches a stingless scorpion: 5% fumbles."]
+  play_day(tab)
+  expect tab.count(css(".raids li")) == 3 and tab.has_text(css(".score"), "of the day was watched")
+  expect tab.has_text(css(".fetched"), "Bongo's recording fetched")
+  tab.click("On to week 2")
+  work = if has_luck(whole_day(morning), :good_watch) { 3 } else { 2 }
+  expect tab.count(css(".stump")) == 2 and tab.texts(css(".work")) == ["{work} work left"]
 }
 
 test "the clock runs at the chosen speed, and stops for a pause" {

@@ -46,7 +46,7 @@ def contrast_within(pixels):
 
 def dusks_that_show(tab, selectors):
     """First days, at dusk, which between them show each of these, wide enough to measure. They're
-    searched for, as in playing.tests, so that nothing hangs on one seed's luck."""
+    searched for, as in mornings.tests, so that nothing hangs on one seed's luck."""
     tab.open_new_family()
     for choice in ["Camelthorn Grove", "Stump on patch 5", "Add a recording for Bongo"]:
         tab.click(choice)
